@@ -1,0 +1,62 @@
+// The enlarger's timer, which turns a change in stops into a whole number of ticks.
+import json { Json }
+import ./stops { Change, Level, Tolerance, ratio, unit_ratio }
+
+// The smallest step that a timer can be set by.
+pub table Tick | tenths: Int | label: Str {
+  tenth        | 1           | "0.1 s"
+  half         | 5           | "0.5 s"
+  second       | 10          | "1 s"
+}
+
+pub Tick is Json
+
+// From one second to ten minutes, in tenths of a second.
+pub type BaseTime = Int where 10 <= it <= 6000
+
+// `base` is the time that an unpainted part of the picture should get.
+pub data Timer { base: BaseTime = 120, tick: Tick = :tenth }
+pub Timer is Json
+
+// The time that a change calls for before it's rounded, in tenths of a second times unit_ratio.
+pub fn Timer.ideal(self, change: Change) -> Int { @base * ratio(change) }
+
+// A number of ticks, in the units of `ideal`.
+pub spec fn Timer.length(self, ticks: Int) -> Int { ticks * @tick.tenths * unit_ratio }
+
+// Whether `ticks` is within half a tick of the base time multiplied by the level's ratio.
+pub spec fn Timer.is_rounding_of(self, ticks: Int, level: Level) -> Bool {
+  2 * (@length(ticks) - @base * ratio(level)).abs() <= @length(1)
+}
+
+pub fn Timer.ticks_for(self, level: Level) -> Size {
+  claim @is_rounding_of(result, level)
+
+  tick = @tick.tenths * unit_ratio
+  (@ideal(level) + tick / 2) / tick
+}
+
+pub proof fn darker_is_never_shorter(timer: Timer, lighter: Level, darker: Level) {
+  claim if lighter <= darker { timer.ticks_for(lighter) <= timer.ticks_for(darker) }
+
+  stops.more_stops_give_more_light(lighter, darker)
+}
+
+pub type Verdict = on_target | too_light | too_dark
+
+// Compares an exposure with the unrounded target, so that a coarse timer can cause a miss too.
+pub fn Timer.judge(self, ticks: Int, target: Level, tolerance: Tolerance) -> Verdict {
+  claim (result is :too_light) == (@length(ticks) < @base * ratio(target - tolerance))
+  claim (result is :too_dark) == (@length(ticks) > @base * ratio(target + tolerance))
+
+  given = ticks * @tick.tenths * unit_ratio
+  if given < @ideal(target - tolerance) { return :too_light }
+  if given > @ideal(target + tolerance) { :too_dark } else { :on_target }
+}
+
+// Writes a number of ticks as the timer shows it, as in "8.5 s".
+pub fn Timer.time_text(self, ticks: Int) -> Text {
+  if @tick is :second { "{ticks} s" } else { "{tenths_text(ticks * @tick.tenths)} s" }
+}
+
+pub fn tenths_text(tenths: Int) -> Text { "{tenths / 10}.{tenths % 10}" }
