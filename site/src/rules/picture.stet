@@ -1,0 +1,30 @@
+// A black-and-white picture, as it would print at the base time with no cards.
+import ./grid { Grid, Side, long_side }
+
+// The pixels along one side of a cell.
+pub const cell_pixels = 8
+
+pub data Picture { grid: Grid, grays: List<u8> }
+  where grays.size == grid.cell_count() * cell_pixels * cell_pixels
+
+// The grid whose shape is nearest to a picture's.
+pub fn grid_for(width: Int, height: Int) -> Grid {
+  require width > 0 and height > 0
+
+  longest = max(width, height)
+  Grid { columns: cells_along(width, longest), rows: cells_along(height, longest) }
+}
+
+fn cells_along(length: Int, longest: Int) -> Side {
+  max(1, (length * long_side + longest / 2) / longest)
+}
+
+// `rgba` has four bytes for each pixel. The weights are those of Rec. 601.
+pub fn Picture.from_rgba(grid: Grid, rgba: [u8]) -> Picture {
+  grays = List.filled_by(rgba.size / 4, pixel => {
+    at = pixel * 4
+    u8((299 * Int(rgba[at]) + 587 * Int(rgba[at + 1]) + 114 * Int(rgba[at + 2]) + 500) / 1000)
+  })
+
+  Picture { grid, grays }
+}
