@@ -28,3 +28,15 @@ pub fn Picture.from_rgba(grid: Grid, rgba: [u8]) -> Picture {
 
   Picture { grid, grays }
 }
+
+// A cell's average gray.
+pub fn Picture.tone_of(self, cell: Int) -> Int {
+  (left, top) = (cell % @grid.columns * cell_pixels, cell / @grid.columns * cell_pixels)
+  var total = 0
+  for y in top..top + cell_pixels {
+    start = y * @grid.columns * cell_pixels + left
+    for pixel in start..start + cell_pixels { total += @grays[pixel] }
+  }
+
+  total / (cell_pixels * cell_pixels)
+}
