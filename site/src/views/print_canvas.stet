@@ -1,0 +1,34 @@
+// The predicted print.
+import browser
+import ../rules/picture { cell_pixels }
+import ../rules/preview { Light, develop }
+import ../state/job
+
+live light =
+  Light(job.grid, job.plan.exposures, job.plan.timer).softened(job.settings.enlarger.blur_radius())
+
+fn draw() {
+  picture = job.picture else return
+  pen = document.element("canvas#print").get_context("2d") else return
+  image = ImageData(picture.grid.columns * cell_pixels, picture.grid.rows * cell_pixels)
+  rgba = develop(picture, @light)
+  image.data.update((edit bytes) => bytes.copy_from(rgba))
+  pen.put_image_data(image, 0, 0)
+}
+
+pub view PrintCanvas() {
+  task redraw {
+    restart on job.picture, @light
+
+    await next_draw()
+    draw()
+  }
+
+  <canvas
+    id="print"
+    width={job.grid.columns * cell_pixels}
+    height={job.grid.rows * cell_pixels}
+    role="img"
+    aria-label="The predicted print"
+  ></canvas>
+}
