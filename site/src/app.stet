@@ -1,5 +1,23 @@
+import icons { Icon }
 import ./views/print_canvas { PrintCanvas }
+import ./views/timer_sheet { TimerFields, TimerSheet }
 
 view Page() {
-  <main><PrintCanvas/></main>
+  <div class="darkroom dark">
+    <header class="masthead">
+      <Icon name={icons.aperture}/>
+      <hgroup>
+        <h1>"Darkroom Exposure Map"</h1>
+        <p>"Paint lighter and darker. Get the times to set and the cards to cut."</p>
+      </hgroup>
+    </header>
+    <main class="bench">
+      <section class="workspace" aria-label="The print"><PrintCanvas/></section>
+      <aside class="panel" aria-label="The plan">
+        <h2>"Timer sheet"</h2>
+        <TimerFields/>
+        <TimerSheet/>
+      </aside>
+    </main>
+  </div>
 }

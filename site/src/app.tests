@@ -1,9 +1,37 @@
-import test_tabs { becomes_true, css, open_tab }
+import test_tabs
+import ./helpers { enter, gray_at, open_sample, sheet, times }
 
 with test_tabs
 
-test "the sample opens with its sky burned in" {
-  tab = open_tab("/")
-  expect becomes_true(5s, () => tab.color_at(css("#print"), 400.0, 20.0).a == 255)
-  expect tab.color_at(css("#print"), 400.0, 20.0).r < 110
+test "the sample opens with its sky burned in, and a timer sheet" {
+  tab = open_sample()
+  expect gray_at(tab, 50.0, 2.0) < 125
+
+  // Twelve seconds at −⅔, −⅓, 0, +⅔ and +1½ stops is 7.56, 9.52, 12, 19.05 and 33.94.
+  expect sheet(tab) == [
+    "Base exposure No card 7.6 s 7.6 s",
+    "Card A Dodge at −⅔ 1.9 s 9.5 s",
+    "Card B Dodge at −⅓ 2.5 s 12.0 s",
+    "Card C Burn to +⅔ 7.0 s 19.0 s",
+    "Card D Burn to +1½ 14.9 s 33.9 s",
+  ]
+}
+
+test "a new base time or timer gives new times in the same ratios" {
+  tab = open_sample()
+  enter(tab, "Base time in seconds", "20")
+  expect times(tab) == ["12.6 s", "3.3 s", "4.1 s", "11.7 s", "24.9 s"]
+  tab.type("Timer counts in", "1 s")
+  expect times(tab) == ["13 s", "3 s", "4 s", "12 s", "25 s"]
+  tab.type("Timer counts in", "0.5 s")
+  expect times(tab) == ["12.5 s", "3.5 s", "4.0 s", "11.5 s", "25.0 s"]
+}
+
+test "a base time that can't be used changes nothing" {
+  tab = open_sample()
+  before = times(tab)
+  for mistake in ["", "0", "-4", "600.1", "ten", "8.25"] {
+    enter(tab, "Base time in seconds", mistake)
+    expect times(tab) == before
+  }
 }

@@ -3,15 +3,14 @@ import ../rules/fitting { fit }
 import ../rules/picture { Picture }
 import ../rules/plan { Plan }
 import ../rules/sample { sample_painting }
-import ../rules/settings { Settings }
 import ./decoding
+import ./setup
 
-pub var settings = Settings {}
 pub var painting = sample_painting()
 pub var picture: Picture? = none
 
 pub live grid = @painting.grid
-pub live ladder = fit(@painting.level_uses(), @settings.cards, @settings.tolerance)
-pub live plan = Plan(@painting.levels, @ladder, @settings.timer)
+pub live ladder = fit(@painting.level_uses(), setup.cards, setup.tolerance)
+pub live plan = Plan(@painting.levels, @ladder, setup.timer)
 
 task load_picture { @picture = await decoding.load_sample(@grid) }

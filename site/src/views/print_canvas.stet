@@ -3,9 +3,10 @@ import browser
 import ../rules/picture { cell_pixels }
 import ../rules/preview { Light, develop }
 import ../state/job
+import ../state/setup
 
 live light =
-  Light(job.grid, job.plan.exposures, job.plan.timer).softened(job.settings.enlarger.blur_radius())
+  Light(job.grid, job.plan.exposures, job.plan.timer).softened(setup.enlarger.blur_radius())
 
 fn draw() {
   picture = job.picture else return

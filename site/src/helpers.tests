@@ -1,0 +1,26 @@
+import test_tabs { BrowserTab, becomes_true, css, open_tab }
+
+pub fn open_sample() -> BrowserTab {
+  tab = open_tab("/")
+  wait_for_print(tab)
+  tab
+}
+
+pub fn wait_for_print(tab: BrowserTab) {
+  expect becomes_true(10s, () => tab.color_at(css("#print"), 5.0, 5.0).a == 255)
+}
+
+// The predicted print's gray, at a place that's given in cells of a picture 120 wide.
+pub fn gray_at(tab: BrowserTab, x: F64, y: F64) -> Int {
+  cell = tab.bounding_box(css("#print")).width / 120.0
+  tab.color_at(css("#print"), x * cell, y * cell).r
+}
+
+pub fn sheet(tab: BrowserTab) -> List<Text> { tab.texts(css(".panel .timer-sheet tbody tr")) }
+
+pub fn times(tab: BrowserTab) -> List<Text> { tab.texts(css(".panel .timer-sheet .time")) }
+
+pub fn enter(tab: BrowserTab, field: Str, text: Str) {
+  tab.type(field, text)
+  tab.press("enter")
+}

@@ -1,0 +1,51 @@
+// The steps, and the timer that they're set on.
+import extra/data_table
+import ../rules/sheet { sheet_rows }
+import ../rules/timer { Tick, Timer }
+import ../state/job
+import ../state/setup
+
+type Seconds = Decimal(1) where 1.0 <= it <= 600.0, "Enter a time from 1 to 600 seconds."
+
+pub view TimerFields() {
+  base: Seconds = Seconds.units(setup.timer.base)
+
+  <div class="pair">
+    <label>
+      "Base time in seconds"
+      <input
+        inputmode="decimal"
+        value={base}
+        on.change={setup.set_timer(Timer { ..setup.timer, base: value.units })}
+      />
+    </label>
+    <label>
+      "Timer counts in"
+      <select
+        value={setup.timer.tick}
+        on.change={setup.set_timer(Timer { ..setup.timer, tick: value })}
+      >
+        for tick in Tick.all { <option value={tick.name}>{tick.label}</option> }
+      </select>
+    </label>
+  </div>
+}
+
+pub view TimerSheet() {
+  live columns = [
+    data_table.column("title", "Step", sortable: false),
+    data_table.column("time", "Set timer", sortable: false, numeric: true),
+    data_table.column("total", "Total", sortable: false, numeric: true),
+  ]
+  live table = data_table.table(sheet_rows(job.plan), row => row.title, @columns)
+
+  <data_table.Table table={@table} label="Timer sheet" cards={false} class="timer-sheet">
+    view cell(row, field) {
+      match field {
+        "title" => <div class="step"><span>{row.title} " " <small>{row.purpose}</small></span></div>
+        "time" => <strong class="time">{row.time}</strong>
+        else => <span class="muted">{row.total}</span>
+      }
+    }
+  </data_table.Table>
+}
