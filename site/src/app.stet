@@ -1,5 +1,8 @@
 import icons { Icon }
-import ./views/print_canvas { PrintCanvas }
+import widgets/tooltips
+import ./views/easel { Easel }
+import ./views/test_strip { TestStrip }
+import ./views/toolbar { Toolbar }
 import ./views/timer_sheet { TimerFields, TimerSheet }
 
 view Page() {
@@ -12,12 +15,17 @@ view Page() {
       </hgroup>
     </header>
     <main class="bench">
-      <section class="workspace" aria-label="The print"><PrintCanvas/></section>
+      <section class="workspace" aria-label="The print">
+        <Toolbar/>
+        <Easel/>
+        <TestStrip/>
+      </section>
       <aside class="panel" aria-label="The plan">
         <h2>"Timer sheet"</h2>
         <TimerFields/>
         <TimerSheet/>
       </aside>
     </main>
+    <tooltips.Tooltips/>
   </div>
 }

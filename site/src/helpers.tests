@@ -24,3 +24,21 @@ pub fn enter(tab: BrowserTab, field: Str, text: Str) {
   tab.type(field, text)
   tab.press("enter")
 }
+
+pub fn open_cleared() -> BrowserTab {
+  tab = open_sample()
+  tab.click("Clear the painting")
+  tab
+}
+
+pub fn point(tab: BrowserTab, x: F64, y: F64) { tab.point_at(css("#surface"), x, y) }
+
+pub fn paint(tab: BrowserTab, swatch: Str, path: [(F64, F64)]) {
+  tab.click(swatch)
+  for i, (x, y) in path {
+    point(tab, x, y)
+    if i == 0 { tab.pointer_down() }
+  }
+
+  tab.pointer_up()
+}

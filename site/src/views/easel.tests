@@ -1,0 +1,79 @@
+import test_tabs { css }
+import ../helpers { gray_at, open_cleared, paint, point, sheet, times }
+
+with test_tabs
+
+test "a burn darkens and a dodge lightens just where they're painted" {
+  tab = open_cleared()
+  expect sheet(tab) == ["Base exposure No card 12.0 s 12.0 s"]
+  before = [20.0, 40.0, 100.0].map(x => gray_at(tab, x, 66.0))
+  paint(tab, "Burn +1", [(10.0, 66.0), (25.0, 66.0)])
+  paint(tab, "Dodge −1", [(100.0, 66.0)])
+  expect times(tab) == ["6.0 s", "6.0 s", "12.0 s"]
+  expect gray_at(tab, 20.0, 66.0) < before[0] - 30
+  expect gray_at(tab, 40.0, 66.0) == before[1]
+  expect gray_at(tab, 100.0, 66.0) > before[2] + 30
+}
+
+test "each swatch shows its time" {
+  tab = open_cleared()
+  expect tab.texts("Dodge −1½") == ["−1½ 4.2 s"] and tab.texts("Burn +3") == ["+3 96.0 s"]
+}
+
+test "the lasso and the wand fill areas that a brush wouldn't reach" {
+  tab = open_cleared()
+  (meadow, sky) = (gray_at(tab, 25.0, 68.0), gray_at(tab, 70.0, 5.0))
+  tab.click("Lasso")
+  paint(tab, "Burn +2", [(5.0, 58.0), (45.0, 58.0), (45.0, 79.0), (5.0, 79.0)])
+  expect gray_at(tab, 25.0, 68.0) < meadow - 40 and gray_at(tab, 70.0, 5.0) == sky
+  tab.click("Wand")
+  paint(tab, "Burn +2", [(50.0, 3.0)])
+  expect gray_at(tab, 70.0, 5.0) < sky - 40
+}
+
+test "a stroke is one step to undo, and one that changes nothing is none" {
+  tab = open_cleared()
+  for _ in 0..2 {
+    paint(tab, "Burn +1", [(10.0, 10.0), (30.0, 10.0), (50.0, 20.0)])
+  }
+
+  tab.click("Undo")
+  expect times(tab) == ["12.0 s"]
+  tab.click("Undo")
+  expect times(tab).size == 5 and tab.is_disabled("Undo")
+  for _ in 0..2 { tab.click("Redo") }
+  expect times(tab) == ["12.0 s", "12.0 s"] and tab.is_disabled("Redo")
+}
+
+test "a stroke that's let go off the picture ends there" {
+  tab = open_cleared()
+  before = gray_at(tab, 20.0, 66.0)
+  paint(tab, "Burn +1", [(100.0, 10.0), (140.0, 10.0)])
+  point(tab, 20.0, 66.0)
+  expect times(tab) == ["12.0 s", "12.0 s"] and gray_at(tab, 20.0, 66.0) == before
+}
+
+test "a second finger is ignored, and an interrupted touch leaves no paint" {
+  tab = open_cleared()
+  before = gray_at(tab, 20.0, 66.0)
+  tab.finger_down(css("#surface"), 100.0, 10.0)
+  tab.finger_down(css("#surface"), 10.0, 66.0, finger: 2)
+  tab.finger_move(css("#surface"), 30.0, 66.0, finger: 2)
+  tab.finger_up(finger: 2)
+  expect times(tab) == ["12.0 s", "12.0 s"] and gray_at(tab, 20.0, 66.0) == before
+  tab.cancel_touch()
+  expect times(tab) == ["12.0 s"]
+}
+
+test "the keys can paint, and tabbing away drops an unfinished stroke" {
+  tab = open_cleared()
+  before = gray_at(tab, 40.0, 40.0)
+  tab.press_in(css("#surface"), "space")
+  tab.press("tab")
+  expect times(tab) == ["12.0 s"]
+  for key in ["space", "shift+left", "shift+left", "space", "tab"] {
+    tab.press_in(css("#surface"), key)
+  }
+
+  expect gray_at(tab, 40.0, 40.0) < before - 30
+}
