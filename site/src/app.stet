@@ -1,6 +1,8 @@
 import icons { Icon }
+import widgets/tabs
 import widgets/tooltips
 import ./views/easel { Easel }
+import ./views/meter { Meter }
 import ./views/test_strip { TestStrip }
 import ./views/toolbar { Toolbar }
 import ./views/timer_sheet { TimerFields, TimerSheet }
@@ -17,8 +19,9 @@ view Page() {
     <main class="bench">
       <section class="workspace" aria-label="The print">
         <Toolbar/>
-        <Easel/>
+        <tabs.Panel id="looks"><Easel/></tabs.Panel>
         <TestStrip/>
+        <Meter/>
       </section>
       <aside class="panel" aria-label="The plan">
         <h2>"Timer sheet"</h2>

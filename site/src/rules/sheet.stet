@@ -25,7 +25,11 @@ pub fn sheet_rows(plan: Plan) -> List<SheetRow> {
 }
 
 pub fn step_title(position: Int) -> Text {
-  if position == 0 { "Base exposure" } else { "Card {Char(u8(64 + position))}" }
+  if position == 0 { "Base exposure" } else { "Card {short_title(position)}" }
+}
+
+fn short_title(position: Int) -> Text {
+  if position == 0 { "Base" } else { "{Char('A' + u8(position - 1))}" }
 }
 
 fn purpose_of(plan: Plan, position: Int) -> Text {
@@ -34,4 +38,16 @@ fn purpose_of(plan: Plan, position: Int) -> Text {
   if position == 0 { return "No card" }
   if step.level > 0 { return "Burn to {signed_text(step.level)}" }
   "Dodge at {signed_text(plan.steps[position - 1].level)}"
+}
+
+// Shows how a cell's exposure adds up, as in "Base 6.0 s + A 6.0 s = 12.0 s".
+pub fn sum_text(plan: Plan, cell: Int) -> Text {
+  var terms = List<Text>()
+  for position, step in plan.steps {
+    if step.uncovered[cell] {
+      terms.push("{short_title(position)} {plan.timer.time_text(step.ticks)}")
+    }
+  }
+
+  "{terms.join(" + ")} = {plan.timer.time_text(plan.exposures[cell])}"
 }

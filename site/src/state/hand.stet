@@ -3,6 +3,7 @@ import ../rules/grid { Point }
 import ../rules/stops { Level }
 import ../rules/tools { Gesture, Tool }
 import ./job { Stroke }
+import ./showing
 
 pub const palette: List<Level> = [-24, -18, -12, -8, -6, -4, 0, 4, 6, 8, 12, 18, 24, 30, 36]
 pub const thinnest = 3
@@ -28,6 +29,7 @@ pub fn resize(chosen: Int) { @width = chosen.clamp(thinnest, widest) }
 
 pub fn press(device: Device, point: Point) {
   if job.stroke is not none { return }
+  showing.reveal_paint()
   @owner = device
   @place = point
   gesture = Gesture { tool: @tool, radius: @radius, path: [point] }

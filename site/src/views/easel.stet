@@ -3,6 +3,8 @@ import ../rules/grid { Point }
 import ../rules/outline { Outline }
 import ../state/hand
 import ../state/job
+import ../state/showing
+import ./marks { Marks }
 import ./print_canvas { PrintCanvas }
 
 fn point_of(event: PointerEvent) -> Point {
@@ -45,6 +47,7 @@ pub view Easel() {
         on.keydown={steer(event)}
         on.blur={hand.interrupt(:keyboard)}
       >
+        if showing.look is :map { <Marks/> }
         <Cursor/>
       </svg>
     </div>

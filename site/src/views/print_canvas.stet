@@ -1,25 +1,22 @@
 // The predicted print.
 import browser
 import ../rules/picture { cell_pixels }
-import ../rules/preview { Light, develop }
+import ../rules/preview { develop }
 import ../state/job
-import ../state/setup
-
-live light =
-  Light(job.grid, job.plan.exposures, job.plan.timer).softened(setup.enlarger.blur_radius())
+import ../state/showing
 
 fn draw() {
   picture = job.picture else return
   pen = document.element("canvas#print").get_context("2d") else return
   image = ImageData(picture.grid.columns * cell_pixels, picture.grid.rows * cell_pixels)
-  rgba = develop(picture, @light)
+  rgba = develop(picture, showing.light)
   image.data.update((edit bytes) => bytes.copy_from(rgba))
   pen.put_image_data(image, 0, 0)
 }
 
 pub view PrintCanvas() {
   task redraw {
-    restart on job.picture, @light
+    restart on job.picture, showing.light
 
     await next_draw()
     draw()

@@ -1,8 +1,10 @@
-// The tools, and the buttons that take back their work.
+// The tools, the buttons that take back their work, and the ways to look at it.
 import icons { Icon }
+import widgets/tabs
 import ../rules/tools { Tool }
 import ../state/hand
 import ../state/job
+import ../state/showing { Look }
 
 pub view Toolbar() {
   <div class="toolbar">
@@ -41,6 +43,15 @@ pub view Toolbar() {
         on.click={job.clear()}
       />
     </div>
+    <tabs.Tabs
+      id="looks"
+      aria-label="View"
+      items={Look.all}
+      selected={showing.look}
+      on.select={showing.show(value)}
+    >
+      view label(look) { {look.label} }
+    </tabs.Tabs>
   </div>
 }
 

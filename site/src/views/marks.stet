@@ -1,0 +1,30 @@
+// The grease-pencil marks on the map. They're drawn inside an <svg> that's measured in cells.
+import ../rules/areas { areas_of }
+import ../rules/outline { Outline }
+import ../rules/stops { Level, signed_text }
+import ../state/job
+
+// An outline runs this many cells past the picture, so that no line shows along its edge.
+const overrun = 3
+const room_for_a_label = 2
+
+data Patch { key level: Level, path: Text }
+
+live patches = job.painting.level_uses().filter(it => it.level != 0).map(it => {
+  cells = job.painting.levels.map(level => level == it.level)
+  Patch { level: it.level, path: Outline(job.grid, cells, overrun).path() }
+})
+
+live labeled =
+  areas_of(job.painting).filter(area => area.level != 0 and area.room >= room_for_a_label)
+
+pub view Marks() {
+  for patch in @patches {
+    <path class="patch" class.dodge={patch.level < 0} d={patch.path}/>
+  }
+  for i, area in @labeled key i {
+    <text class="level" class.dodge={area.level < 0} x={area.heart.x} y={area.heart.y}>
+      {signed_text(area.level)}
+    </text>
+  }
+}

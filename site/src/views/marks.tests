@@ -1,0 +1,33 @@
+import test_tabs { css }
+import ../helpers { gray_at, open_cleared, open_sample, paint, point }
+import ../rules/outline { encloses }
+
+with test_tabs
+
+test "the map outlines and labels what was painted" {
+  tab = open_cleared()
+  paint(tab, "Dodge −½", [(30.5, 20.5)])
+  expect tab.texts(css("#surface .level")) == ["−½"]
+  expect tab.attribute(css("#surface .level"), "x") == "30.5"
+  path = tab.attribute(css("#surface .patch"), "d") else ""
+  expect encloses(path, 35.5, 20.5) and not encloses(path, 37.5, 20.5)
+}
+
+test "the print can be seen without its marks, or as it was before" {
+  tab = open_sample()
+  burned = gray_at(tab, 50.0, 2.0)
+  tab.click(test_tabs.role(:tab, "Print"))
+  expect tab.count(css("#surface .level")) == 0 and gray_at(tab, 50.0, 2.0) == burned
+  tab.click("Before")
+  expect gray_at(tab, 50.0, 2.0) > burned + 50
+  paint(tab, "Burn +3", [(60.0, 30.0)])
+  expect tab.texts(css("#surface .level")).has("+3")
+}
+
+test "pointing at a cell adds up the steps that it gets" {
+  tab = open_sample()
+  point(tab, 20.0, 50.0)
+  expect tab.texts(css(".meter")) == ["Painted −⅓: Base 7.6 s + A 1.9 s = 9.5 s"]
+  point(tab, 60.0, 50.0)
+  expect tab.texts(css(".meter")) == ["Unpainted: Base 7.6 s + A 1.9 s + B 2.5 s = 12.0 s"]
+}
