@@ -25,7 +25,7 @@
 .masthead p { margin: 0; font-size: .85rem; }
 
 .bench { display: grid; grid-template-columns: minmax(0, 1fr) 24rem; gap: 2rem 1.5rem; align-items: start; }
-.bench h2 { font-size: 1.25rem; font-weight: 500; }
+.bench h2 { margin: 0; font: 500 1.35rem var(--font-heading); }
 .workspace { display: grid; grid-template-columns: minmax(0, 1fr); gap: .6rem; }
 .workspace [role=tabpanel] { margin: 0; padding: 0; }
 .pair { display: grid; grid-template-columns: 1fr 1fr; gap: .75rem; }

@@ -4,7 +4,9 @@ import ./grid { Grid, Point }
 // A line starts half a cell from the nearest centers. It strays by less than that as it's smoothed,
 // so every center stays on its own side.
 const most_stray = 0.44
-const smoothing_passes = 6
+
+// How many points on each side of a point are averaged with it.
+const smoothing_reach = 7
 
 // Closed loops, which enclose the cells by the even-odd rule.
 pub data Outline { loops: List<List<Point>> }
@@ -67,17 +69,26 @@ fn Shape.edge_after(self, edge: Edge) -> Edge {
   Edge { x: x + edge.out_x, y: y + edge.out_y, out_x: -along_x, out_y: -along_y }
 }
 
+// Averaging shrinks a curve, so what a second round would take off is added back.
 fn smoothed(anchors: [Point]) -> List<Point> {
-  count = anchors.size
-  var points: List<Point> = anchors
-  for _ in 0..smoothing_passes {
-    points = List.filled_by(count, i => {
-      between = points[(i + count - 1) % count].toward(points[(i + 1) % count], 0.5)
-      kept_near(anchors[i], points[i].toward(between, 0.6))
-    })
-  }
+  once = averaged(anchors)
+  twice = averaged(once)
+  List.filled_by(anchors.size, i => kept_near(anchors[i], twice[i].toward(once[i], 2.0)))
+}
 
-  points
+fn averaged(points: [Point]) -> List<Point> {
+  reach = min(smoothing_reach, points.size / 8)
+  List.filled_by(points.size, i => {
+    var x = 0.0, y = 0.0
+    for offset in -reach..=reach {
+      weight = F64(reach + 1 - offset.abs()) / F64((reach + 1) * (reach + 1))
+      point = points[(i + offset).floor_mod(points.size)]
+      x += point.x * weight
+      y += point.y * weight
+    }
+
+    Point { x, y }
+  })
 }
 
 fn kept_near(anchor: Point, point: Point) -> Point {

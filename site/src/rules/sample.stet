@@ -9,7 +9,7 @@ pub fn sample_painting() -> Painting {
   surround = outside_oval(Point { x: 62.0, y: 50.0 }, 68.0, 26.0)
   high_sky = outside_oval(Point { x: 64.0, y: 66.0 }, 92.0, 53.0)
   chapel = brushed(sample_grid, [Point { x: 17.0, y: 50.0 }, Point { x: 26.0, y: 51.0 }], 5.5)
-  suit = brushed(sample_grid, [Point { x: 83.0, y: 41.0 }, Point { x: 83.5, y: 67.0 }], 4.2)
+  suit = brushed(sample_grid, [Point { x: 83.0, y: 41.0 }, Point { x: 83.0, y: 67.0 }], 4.2)
   Painting.blank(sample_grid)
     .painted(surround, 8)
     .painted(high_sky, 18)

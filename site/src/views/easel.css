@@ -1,5 +1,5 @@
 .easel {
-  --tallest: max(18rem, 100dvh - 18.5rem);
+  --tallest: max(18rem, 100dvh - 17rem);
   display: grid;
   place-items: center;
   padding: .6rem;

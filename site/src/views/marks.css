@@ -1,14 +1,5 @@
-.patch, .level { --pencil: var(--burn); }
+.patch, .tag { --pencil: var(--burn); }
 .dodge { --pencil: var(--dodge); }
-.patch { fill: none; stroke: var(--pencil); stroke-width: .3; stroke-linejoin: round; }
-
-.level {
-  fill: var(--pencil);
-  stroke: #120e0d;
-  stroke-width: .7;
-  stroke-linejoin: round;
-  paint-order: stroke;
-  font: 700 3.6px var(--font-sans);
-  text-anchor: middle;
-  dominant-baseline: central;
-}
+.patch { fill: none; stroke: var(--pencil); stroke-width: .28; stroke-linejoin: round; filter: drop-shadow(0 0 .12px #000); }
+.tag rect { fill: #120e0d; opacity: .85; }
+.level { fill: var(--pencil); font: 600 2.6px var(--font-sans); text-anchor: middle; dominant-baseline: central; }

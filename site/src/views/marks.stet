@@ -23,8 +23,9 @@ pub view Marks() {
     <path class="patch" class.dodge={patch.level < 0} d={patch.path}/>
   }
   for i, area in @labeled key i {
-    <text class="level" class.dodge={area.level < 0} x={area.heart.x} y={area.heart.y}>
-      {signed_text(area.level)}
-    </text>
+    <g class="tag" class.dodge={area.level < 0}>
+      <rect x={area.heart.x - 3.6} y={area.heart.y - 1.9} width="7.2" height="3.8" rx="1.9"/>
+      <text class="level" x={area.heart.x} y={area.heart.y}>{signed_text(area.level)}</text>
+    </g>
   }
 }
