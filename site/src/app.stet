@@ -1,6 +1,7 @@
 import icons { Icon }
 import widgets/tabs
 import widgets/tooltips
+import ./views/accuracy { Accuracy, AccuracyFields, Remedy }
 import ./views/easel { Easel }
 import ./views/meter { Meter }
 import ./views/test_strip { TestStrip }
@@ -26,7 +27,9 @@ view Page() {
       <aside class="panel" aria-label="The plan">
         <h2>"Timer sheet"</h2>
         <TimerFields/>
+        <AccuracyFields/>
         <TimerSheet/>
+        <Accuracy><Remedy/></Accuracy>
       </aside>
     </main>
     <tooltips.Tooltips/>

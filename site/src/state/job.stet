@@ -2,6 +2,7 @@
 import extra/undo { History }
 import ../rules/fitting { fit }
 import ../rules/grid { Point }
+import ../rules/misses { misses_of }
 import ../rules/painting { Painting }
 import ../rules/picture { Picture }
 import ../rules/plan { Plan }
@@ -27,8 +28,11 @@ pub live painting = if @stroke is some(stroke) and @picture is some(picture) {
 }
 
 pub live grid = @finished.grid
-pub live ladder = fit(@painting.level_uses(), setup.cards, setup.tolerance)
+pub live level_uses = @painting.level_uses()
+pub live ladder = fit(@level_uses, setup.cards, setup.tolerance)
 pub live plan = Plan(@painting.levels, @ladder, setup.timer)
+pub live verdicts = @plan.verdicts(@painting.levels, setup.tolerance)
+pub live misses = misses_of(@painting.levels, @plan, @verdicts)
 
 task load_picture { @picture = await decoding.load_sample(@grid) }
 

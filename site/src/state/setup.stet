@@ -5,7 +5,7 @@ import ../rules/settings { Settings }
 import ../rules/stops { Tolerance }
 import ../rules/timer { Timer }
 
-var settings = Settings {}
+pub var settings = Settings {}
 
 pub live timer = @settings.timer
 pub live cards = @settings.cards

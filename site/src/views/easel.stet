@@ -4,7 +4,7 @@ import ../rules/outline { Outline }
 import ../state/hand
 import ../state/job
 import ../state/showing
-import ./marks { Marks }
+import ./marks { Hatching, Marks }
 import ./print_canvas { PrintCanvas }
 
 fn point_of(event: PointerEvent) -> Point {
@@ -47,7 +47,10 @@ pub view Easel() {
         on.keydown={steer(event)}
         on.blur={hand.interrupt(:keyboard)}
       >
-        if showing.look is :map { <Marks/> }
+        if showing.look is :map {
+          <Hatching id="hatching"/>
+          <Marks/>
+        }
         <Cursor/>
       </svg>
     </div>

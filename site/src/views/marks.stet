@@ -10,7 +10,7 @@ const room_for_a_label = 2
 
 data Patch { key level: Level, path: Text }
 
-live patches = job.painting.level_uses().filter(it => it.level != 0).map(it => {
+live patches = job.level_uses.filter(it => it.level != 0).map(it => {
   cells = job.painting.levels.map(level => level == it.level)
   Patch { level: it.level, path: Outline(job.grid, cells, overrun).path() }
 })
@@ -28,4 +28,22 @@ pub view Marks() {
       <text class="level" x={area.heart.x} y={area.heart.y}>{signed_text(area.level)}</text>
     </g>
   }
+}
+
+live missed_path = Outline(job.grid, job.verdicts.map(it => it is not :on_target), overrun).path()
+
+// `id` names the pattern, so each drawing needs its own.
+pub view Hatching(id: Literal) {
+  if job.misses.is_empty() { return }
+
+  <pattern
+    id={id}
+    width="1.5"
+    height="1.5"
+    patternUnits="userSpaceOnUse"
+    patternTransform="rotate(45)"
+  >
+    <rect class="stripe" width="0.4" height="1.5"/>
+  </pattern>
+  <path class="missed" fill="url(#{id})" d={@missed_path}/>
 }
