@@ -41,7 +41,10 @@
   background: var(--background);
 }
 
-.timer-sheet :is(td, th) { padding-inline: .4rem; }
+.timer-sheet :is(td, th) { padding: .3rem .4rem; }
+
+.card-height { grid-template-columns: auto 1fr; align-items: center; column-gap: .75rem; }
+.card-height small { grid-column: 1 / -1; }
 
 @media (max-width: 62rem) {
   .bench { grid-template-columns: minmax(0, 1fr); gap: 1.25rem; }

@@ -2,7 +2,9 @@ import icons { Icon }
 import widgets/tabs
 import widgets/tooltips
 import ./views/accuracy { Accuracy, AccuracyFields, Remedy }
+import ./views/card_rack { CardRack }
 import ./views/easel { Easel }
+import ./views/enlarger_fields { CardHeight, EnlargerFields }
 import ./views/meter { Meter }
 import ./views/test_strip { TestStrip }
 import ./views/toolbar { Toolbar }
@@ -30,6 +32,20 @@ view Page() {
         <AccuracyFields/>
         <TimerSheet/>
         <Accuracy><Remedy/></Accuracy>
+        <CardHeight/>
+      </aside>
+      <section class="stack" aria-label="Cards to cut">
+        <hgroup>
+          <h2>"Cards to cut"</h2>
+          <p>
+            "Dark is card, and light is where the lamp gets through. Each card covers more than the last."
+          </p>
+        </hgroup>
+        <CardRack/>
+      </section>
+      <aside class="panel" aria-label="Enlarger">
+        <h2>"Enlarger"</h2>
+        <EnlargerFields/>
       </aside>
     </main>
     <tooltips.Tooltips/>

@@ -51,3 +51,12 @@ pub fn Enlarger.soft_edge(self) -> F64 {
 
 // Half of that band, in cells.
 pub fn Enlarger.blur_radius(self) -> F64 { @soft_edge() / 2.0 / @cell_on_print() }
+
+pub fn Enlarger.describe_height(self) -> Text {
+  if @card_height == 0 {
+    return "Lay the cards on the paper. They're cut full size, and leave sharp edges."
+  }
+
+  holding = "Hold the cards {@card_height}% of the way up to the lens."
+  "{holding} They're cut at {@card_percent()}% size, and their edges soften over {@soft_edge().to_fixed(1)} mm."
+}

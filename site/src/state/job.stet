@@ -1,5 +1,6 @@
 // The print that's being worked on, and the plan that follows from it.
 import extra/undo { History }
+import ../rules/cards { cards_of, margin_for }
 import ../rules/fitting { fit }
 import ../rules/grid { Point }
 import ../rules/misses { misses_of }
@@ -33,6 +34,8 @@ pub live ladder = fit(@level_uses, setup.cards, setup.tolerance)
 pub live plan = Plan(@painting.levels, @ladder, setup.timer)
 pub live verdicts = @plan.verdicts(@painting.levels, setup.tolerance)
 pub live misses = misses_of(@painting.levels, @plan, @verdicts)
+pub live card_margin = margin_for(setup.enlarger)
+pub live cards = cards_of(@plan, @grid, @card_margin)
 
 task load_picture { @picture = await decoding.load_sample(@grid) }
 

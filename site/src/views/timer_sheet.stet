@@ -1,9 +1,10 @@
 // The steps, and the timer that they're set on.
 import extra/data_table
-import ../rules/sheet { sheet_rows }
+import ../rules/sheet { SheetRow, sheet_rows }
 import ../rules/timer { Tick, Timer }
 import ../state/job
 import ../state/setup
+import ./card_rack { CardPicture }
 
 type Seconds = Decimal(1) where 1.0 <= it <= 600.0, "Enter a time from 1 to 600 seconds."
 
@@ -42,10 +43,17 @@ pub view TimerSheet() {
   <data_table.Table table={@table} label="Timer sheet" cards={false} class="timer-sheet">
     view cell(row, field) {
       match field {
-        "title" => <div class="step"><span>{row.title} " " <small>{row.purpose}</small></span></div>
+        "title" => <StepName row={row}/>
         "time" => <strong class="time">{row.time}</strong>
         else => <span class="muted">{row.total}</span>
       }
     }
   </data_table.Table>
+}
+
+view StepName(row: SheetRow) {
+  <div class="step">
+    <CardPicture step={row.step}/>
+    <span>{row.title} " " <small>{row.purpose}</small></span>
+  </div>
 }

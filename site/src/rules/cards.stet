@@ -1,0 +1,66 @@
+// The shapes to cut, one for each step after the base exposure.
+import ./enlarger { Enlarger }
+import ./grid { Grid, Point }
+import ./outline { Outline }
+import ./plan { Plan }
+
+const least_margin = 6
+
+// The path and its corners are measured in cells. `loose_pieces` don't reach the picture's edge, so
+// they have to be held on wires.
+pub data Card { key step: Int, path: Text, top_left: Point, bottom_right: Point, loose_pieces: Int }
+
+// How many cells a card runs past the picture, so that its soft edge leaks no light back in.
+pub fn margin_for(enlarger: Enlarger) -> Int {
+  max(least_margin, enlarger.blur_radius().ceil().to_int_clamped() + 2)
+}
+
+pub fn cards_of(plan: Plan, grid: Grid, margin: Int) -> List<Card> {
+  var cards = List<Card>()
+  for step in 1..plan.steps.size {
+    outline = Outline(grid, plan.steps[step].uncovered.map(it => not it), margin)
+    (top_left, bottom_right) = corners_of(outline)
+    loose_pieces = outline.loops.count(points => is_loose_piece(points, grid))
+    cards.push(Card { step, path: outline.path(), top_left, bottom_right, loose_pieces })
+  }
+
+  cards
+}
+
+fn corners_of(outline: Outline) -> (Point, Point) {
+  var least = outline.loops[0][0], most = outline.loops[0][0]
+  for points in outline.loops {
+    for point in points {
+      least = Point { x: min(least.x, point.x), y: min(least.y, point.y) }
+      most = Point { x: max(most.x, point.x), y: max(most.y, point.y) }
+    }
+  }
+
+  (least, most)
+}
+
+// A piece is traced clockwise, which gives it a positive area, and a hole is traced the other way.
+fn is_loose_piece(points: [Point], grid: Grid) -> Bool {
+  var area = 0.0
+  for i, from in points {
+    if not (0.0 < from.x < F64(grid.columns) and 0.0 < from.y < F64(grid.rows)) { return false }
+    to = points[(i + 1) % points.size]
+    area += from.x * to.y - to.x * from.y
+  }
+
+  area > 0.0
+}
+
+// Its width and height once it's cut, in whole millimeters.
+pub fn Card.cut_size(self, enlarger: Enlarger) -> (Int, Int) {
+  width = (@bottom_right.x - @top_left.x) * enlarger.cell_on_card()
+  height = (@bottom_right.y - @top_left.y) * enlarger.cell_on_card()
+  (width.round().to_int_clamped(), height.round().to_int_clamped())
+}
+
+pub fn Card.describe(self, enlarger: Enlarger) -> Text {
+  (width, height) = @cut_size(enlarger)
+  size = "{width} × {height} mm"
+  if @loose_pieces == 0 { return size }
+  "{size}, {@loose_pieces.with_noun("piece on a wire", "pieces on wires")}"
+}

@@ -1,0 +1,43 @@
+import test_tabs { BrowserTab, css }
+import ../helpers { enter, gray_at, open_cleared, open_sample, paint }
+import ../rules/outline { encloses }
+
+with test_tabs
+
+fn paths(tab: BrowserTab) -> List<Text> {
+  List.filled_by(
+    tab.count(css(".rack li")),
+    i => tab.attribute(css(".rack li:nth-child({i + 1}) path"), "d") else "",
+  )
+}
+
+test "each card covers the areas that have had enough light, whatever the timer" {
+  tab = open_sample()
+  cards = paths(tab)
+  expect cards.map(path => encloses(path, 83.5, 50.5)) == [true, true, true, true]
+  expect cards.map(path => encloses(path, 20.5, 50.5)) == [false, true, true, true]
+  expect cards.map(path => encloses(path, 50.5, 50.5)) == [false, false, true, true]
+  expect cards.map(path => encloses(path, 60.5, 18.5)) == [false, false, false, true]
+  expect cards.map(path => encloses(path, 60.5, 4.5)) == [false, false, false, false]
+  enter(tab, "Base time in seconds", "2")
+  tab.type("Timer counts in", "1 s")
+  expect paths(tab) == cards
+}
+
+test "raising a card makes it smaller, and its edge softer" {
+  tab = open_cleared()
+  expect tab.has_text(css(".empty"), "nothing to cut")
+  beside = gray_at(tab, 27.0, 66.0)
+  enter(tab, "Long side of the print in mm", "240")
+  tab.type("Card height", "0")
+  paint(tab, "Dodge −2", [(20.0, 66.0)])
+  expect tab.texts(css(".rack li")) == ["Card A 24 × 24 mm, 1 piece on a wire"]
+  expect gray_at(tab, 27.0, 66.0) == beside
+
+  tab.type("Card height", "50")
+  tab.type("Lens", "105 mm")
+  tab.type("Aperture", "f/8")
+  expect tab.texts(css(".rack li")) == ["Card A 12 × 12 mm, 1 piece on a wire"]
+  expect tab.has_text(css(".card-height"), "cut at 50% size, and their edges soften over 13.1 mm.")
+  expect gray_at(tab, 27.0, 66.0) > beside + 10
+}

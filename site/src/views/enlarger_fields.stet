@@ -1,0 +1,57 @@
+// The settings that decide a card's size, and how soft its shadow is.
+import ../rules/enlarger { Aperture, Enlarger, Lens }
+import ../state/setup
+
+pub view CardHeight() {
+  now = setup.enlarger
+
+  <label class="card-height">
+    "Card height"
+    <input
+      type="range"
+      min="0"
+      max="70"
+      step="5"
+      aria-label="Card height"
+      value={now.card_height}
+      on.input={setup.set_enlarger(Enlarger { ..setup.enlarger, card_height: value })}
+    />
+    <small>{now.describe_height()}</small>
+  </label>
+}
+
+pub view EnlargerFields() {
+  now = setup.enlarger
+
+  <label>
+    "Long side of the print in mm"
+    <input
+      inputmode="numeric"
+      value={now.print_length}
+      on.change={setup.set_enlarger(Enlarger { ..setup.enlarger, print_length: value })}
+    />
+  </label>
+  <div class="pair">
+    <label>
+      "Lens"
+      <select
+        value={now.lens}
+        on.change={setup.set_enlarger(Enlarger { ..setup.enlarger, lens: value })}
+      >
+        for lens in Lens.all { <option value={lens.name}>"{lens.millimeters} mm"</option> }
+      </select>
+    </label>
+    <label>
+      "Aperture"
+      <select
+        value={now.aperture}
+        on.change={setup.set_enlarger(Enlarger { ..setup.enlarger, aperture: value })}
+      >
+        for aperture in Aperture.all { <option value={aperture.name}>{aperture.label}</option> }
+      </select>
+    </label>
+  </div>
+  <small class="muted">
+    "The lens only sets how soft the edges are. The base time comes from your own test strip."
+  </small>
+}
