@@ -13,9 +13,26 @@
 }
 
 .darkroom {
+  display: block;
+  border: 0;
+  border-radius: 0;
   min-height: 100dvh;
   padding: 0 max(1rem, 2vw, (100vw - 104rem) / 2) 3rem;
   background: radial-gradient(60rem 26rem at 6rem -8rem, #7a1d0e88, transparent) no-repeat, #120e0d;
+}
+
+.darkroom.dropping::after {
+  content: "Drop a picture to start painting on it";
+  position: fixed;
+  inset: 1rem;
+  z-index: 9;
+  display: grid;
+  place-items: center;
+  border: 2px dashed var(--burn);
+  border-radius: 1rem;
+  background: #120e0ddd;
+  font: 1.75rem var(--font-heading);
+  pointer-events: none;
 }
 
 .masthead { display: flex; flex-wrap: wrap; align-items: center; gap: .75rem; padding: .8rem 0; }

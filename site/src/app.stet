@@ -1,24 +1,21 @@
-import icons { Icon }
+import uploads
 import widgets/tabs
+import widgets/toasts
 import widgets/tooltips
+import ./state/opening
 import ./views/accuracy { Accuracy, AccuracyFields, Remedy }
 import ./views/card_rack { CardRack }
 import ./views/easel { Easel }
 import ./views/enlarger_fields { CardHeight, EnlargerFields }
+import ./views/masthead { Masthead }
 import ./views/meter { Meter }
 import ./views/test_strip { TestStrip }
 import ./views/toolbar { Toolbar }
 import ./views/timer_sheet { TimerFields, TimerSheet }
 
 view Page() {
-  <div class="darkroom dark">
-    <header class="masthead">
-      <Icon name={icons.aperture}/>
-      <hgroup>
-        <h1>"Darkroom Exposure Map"</h1>
-        <p>"Paint lighter and darker. Get the times to set and the cards to cut."</p>
-      </hgroup>
-    </header>
+  <uploads.DropZone class="darkroom dark" on.files={opening.open_files(value)}>
+    <Masthead/>
     <main class="bench">
       <section class="workspace" aria-label="The print">
         <Toolbar/>
@@ -49,5 +46,6 @@ view Page() {
       </aside>
     </main>
     <tooltips.Tooltips/>
-  </div>
+    <toasts.ToastList/>
+  </uploads.DropZone>
 }

@@ -42,3 +42,22 @@ pub fn paint(tab: BrowserTab, swatch: Str, path: [(F64, F64)]) {
 
   tab.pointer_up()
 }
+
+// Makes "upright.bmp", which is two pixels wide and three high, and a gray of 100 all over.
+pub fn add_upright_picture(tab: BrowserTab) {
+  var bytes: List<u8> = "BM".bytes
+  for field in [78, 0, 54, 40, 2, 3, 0x20_0001, 0, 24, 0, 0, 0, 0] { bytes.put_le32(u32(field)) }
+  for _ in 0..6 { bytes.extend([100, 100, 100, 255]) }
+  tab.add_file("upright.bmp", "image/bmp", bytes)
+}
+
+pub fn drop_upright_picture(tab: BrowserTab) {
+  add_upright_picture(tab)
+  tab.drop_files(css("#surface"), ["upright.bmp"])
+  wait_for_upright(tab)
+}
+
+pub fn wait_for_upright(tab: BrowserTab) {
+  expect becomes_true(10s, () => tab.attribute(css("#surface"), "viewBox") == "0 0 80 120")
+  wait_for_print(tab)
+}

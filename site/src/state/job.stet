@@ -7,28 +7,37 @@ import ../rules/misses { misses_of }
 import ../rules/painting { Painting }
 import ../rules/picture { Picture }
 import ../rules/plan { Plan }
-import ../rules/sample { sample_painting }
 import ../rules/stops { Level }
 import ../rules/tools { Gesture }
+import ../rules/work { Source, Work }
 import ./decoding
 import ./setup
 
 pub data Stroke { gesture: Gesture, level: Level }
 
-var finished = sample_painting()
-pub var history = History<Painting>.new(max_steps: 200)
-pub var picture: Picture? = none
+var work = Work.sample()
+pub var history = History<Work>.new(max_steps: 200)
+var decoded: (Source, Picture)? = none
+pub var is_unreadable = false
 
 // A stroke is kept apart until it ends, so one that's interrupted leaves nothing behind.
 pub var stroke: Stroke? = none
 
-pub live painting = if @stroke is some(stroke) and @picture is some(picture) {
-  @finished.painted(stroke.gesture.cells(picture), stroke.level)
-} else {
-  @finished
+pub live source = @work.source
+pub live grid = @work.painting.grid
+
+// This is none until the current source has been decoded.
+pub live picture: Picture? = match @decoded {
+  some((source, picture)) if source == @source and picture.grid == @grid => picture
+  else => none
 }
 
-pub live grid = @finished.grid
+pub live painting = if @stroke is some(stroke) and @picture is some(picture) {
+  @work.painting.painted(stroke.gesture.cells(picture), stroke.level)
+} else {
+  @work.painting
+}
+
 pub live level_uses = @painting.level_uses()
 pub live ladder = fit(@level_uses, setup.cards, setup.tolerance)
 pub live plan = Plan(@painting.levels, @ladder, setup.timer)
@@ -37,7 +46,18 @@ pub live misses = misses_of(@painting.levels, @plan, @verdicts)
 pub live card_margin = margin_for(setup.enlarger)
 pub live cards = cards_of(@plan, @grid, @card_margin)
 
-task load_picture { @picture = await decoding.load_sample(@grid) }
+task decode_picture {
+  restart on @source, @grid
+
+  @is_unreadable = false
+  wanted = copy @source
+  found = await decoding.picture_from(wanted, @grid) catch _ {
+    @is_unreadable = true
+    return
+  }
+
+  @decoded = (wanted, found)
+}
 
 pub fn begin_stroke(begun: Stroke) {
   if @picture is not none { @stroke = begun }
@@ -51,19 +71,21 @@ pub fn end_stroke() { repaint(@painting) }
 pub fn cancel_stroke() { @stroke = none }
 pub fn clear() { repaint(Painting.blank(@grid)) }
 
-fn repaint(take changed: Painting) {
+fn repaint(changed: Painting) { replace_work(Work { source: @source, painting: changed }) }
+
+pub fn replace_work(take changed: Work) {
   @stroke = none
-  if changed == @finished { return }
-  @history.record(@finished)
-  @finished = changed
+  if changed == @work { return }
+  @history.record(@work)
+  @work = changed
 }
 
 // In the middle of a stroke, this takes back just that stroke.
 pub fn undo() {
-  if @stroke.take() is none { @history.undo(edit @finished) }
+  if @stroke.take() is none { @history.undo(edit @work) }
 }
 
 pub fn redo() {
   @stroke = none
-  @history.redo(edit @finished)
+  @history.redo(edit @work)
 }

@@ -35,3 +35,4 @@ svg:focus:not(:focus-visible) { outline: none; }
 svg :global(*) { pointer-events: none; }
 
 .cursor { fill: none; stroke: #fff; stroke-width: .2; filter: drop-shadow(0 0 .25px #000); }
+.alert { position: absolute; inset: 1rem 1rem auto; }

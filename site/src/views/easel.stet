@@ -53,6 +53,11 @@ pub view Easel() {
         }
         <Cursor/>
       </svg>
+      if job.is_unreadable {
+        <p class="alert danger" role="alert">
+          "The picture couldn't be loaded. Open it again to go on painting."
+        </p>
+      }
     </div>
   </div>
 }

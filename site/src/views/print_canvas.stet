@@ -6,8 +6,9 @@ import ../state/job
 import ../state/showing
 
 fn draw() {
-  picture = job.picture else return
   pen = document.element("canvas#print").get_context("2d") else return
+  pen.clear_rect(0, 0, pen.canvas.width, pen.canvas.height)
+  picture = job.picture else return
   image = ImageData(picture.grid.columns * cell_pixels, picture.grid.rows * cell_pixels)
   rgba = develop(picture, showing.light)
   image.data.update((edit bytes) => bytes.copy_from(rgba))

@@ -1,0 +1,25 @@
+// The page's title, and the buttons that act on the whole job.
+import icons { Icon }
+import uploads
+import ../state/opening
+
+pub view Masthead() {
+  <header class="masthead">
+    <Icon name={icons.aperture}/>
+    <hgroup>
+      <h1>"Darkroom Exposure Map"</h1>
+      <p>"Paint lighter and darker. Get the times to set and the cards to cut."</p>
+    </hgroup>
+    <div class="row">
+      <button class="ghost" on.click={opening.open_sample()}>"Sample"</button>
+      <uploads.FileButton
+        accept="image/*"
+        multiple={false}
+        data-tip="Or drop one anywhere on the page"
+        on.files={opening.open_files(value)}
+      >
+        <Icon name={icons.image_plus}/>"Open a picture"
+      </uploads.FileButton>
+    </div>
+  </header>
+}

@@ -1,0 +1,36 @@
+import test_tabs { becomes_true, css }
+import ../helpers {
+  add_upright_picture, drop_upright_picture, gray_at, open_sample, paint, times, wait_for_print,
+  wait_for_upright,
+}
+
+with test_tabs
+
+test "a dropped picture starts unpainted, and Undo brings back the last one with its paint" {
+  tab = open_sample()
+  (sample_times, dress) = (times(tab), gray_at(tab, 72.0, 66.0))
+  drop_upright_picture(tab)
+  expect times(tab) == ["12.0 s"] and gray_at(tab, 72.0, 66.0) == 100
+  tab.click("Undo")
+  wait_for_print(tab)
+  expect times(tab) == sample_times and gray_at(tab, 72.0, 66.0) == dress
+}
+
+test "a chosen picture takes paint where the pointer is, and the sample can be had again" {
+  tab = open_sample()
+  add_upright_picture(tab)
+  tab.type(css("input[type=file]"), "upright.bmp")
+  wait_for_upright(tab)
+  paint(tab, "Burn +1", [(20.0, 100.0)])
+  expect gray_at(tab, 30.0, 150.0) == 46 and gray_at(tab, 90.0, 150.0) == 100
+  tab.click("Sample")
+  expect times(tab).size == 5
+}
+
+test "a file that isn't a picture is refused, and the painting stays" {
+  tab = open_sample()
+  tab.add_file("invoice.txt", "text/plain", "Two prints".bytes)
+  tab.drop_files(css("#surface"), ["invoice.txt"])
+  expect becomes_true(2s, () => tab.has_text(css(".toast"), "invoice.txt couldn't be read"))
+  expect times(tab).size == 5 and tab.is_disabled("Undo")
+}
