@@ -1,4 +1,6 @@
-// A picture and its painting. They're one value, so that neither is ever undone without the other.
+// A picture and its painting. They're one value, so that neither is saved or undone without the
+// other.
+import json { Json }
 import ./painting { Painting }
 import ./sample { sample_painting }
 
@@ -6,6 +8,9 @@ import ./sample { sample_painting }
 pub type Source = sample | file(name: Text, jpeg: Text)
 
 pub data Work { source: Source, painting: Painting }
+
+pub Source is Json
+pub Work is Json
 
 pub fn Work.sample() -> Work { Work { source: :sample, painting: sample_painting() } }
 

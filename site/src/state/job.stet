@@ -1,4 +1,5 @@
 // The print that's being worked on, and the plan that follows from it.
+import storage
 import extra/undo { History }
 import ../rules/cards { cards_of, margin_for }
 import ../rules/fitting { fit }
@@ -15,7 +16,6 @@ import ./setup
 
 pub data Stroke { gesture: Gesture, level: Level }
 
-var work = Work.sample()
 pub var history = History<Work>.new(max_steps: 200)
 var decoded: (Source, Picture)? = none
 pub var is_unreadable = false
@@ -23,6 +23,8 @@ pub var is_unreadable = false
 // A stroke is kept apart until it ends, so one that's interrupted leaves nothing behind.
 pub var stroke: Stroke? = none
 
+live saved = storage.slot("work", Work.sample(), on.outside_change: forget_history())
+live work = @saved.value
 pub live source = @work.source
 pub live grid = @work.painting.grid
 
@@ -77,15 +79,24 @@ pub fn replace_work(take changed: Work) {
   @stroke = none
   if changed == @work { return }
   @history.record(@work)
-  @work = changed
+  @saved.set(changed)
 }
 
 // In the middle of a stroke, this takes back just that stroke.
 pub fn undo() {
-  if @stroke.take() is none { @history.undo(edit @work) }
+  if @stroke.take() is not none { return }
+  var earlier = copy @work
+  if @history.undo(edit earlier) { @saved.set(earlier) }
 }
 
 pub fn redo() {
   @stroke = none
-  @history.redo(edit @work)
+  var later = copy @work
+  if @history.redo(edit later) { @saved.set(later) }
+}
+
+// Once another tab has changed the work, an Undo here would erase what it did.
+fn forget_history() {
+  @stroke = none
+  @history.clear()
 }

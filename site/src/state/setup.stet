@@ -1,18 +1,21 @@
-// The settings, each of which can be followed by itself.
+// The settings, which are kept in the browser. Each has a live value, so that changing one doesn't
+// redo the work that follows from another.
+import storage
 import ../rules/enlarger { Enlarger }
 import ../rules/fitting { CardCount }
 import ../rules/settings { Settings }
 import ../rules/stops { Tolerance }
 import ../rules/timer { Timer }
 
-pub var settings = Settings {}
+live saved = storage.slot("settings", Settings {})
 
+pub live settings = @saved.value
 pub live timer = @settings.timer
 pub live cards = @settings.cards
 pub live tolerance = @settings.tolerance
 pub live enlarger = @settings.enlarger
 
-pub fn set_timer(chosen: Timer) { @settings.timer = chosen }
-pub fn set_cards(chosen: CardCount) { @settings.cards = chosen }
-pub fn set_tolerance(chosen: Tolerance) { @settings.tolerance = chosen }
-pub fn set_enlarger(chosen: Enlarger) { @settings.enlarger = chosen }
+pub fn set_timer(chosen: Timer) { @saved.change(it => it.timer = chosen) }
+pub fn set_cards(chosen: CardCount) { @saved.change(it => it.cards = chosen) }
+pub fn set_tolerance(chosen: Tolerance) { @saved.change(it => it.tolerance = chosen) }
+pub fn set_enlarger(chosen: Enlarger) { @saved.change(it => it.enlarger = chosen) }

@@ -1,0 +1,55 @@
+import test_tabs { becomes_true, css, role }
+import ../helpers {
+  drop_upright_picture, enter, gray_at, open_cleared, open_sample, paint, times, wait_for_upright,
+}
+
+with test_tabs
+
+test "the picture, the painting and the settings outlast a reload" {
+  tab = open_sample()
+  drop_upright_picture(tab)
+  paint(tab, "Burn +2", [(20.0, 20.0)])
+  enter(tab, "Base time in seconds", "5")
+  tab.reload()
+  wait_for_upright(tab)
+  expect times(tab) == ["5.0 s", "15.0 s"] and gray_at(tab, 90.0, 150.0) == 100
+}
+
+test "two tabs paint on one print, and neither can undo the other's work" {
+  first = open_cleared()
+  second = open_sample()
+  first.press_in(css("#surface"), "space")
+  paint(second, "Dodge −1", [(20.0, 20.0)])
+  expect times(first) == ["6.0 s", "6.0 s"] and first.is_disabled("Undo")
+  paint(first, "Burn +1", [(90.0, 20.0)])
+  expect times(second) == ["6.0 s", "6.0 s", "12.0 s"] and second.is_disabled("Undo")
+}
+
+test "painting goes on when nothing can be saved" {
+  tab = open_cleared()
+  tab.set_storage_full(true)
+  paint(tab, "Burn +1", [(20.0, 20.0)])
+  enter(tab, "Base time in seconds", "5")
+  tab.type("Timer counts in", "1 s")
+  expect times(tab) == ["5 s", "5 s"]
+}
+
+test "a saved painting of the wrong size gives way to the sample" {
+  tab = open_cleared()
+  tab.store(
+    :local,
+    "work",
+    `{"source":"sample","painting":{"grid":{"columns":2,"rows":2},"levels":[0]}}`,
+  )
+  tab.reload()
+  expect times(tab).size == 5
+}
+
+test "a saved picture that's damaged is reported, and its times are still there" {
+  tab = open_sample()
+  cells = `{"grid":{"columns":2,"rows":1},"levels":[0,12]}`
+  file = `{"file":["old.jpg","AAAA"]}`
+  tab.store(:local, "work", "\{\"source\":{file},\"painting\":{cells}}")
+  expect becomes_true(2s, () => tab.has_text(role(:alert), "couldn't be loaded"))
+  expect times(tab) == ["12.0 s", "12.0 s"]
+}
