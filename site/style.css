@@ -66,3 +66,10 @@
 @media (max-width: 62rem) {
   .bench { grid-template-columns: minmax(0, 1fr); gap: 1.25rem; }
 }
+
+@page { size: portrait; margin: 12mm; }
+
+@media print {
+  :root, body { background: #fff; }
+  .darkroom { display: none; }
+}

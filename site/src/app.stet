@@ -9,11 +9,19 @@ import ./views/easel { Easel }
 import ./views/enlarger_fields { CardHeight, EnlargerFields }
 import ./views/masthead { Masthead }
 import ./views/meter { Meter }
+import ./views/printout { Printout }
 import ./views/test_strip { TestStrip }
 import ./views/toolbar { Toolbar }
 import ./views/timer_sheet { TimerFields, TimerSheet }
 
 view Page() {
+  <div>
+    <Darkroom/>
+    <Printout/>
+  </div>
+}
+
+view Darkroom() {
   <uploads.DropZone class="darkroom dark" on.files={opening.open_files(value)}>
     <Masthead/>
     <main class="bench">

@@ -1,6 +1,6 @@
 // The shapes to cut, one for each step after the base exposure.
 import ./enlarger { Enlarger }
-import ./grid { Grid, Point }
+import ./grid { Grid, Point, corners_of }
 import ./outline { Outline }
 import ./plan { Plan }
 
@@ -19,24 +19,12 @@ pub fn cards_of(plan: Plan, grid: Grid, margin: Int) -> List<Card> {
   var cards = List<Card>()
   for step in 1..plan.steps.size {
     outline = Outline(grid, plan.steps[step].uncovered.map(it => not it), margin)
-    (top_left, bottom_right) = corners_of(outline)
+    (top_left, bottom_right) = corners_of(outline.loops.flat_map(points => points))
     loose_pieces = outline.loops.count(points => is_loose_piece(points, grid))
     cards.push(Card { step, path: outline.path(), top_left, bottom_right, loose_pieces })
   }
 
   cards
-}
-
-fn corners_of(outline: Outline) -> (Point, Point) {
-  var least = outline.loops[0][0], most = outline.loops[0][0]
-  for points in outline.loops {
-    for point in points {
-      least = Point { x: min(least.x, point.x), y: min(least.y, point.y) }
-      most = Point { x: max(most.x, point.x), y: max(most.y, point.y) }
-    }
-  }
-
-  (least, most)
 }
 
 // A piece is traced clockwise, which gives it a positive area, and a hole is traced the other way.

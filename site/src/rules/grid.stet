@@ -22,7 +22,21 @@ pub fn Point.toward(self, other: Point, share: F64) -> Point {
   Point { x: @x + (other.x - @x) * share, y: @y + (other.y - @y) * share }
 }
 
+// The top left and bottom right of the smallest box that holds the points.
+pub fn corners_of(points: [Point]) -> (Point, Point) {
+  var least = points[0], most = points[0]
+  for point in points {
+    least = Point { x: min(least.x, point.x), y: min(least.y, point.y) }
+    most = Point { x: max(most.x, point.x), y: max(most.y, point.y) }
+  }
+
+  (least, most)
+}
+
 pub fn Grid.cell_count(self) -> Size { @columns * @rows }
+
+// Its width divided by its height.
+pub fn Grid.shape(self) -> F64 { F64(@columns) / F64(@rows) }
 
 // A place that's off the picture gets the nearest cell on its edge.
 pub fn Grid.nearest_cell(self, column: Int, row: Int) -> Size {

@@ -1,5 +1,5 @@
 // Traces smooth lines around a set of cells, for a knife to follow.
-import ./grid { Grid, Point }
+import ./grid { Grid, Point, corners_of }
 
 // A line starts half a cell from the nearest centers. It strays by less than that as it's smoothed,
 // so every center stays on its own side.
@@ -69,11 +69,17 @@ fn Shape.edge_after(self, edge: Edge) -> Edge {
   Edge { x: x + edge.out_x, y: y + edge.out_y, out_x: -along_x, out_y: -along_y }
 }
 
-// Averaging shrinks a curve, so what a second round would take off is added back.
+// Averaging shrinks a curve, so what a second round would take off is added back. That would bow a
+// straight edge near its corners, so the loop is held to the box that it began in.
 fn smoothed(anchors: [Point]) -> List<Point> {
   once = averaged(anchors)
   twice = averaged(once)
-  List.filled_by(anchors.size, i => kept_near(anchors[i], twice[i].toward(once[i], 2.0)))
+  (least, most) = corners_of(anchors)
+  List.filled_by(anchors.size, i => {
+    point = twice[i].toward(once[i], 2.0)
+    boxed = Point { x: point.x.clamp(least.x, most.x), y: point.y.clamp(least.y, most.y) }
+    kept_near(anchors[i], boxed)
+  })
 }
 
 fn averaged(points: [Point]) -> List<Point> {

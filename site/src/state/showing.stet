@@ -5,7 +5,7 @@ import ./setup
 
 pub table Look | label: Str {
   map          | "Map"
-  print        | "Print"
+  print        | "After"
   straight     | "Before"
 }
 

@@ -7,3 +7,9 @@ li p { margin: 0; font-size: .85rem; }
 .lit { fill: #ffd9a3; }
 .frame { fill: none; stroke: #ffd9a377; stroke-width: .5; stroke-dasharray: 2; }
 path { fill: #40352f; fill-rule: evenodd; stroke: #86736a; stroke-width: .5; }
+
+@media print {
+  .lit { fill: #fff; }
+  .frame { stroke: #000; }
+  path { fill: #bbb; stroke: #000; }
+}

@@ -31,8 +31,8 @@ fn steer(event: KeyEvent) {
 
 pub view Easel() {
   <div class="easel">
-    <div class="paper" style.--shape={F64(job.grid.columns) / F64(job.grid.rows)}>
-      <PrintCanvas/>
+    <div class="paper" style.--shape={job.grid.shape()}>
+      <PrintCanvas id="print" light={showing.light} aria-label="The predicted print"/>
       <svg
         id="surface"
         viewBox="0 0 {job.grid.columns} {job.grid.rows}"

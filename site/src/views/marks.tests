@@ -16,7 +16,7 @@ test "the map outlines and labels what was painted" {
 test "the print can be seen without its marks, or as it was before" {
   tab = open_sample()
   burned = gray_at(tab, 50.0, 2.0)
-  tab.click(test_tabs.role(:tab, "Print"))
+  tab.click("After")
   expect tab.count(css("#surface .level")) == 0 and gray_at(tab, 50.0, 2.0) == burned
   tab.click("Before")
   expect gray_at(tab, 50.0, 2.0) > burned + 50

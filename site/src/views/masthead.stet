@@ -20,6 +20,9 @@ pub view Masthead() {
       >
         <Icon name={icons.image_plus}/>"Open a picture"
       </uploads.FileButton>
+      <button class="primary" on.click={Window.print()}>
+        <Icon name={icons.printer}/>"Print sheet and cards"
+      </button>
     </div>
   </header>
 }

@@ -1,33 +1,35 @@
-// The predicted print.
+// The picture as it would print under some light.
 import browser
 import ../rules/picture { cell_pixels }
-import ../rules/preview { develop }
+import ../rules/preview { Light, develop }
 import ../state/job
-import ../state/showing
 
-fn draw() {
-  pen = document.element("canvas#print").get_context("2d") else return
-  pen.clear_rect(0, 0, pen.canvas.width, pen.canvas.height)
+fn draw(canvas: HTMLCanvasElement, light: Light) {
+  pen = canvas.get_context("2d") else return
+  pen.clear_rect(0, 0, canvas.width, canvas.height)
   picture = job.picture else return
-  image = ImageData(picture.grid.columns * cell_pixels, picture.grid.rows * cell_pixels)
-  rgba = develop(picture, showing.light)
+  rgba = develop(picture, light)
+  image = ImageData(canvas.width, canvas.height)
   image.data.update((edit bytes) => bytes.copy_from(rgba))
   pen.put_image_data(image, 0, 0)
 }
 
-pub view PrintCanvas() {
-  task redraw {
-    restart on job.picture, showing.light
+pub view PrintCanvas(light: Light, ...canvas) {
+  var mounted: HTMLCanvasElement? = none
 
+  task redraw {
+    restart on @mounted, job.picture, light
+
+    // A new size wipes a canvas, so that has to come first.
     await next_draw()
-    draw()
+    draw(@mounted else return, light)
   }
 
   <canvas
-    id="print"
     width={job.grid.columns * cell_pixels}
     height={job.grid.rows * cell_pixels}
     role="img"
-    aria-label="The predicted print"
+    on.mount={@mounted = element}
+    ...
   ></canvas>
 }

@@ -1,0 +1,51 @@
+// A card's outline at its true size, on as many sheets as it takes.
+import ../rules/cards { Card }
+import ../rules/sheet { step_title }
+import ../rules/tiles { Tile, bleed, tile_height, tile_width, tiles_for }
+import ../state/job
+import ../state/setup
+import ./card_rack { CardPicture }
+
+const width = tile_width + 2 * bleed
+const height = tile_height + 2 * bleed
+
+pub view CuttingSheets(card: Card) {
+  live tiles = tiles_for(card, setup.enlarger)
+
+  for i, tile in @tiles key i {
+    <section class="cutting-sheet">
+      <header>
+        <CardPicture step={card.step}/>
+        <div>
+          <h3>{step_title(card.step)} " " <small>{card.describe(setup.enlarger)}</small></h3>
+          <p>"Keep the gray, and hold it face up. Dashes mark the picture's edge."</p>
+          if @tiles.size > 1 {
+            <p class="tile">
+              "Sheet {i + 1} of {@tiles.size}: row {tile.row + 1}, column {tile.column + 1}. Join them at the crosses."
+            </p>
+          }
+        </div>
+        <p class="ruler">"This must measure 30 mm"</p>
+      </header>
+      <Template card={card} tile={tile}/>
+    </section>
+  }
+}
+
+view Template(card: Card, tile: Tile) {
+  <svg
+    class="template"
+    style.width="{width}mm"
+    style.height="{height}mm"
+    viewBox="{-bleed} {-bleed} {width} {height}"
+    aria-hidden="true"
+  >
+    <g transform="translate({-tile.left} {-tile.top}) scale({setup.enlarger.cell_on_card()})">
+      <path class="cut" d={card.path}/>
+      <rect width={job.grid.columns} height={job.grid.rows}/>
+    </g>
+    for x in [0, tile_width] {
+      for y in [0, tile_height] { <path d="M{x - 3} {y}h6M{x} {y - 3}v6"/> }
+    }
+  </svg>
+}
