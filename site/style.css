@@ -60,7 +60,8 @@
 
 .timer-sheet :is(td, th) { padding: .3rem .4rem; }
 
-.card-height { grid-template-columns: auto 1fr; align-items: center; column-gap: .75rem; }
+.card-height { display: grid; grid-template-columns: auto 1fr; align-items: center; column-gap: .75rem; }
+.card-height input { grid-area: 1 / 2; }
 .card-height small { grid-column: 1 / -1; }
 
 @media (max-width: 62rem) {

@@ -1,9 +1,9 @@
 // Traces smooth lines around a set of cells, for a knife to follow.
 import ./grid { Grid, Point, corners_of }
 
-// A line starts half a cell from the nearest centers. It strays by less than that as it's smoothed,
-// so every center stays on its own side.
-const most_stray = 0.44
+// Each point of a line lies between the center of a cell that's inside and one that's outside.
+// Smoothing slides it less than half a cell toward either, so every center stays on its own side.
+const most_slide = 0.45
 
 // How many points on each side of a point are averaged with it.
 const smoothing_reach = 7
@@ -22,8 +22,19 @@ fn Shape.has(self, x: Int, y: Int) -> Bool {
 // One side of a cell that's in the shape. The step (out_x, out_y) crosses it and leaves the shape.
 data Edge { x: Int, y: Int, out_x: Int, out_y: Int }
 
-fn Edge.middle(self) -> Point {
-  Point { x: F64(2 * @x + 1 + @out_x) / 2.0, y: F64(2 * @y + 1 + @out_y) / 2.0 }
+// The edge's middle, moved outward by `slide`.
+fn Edge.crossing(self, slide: F64) -> Point {
+  out = 0.5 + slide.clamp(-most_slide, most_slide)
+  Point { x: F64(@x) + 0.5 + F64(@out_x) * out, y: F64(@y) + 0.5 + F64(@out_y) * out }
+}
+
+// The crossing that's nearest to the tangent of a curve through three points.
+fn Edge.meet(self, before: Point, at: Point, after: Point) -> Point {
+  middle = @crossing(0.0)
+  (normal_x, normal_y) = (after.y - before.y, before.x - after.x)
+  facing = F64(@out_x) * normal_x + F64(@out_y) * normal_y
+  if facing <= 0.0 { return middle }
+  @crossing(((at.x - middle.x) * normal_x + (at.y - middle.y) * normal_y) / facing)
 }
 
 pub fn Outline.new(grid: Grid, cells: [Bool], margin: Int) -> Outline {
@@ -42,7 +53,7 @@ pub fn Outline.new(grid: Grid, cells: [Bool], margin: Int) -> Outline {
         if edge.out_y == -1 { traced_tops.add((edge.x, edge.y)) }
       }
 
-      loops.push(smoothed(edges.map(edge => edge.middle())))
+      loops.push(smoothed(edges))
     }
   }
 
@@ -71,14 +82,16 @@ fn Shape.edge_after(self, edge: Edge) -> Edge {
 
 // Averaging shrinks a curve, so what a second round would take off is added back. That would bow a
 // straight edge near its corners, so the loop is held to the box that it began in.
-fn smoothed(anchors: [Point]) -> List<Point> {
-  once = averaged(anchors)
+fn smoothed(edges: [Edge]) -> List<Point> {
+  count = edges.size
+  middles = edges.map(edge => edge.crossing(0.0))
+  (least, most) = corners_of(middles)
+  once = averaged(middles)
   twice = averaged(once)
-  (least, most) = corners_of(anchors)
-  List.filled_by(anchors.size, i => {
-    point = twice[i].toward(once[i], 2.0)
-    boxed = Point { x: point.x.clamp(least.x, most.x), y: point.y.clamp(least.y, most.y) }
-    kept_near(anchors[i], boxed)
+  curve = List.filled_by(count, i => twice[i].toward(once[i], 2.0))
+  List.filled_by(count, i => {
+    point = edges[i].meet(curve[(i + count - 1) % count], curve[i], curve[(i + 1) % count])
+    Point { x: point.x.clamp(least.x, most.x), y: point.y.clamp(least.y, most.y) }
   })
 }
 
@@ -95,11 +108,6 @@ fn averaged(points: [Point]) -> List<Point> {
 
     Point { x, y }
   })
-}
-
-fn kept_near(anchor: Point, point: Point) -> Point {
-  stray = (point.x - anchor.x).abs() + (point.y - anchor.y).abs()
-  if stray <= most_stray { point } else { anchor.toward(point, most_stray / stray) }
 }
 
 // The `d` of an SVG path.

@@ -1,4 +1,4 @@
-.printout { width: 180mm; margin: auto; color: #000; font-size: 10pt; }
+.printout { width: 180mm; margin: auto; background: none; color: #000; font-size: 10pt; }
 
 @media screen {
   .printout { display: none; }
