@@ -3,6 +3,7 @@ import widgets/tabs
 import widgets/toasts
 import widgets/tooltips
 import ./state/opening
+import ./state/showing
 import ./views/accuracy { Accuracy, AccuracyFields, Remedy }
 import ./views/card_rack { CardRack }
 import ./views/easel { Easel }
@@ -12,6 +13,7 @@ import ./views/meter { Meter }
 import ./views/printout { Printout }
 import ./views/test_strip { TestStrip }
 import ./views/toolbar { Toolbar }
+import ./views/transport { Transport }
 import ./views/timer_sheet { TimerFields, TimerSheet }
 
 view Page() {
@@ -28,8 +30,12 @@ view Darkroom() {
       <section class="workspace" aria-label="The print">
         <Toolbar/>
         <tabs.Panel id="looks"><Easel/></tabs.Panel>
-        <TestStrip/>
-        <Meter/>
+        if showing.look is :rehearsal {
+          <Transport/>
+        } else {
+          <TestStrip/>
+          <Meter/>
+        }
       </section>
       <aside class="panel" aria-label="The plan">
         <h2>"Timer sheet"</h2>

@@ -28,7 +28,7 @@ pub fn step_title(position: Int) -> Text {
   if position == 0 { "Base exposure" } else { "Card {short_title(position)}" }
 }
 
-fn short_title(position: Int) -> Text {
+pub fn short_title(position: Int) -> Text {
   if position == 0 { "Base" } else { "{Char('A' + u8(position - 1))}" }
 }
 

@@ -6,6 +6,7 @@ import ../state/job
 import ../state/showing
 import ./marks { Hatching, Marks }
 import ./print_canvas { PrintCanvas }
+import ./transport { CardShadow }
 
 fn point_of(event: PointerEvent) -> Point {
   Point {
@@ -51,6 +52,7 @@ pub view Easel() {
           <Hatching id="hatching"/>
           <Marks/>
         }
+        if showing.look is :rehearsal { <CardShadow/> }
         <Cursor/>
       </svg>
       if job.is_unreadable {

@@ -1,0 +1,41 @@
+import test_tabs { css, role, wait }
+import ../helpers { gray_at, open_sample }
+
+with test_tabs
+
+test "a rehearsal counts down in real time, and the print builds up under each card" {
+  tab = open_sample()
+  (sky, meadow) = (gray_at(tab, 50.0, 2.0), gray_at(tab, 45.0, 62.0))
+  tab.click("Rehearse")
+  expect gray_at(tab, 50.0, 2.0) == 255
+  wait(1s)
+  tab.click("Pause")
+  wait(5s)
+  expect tab.texts(role(:timer)) == ["Base exposure 6.6 s"] and tab.count(css(".shadow")) == 0
+
+  tab.type("Time so far", "130")
+  expect tab.texts(role(:timer)) == ["Card C 6.0 s"]
+  expect tab.attribute(css(".shadow"), "d") == tab.attribute(css(".rack li:nth-child(3) path"), "d")
+  expect gray_at(tab, 45.0, 62.0) == meadow and gray_at(tab, 50.0, 2.0) > sky + 40
+}
+
+test "a rehearsal stops at the end, and can be played again" {
+  tab = open_sample()
+  tab.click("Rehearse")
+  tab.type("Time so far", "335")
+  tab.click("Play")
+  wait(2s)
+  expect tab.texts(role(:timer)) == ["Finished in 33.9 s"]
+  tab.click("Play")
+  expect tab.texts(role(:timer)) == ["Base exposure 7.6 s"]
+}
+
+test "a plan that shrinks during a rehearsal ends it" {
+  tab = open_sample()
+  tab.click("Rehearse")
+  tab.type("Time so far", "300")
+  tab.click("Play")
+  tab.click("Clear the painting")
+  wait(1s)
+  expect tab.texts(role(:timer)) == ["Finished in 12.0 s"] and tab.is_visible("Play")
+}
