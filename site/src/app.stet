@@ -2,12 +2,14 @@ import uploads
 import widgets/tabs
 import widgets/toasts
 import widgets/tooltips
+import ./state/commands
 import ./state/opening
 import ./state/showing
 import ./views/accuracy { Accuracy, AccuracyFields, Remedy }
 import ./views/card_rack { CardRack }
 import ./views/easel { Easel }
 import ./views/enlarger_fields { CardHeight, EnlargerFields }
+import ./views/help { Help }
 import ./views/masthead { Masthead }
 import ./views/meter { Meter }
 import ./views/printout { Printout }
@@ -17,14 +19,14 @@ import ./views/transport { Transport }
 import ./views/timer_sheet { TimerFields, TimerSheet }
 
 view Page() {
-  <div>
+  <div class="dark" on.keydown={commands.hear(event)}>
     <Darkroom/>
     <Printout/>
   </div>
 }
 
 view Darkroom() {
-  <uploads.DropZone class="darkroom dark" on.files={opening.open_files(value)}>
+  <uploads.DropZone class="darkroom" on.files={opening.open_files(value)}>
     <Masthead/>
     <main class="bench">
       <section class="workspace" aria-label="The print">
@@ -59,6 +61,7 @@ view Darkroom() {
         <EnlargerFields/>
       </aside>
     </main>
+    if commands.shows_help { <Help/> }
     <tooltips.Tooltips/>
     <toasts.ToastList/>
   </uploads.DropZone>

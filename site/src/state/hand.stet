@@ -27,6 +27,11 @@ pub fn choose_tool(chosen: Tool) { @tool = chosen }
 pub fn choose_level(chosen: Level) { @level = chosen }
 pub fn resize(chosen: Int) { @width = chosen.clamp(thinnest, widest) }
 
+pub fn shift_level(places: Int) {
+  position = palette.find(@level) else panic("levels are chosen from the palette")
+  @level = palette[(position + places).clamp(0, palette.size - 1)]
+}
+
 pub fn press(device: Device, point: Point) {
   if job.stroke is not none { return }
   showing.reveal_paint()

@@ -1,6 +1,7 @@
 // The page's title, and the buttons that act on the whole job.
 import icons { Icon }
 import uploads
+import ../state/commands
 import ../state/opening
 
 pub view Masthead() {
@@ -11,6 +12,7 @@ pub view Masthead() {
       <p>"Paint lighter and darker. Get the times to set and the cards to cut."</p>
     </hgroup>
     <div class="row">
+      <button class="ghost" on.click={commands.run(:help)}>"Help"</button>
       <button class="ghost" on.click={opening.open_sample()}>"Sample"</button>
       <uploads.FileButton
         accept="image/*"

@@ -1,0 +1,39 @@
+import test_tabs { css, role }
+import ../helpers { open_cleared, point, times }
+
+with test_tabs
+
+test "keys choose the paint, the brush's size and the view, and undo and redo" {
+  tab = open_cleared()
+  for key in ["l", "b", ".", ".", ".", ",", "]", "3"] { tab.press(key) }
+  point(tab, 60.0, 40.0)
+  tab.pointer_down()
+  tab.pointer_up()
+  expect times(tab) == ["12.0 s", "36.0 s"] and tab.value("Brush size") == "14"
+  expect tab.texts(css("[aria-selected=true]")) == ["After"]
+  tab.press("ctrl+z")
+  expect times(tab) == ["12.0 s"]
+  tab.press("ctrl+shift+z")
+  expect times(tab) == ["12.0 s", "36.0 s"]
+}
+
+test "Escape or Undo in the middle of a stroke drops only that stroke" {
+  tab = open_cleared()
+  for key in ["escape", "ctrl+z"] {
+    point(tab, 60.0, 40.0)
+    tab.pointer_down()
+    expect times(tab) == ["12.0 s", "12.0 s"]
+    tab.press(key)
+    point(tab, 80.0, 40.0)
+    tab.pointer_up()
+    expect times(tab) == ["12.0 s"]
+  }
+}
+
+test "the help opens and closes" {
+  tab = open_cleared()
+  tab.click("Help")
+  expect tab.is_visible(role(:dialog))
+  tab.click("Close")
+  expect not tab.is_visible(role(:dialog))
+}
