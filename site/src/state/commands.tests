@@ -22,7 +22,7 @@ test "Escape or Undo in the middle of a stroke drops only that stroke" {
   for key in ["escape", "ctrl+z"] {
     point(tab, 60.0, 40.0)
     tab.pointer_down()
-    expect times(tab) == ["12.0 s", "12.0 s"]
+    expect tab.count(css(".wet")) == 1
     tab.press(key)
     point(tab, 80.0, 40.0)
     tab.pointer_up()

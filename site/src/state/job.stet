@@ -20,13 +20,15 @@ pub var history = History<Work>.new(max_steps: 200)
 var decoded: (Source, Picture)? = none
 pub var is_unreadable = false
 
-// A stroke is kept apart until it ends, so one that's interrupted leaves nothing behind.
+// A stroke is kept apart until it ends, so one that's interrupted leaves nothing behind, and the
+// plan isn't worked out again at every move.
 pub var stroke: Stroke? = none
 
 live saved = storage.slot("work", Work.sample(), on.outside_change: forget_history())
 live work = @saved.value
 pub live source = @work.source
-pub live grid = @work.painting.grid
+pub live painting = @work.painting
+pub live grid = @painting.grid
 
 // This is none until the current source has been decoded.
 pub live picture: Picture? = match @decoded {
@@ -34,10 +36,10 @@ pub live picture: Picture? = match @decoded {
   else => none
 }
 
-pub live painting = if @stroke is some(stroke) and @picture is some(picture) {
-  @work.painting.painted(stroke.gesture.cells(picture), stroke.level)
+pub live wet_cells: List<Bool>? = if @stroke is some(stroke) and @picture is some(picture) {
+  stroke.gesture.cells(picture)
 } else {
-  @work.painting
+  none
 }
 
 pub live level_uses = @painting.level_uses()
@@ -69,7 +71,11 @@ pub fn extend_stroke(point: Point) {
   if edit @stroke is some(stroke) { stroke.gesture.path.push(point) }
 }
 
-pub fn end_stroke() { repaint(@painting) }
+pub fn end_stroke() {
+  level = @stroke?.level else return
+  repaint(@painting.painted(@wet_cells else return, level))
+}
+
 pub fn cancel_stroke() { @stroke = none }
 pub fn clear() { repaint(Painting.blank(@grid)) }
 

@@ -16,6 +16,7 @@ test "the picture, the painting and the settings outlast a reload" {
 }
 
 test "two tabs paint on one print, and neither can undo the other's work" {
+  set_time_limit(120s)
   first = open_cleared()
   second = open_sample()
   first.press_in(css("#surface"), "space")

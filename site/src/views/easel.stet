@@ -4,7 +4,7 @@ import ../rules/outline { Outline }
 import ../state/hand
 import ../state/job
 import ../state/showing
-import ./marks { Hatching, Marks }
+import ./marks { Hatching, Marks, WetPaint }
 import ./print_canvas { PrintCanvas }
 import ./transport { CardShadow }
 
@@ -53,6 +53,7 @@ pub view Easel() {
           <Marks/>
         }
         if showing.look is :rehearsal { <CardShadow/> }
+        <WetPaint/>
         <Cursor/>
       </svg>
       if job.is_unreadable {

@@ -1,5 +1,6 @@
 import test_tabs { css }
 import ../helpers { gray_at, open_cleared, paint, point, sheet, times }
+import ../rules/outline { encloses }
 
 with test_tabs
 
@@ -60,9 +61,11 @@ test "a second finger is ignored, and an interrupted touch leaves no paint" {
   tab.finger_down(css("#surface"), 10.0, 66.0, finger: 2)
   tab.finger_move(css("#surface"), 30.0, 66.0, finger: 2)
   tab.finger_up(finger: 2)
-  expect times(tab) == ["12.0 s", "12.0 s"] and gray_at(tab, 20.0, 66.0) == before
+  wet = tab.attribute(css(".wet"), "d") else ""
+  expect encloses(wet, 100.5, 10.5) and not encloses(wet, 20.5, 66.5)
   tab.cancel_touch()
-  expect times(tab) == ["12.0 s"]
+  expect times(tab) == ["12.0 s"] and gray_at(tab, 20.0, 66.0) == before
+  expect tab.count(css(".wet")) == 0
 }
 
 test "the keys can paint, and tabbing away drops an unfinished stroke" {

@@ -47,3 +47,16 @@ pub view Hatching(id: Literal) {
   </pattern>
   <path class="missed" fill="url(#{id})" d={@missed_path}/>
 }
+
+// The cells that the stroke in hand has covered so far.
+pub view WetPaint() {
+  cells = job.wet_cells else return
+  level = job.stroke?.level else return
+
+  <path
+    class="wet"
+    class.dodge={level < 0}
+    class.erase={level == 0}
+    d={Outline(job.grid, cells, overrun).path()}
+  />
+}
