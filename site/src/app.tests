@@ -1,4 +1,4 @@
-import test_tabs
+import test_tabs { css }
 import ./helpers { enter, gray_at, open_sample, sheet, times }
 
 with test_tabs
@@ -34,4 +34,17 @@ test "a base time that can't be used changes nothing" {
     enter(tab, "Base time in seconds", mistake)
     expect times(tab) == before
   }
+}
+
+test "the page fits a phone" {
+  tab = open_sample()
+  tab.resize(360, 740)
+  expect not tab.overflows_horizontally(css("html"))
+  tab.click("Rehearse")
+  expect not tab.overflows_horizontally(css("html"))
+}
+
+test "nothing panics under random use" {
+  set_time_limit(120s)
+  open_sample().run_random_steps(40)
 }

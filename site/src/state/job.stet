@@ -25,7 +25,7 @@ pub var is_unreadable = false
 pub var stroke: Stroke? = none
 
 live saved = storage.slot("work", Work.sample(), on.outside_change: forget_history())
-live work = @saved.value
+pub live work = @saved.value
 pub live source = @work.source
 pub live painting = @work.painting
 pub live grid = @painting.grid

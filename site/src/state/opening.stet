@@ -27,7 +27,8 @@ pub fn open_sample() {
 }
 
 fn start_on(work: Work) {
-  job.replace_work(work)
   showing.show(:map)
+  if work == job.work { return }
+  job.replace_work(work)
   toasts.show("Opened “{work.source.title()}”. Undo brings back what you had.")
 }

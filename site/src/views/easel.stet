@@ -58,7 +58,7 @@ pub view Easel() {
       </svg>
       if job.is_unreadable {
         <p class="alert danger" role="alert">
-          "The picture couldn't be loaded. Open it again to go on painting."
+          "The picture couldn't be loaded. Reload the page, or open another."
         </p>
       }
     </div>

@@ -7,3 +7,7 @@
 .level { fill: var(--pencil); font: 600 2.6px var(--font-sans); text-anchor: middle; dominant-baseline: central; }
 .stripe { fill: var(--miss); }
 .missed { fill-rule: evenodd; stroke: var(--miss); stroke-width: .3; }
+
+@media print, (max-width: 40rem) {
+  .tag { transform: scale(1.6); transform-box: fill-box; transform-origin: center; }
+}

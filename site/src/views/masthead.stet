@@ -20,10 +20,12 @@ pub view Masthead() {
         data-tip="Or drop one anywhere on the page"
         on.files={opening.open_files(value)}
       >
-        <Icon name={icons.image_plus}/>"Open a picture"
+        <Icon name={icons.image_plus}/>
+        <span>"Open" <span class="wide-only">" a picture"</span></span>
       </uploads.FileButton>
       <button class="primary" on.click={Window.print()}>
-        <Icon name={icons.printer}/>"Print sheet and cards"
+        <Icon name={icons.printer}/>
+        <span>"Print" <span class="wide-only">" sheet and cards"</span></span>
       </button>
     </div>
   </header>
