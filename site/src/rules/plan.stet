@@ -41,6 +41,7 @@ pub fn Plan.new(painted: [Level], ladder: Ladder, timer: Timer) -> Plan {
   var exposures: List<Size> = List.filled(painted.size, 0)
   var elapsed = 0
   for rung, level in ladder.levels {
+    // A covered cell has stopped at its own total, and the rest have had all the light so far.
     invariant elapsed == if rung == 0 { 0 } else { totals[rung - 1] }
     invariant every cell, last in rungs {
       exposures[cell] == if last < rung { totals[last] } else { elapsed }
