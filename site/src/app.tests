@@ -1,5 +1,5 @@
-import test_tabs { css }
-import ./helpers { enter, gray_at, open_sample, sheet, times }
+import test_tabs { BrowserTab, css }
+import ./helpers { enter, gray_at, open_cleared, open_sample, point, sheet, times }
 
 with test_tabs
 
@@ -27,13 +27,58 @@ test "a new base time or timer gives new times in the same ratios" {
   expect times(tab) == ["12.5 s", "3.5 s", "4.0 s", "11.5 s", "25.0 s"]
 }
 
-test "a base time that can't be used changes nothing" {
+fn complaints(tab: BrowserTab) -> List<Text> { tab.texts(css(".field-error")) }
+
+test "a base time that can't be used changes nothing, and says what would do" {
   tab = open_sample()
   before = times(tab)
-  for mistake in ["", "0", "-4", "600.1", "ten", "8.25"] {
+  range = "Enter a time from 1 to 600 seconds."
+  spelling = "Enter a plain number such as 1.5, with at most 1 decimal place."
+  for (mistake, complaint) in [
+    ("", "This is required."), ("0", range), ("-4", range), ("0.9", range), ("600.1", range),
+    ("700", range), ("ten", spelling), ("8.25", spelling),
+  ] {
     enter(tab, "Base time in seconds", mistake)
-    expect times(tab) == before
+    expect times(tab) == before and complaints(tab) == [complaint]
   }
+
+  for (limit, first_step) in [("1", "0.6 s"), ("600", "378.0 s")] {
+    enter(tab, "Base time in seconds", limit)
+    expect times(tab)[0] == first_step and complaints(tab) == []
+  }
+}
+
+test "a print length that can't be used changes nothing, and says what would do" {
+  tab = open_sample()
+  tab.type("Card height", "0")
+  before = tab.texts(css(".rack li"))
+  for mistake in ["50", "99", "601"] {
+    enter(tab, "Long side of the print in mm", mistake)
+    expect tab.texts(css(".rack li")) == before
+    expect complaints(tab) == ["Enter a length from 100 to 600 mm."]
+  }
+
+  // Card C spans the picture's 120 cells, and a margin of 6 on each side.
+  for (limit, width) in [("100", 110), ("600", 660)] {
+    enter(tab, "Long side of the print in mm", limit)
+    expect tab.texts(css(".rack li"))[2].starts_with("Card C {width} × ") and complaints(tab) == []
+  }
+}
+
+test "a base time is taken without Enter, keeps the tick, and follows another tab's" {
+  set_time_limit(120s)
+  tab = open_cleared()
+  tab.type("Timer counts in", "1 s")
+  tab.type("Base time in seconds", "20")
+  tab.press("tab")
+  expect times(tab) == ["20 s"] and tab.value("Base time in seconds") == "20.0"
+  tab.type("Base time in seconds", "7")
+  point(tab, 60.0, 40.0)
+  tab.pointer_down()
+  tab.pointer_up()
+  expect times(tab) == ["7 s", "7 s"]
+  enter(open_sample(), "Base time in seconds", "9")
+  expect times(tab) == ["9 s", "9 s"] and tab.value("Base time in seconds") == "9.0"
 }
 
 test "the page fits a phone" {

@@ -1,5 +1,5 @@
 // The settings that decide a card's size, and how soft its shadow is.
-import ../rules/enlarger { Aperture, Enlarger, Lens }
+import ../rules/enlarger { Aperture, Enlarger, Lens, PrintLength }
 import ../state/setup
 
 pub view CardHeight() {
@@ -20,17 +20,27 @@ pub view CardHeight() {
   </label>
 }
 
+fn set_length(print_length: PrintLength) {
+  setup.set_enlarger(Enlarger { ..setup.enlarger, print_length })
+}
+
 pub view EnlargerFields() {
   now = setup.enlarger
 
-  <label>
-    "Long side of the print in mm"
-    <input
-      inputmode="numeric"
-      value={now.print_length}
-      on.change={setup.set_enlarger(Enlarger { ..setup.enlarger, print_length: value })}
-    />
-  </label>
+  // A field only shows the sentence on its type if it's read through a form.
+  // allow(form-timing): the form has just one field.
+  <form
+    on.change={form.submit()}
+    on.submit={
+      set_length(form)
+      form.reset()
+    }
+  >
+    <label>
+      "Long side of the print in mm"
+      <input name="print_length" inputmode="numeric" value={now.print_length}/>
+    </label>
+  </form>
   <div class="pair">
     <label>
       "Lens"

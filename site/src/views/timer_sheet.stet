@@ -8,18 +8,23 @@ import ./card_rack { CardPicture }
 
 type Seconds = Decimal(1) where 1.0 <= it <= 600.0, "Enter a time from 1 to 600 seconds."
 
+fn set_base(base: Seconds) { setup.set_timer(Timer { ..setup.timer, base: base.units }) }
+
 pub view TimerFields() {
   base: Seconds = Seconds.units(setup.timer.base)
 
   <div class="pair">
-    <label>
-      "Base time in seconds"
-      <input
-        inputmode="decimal"
-        value={base}
-        on.change={setup.set_timer(Timer { ..setup.timer, base: value.units })}
-      />
-    </label>
+    // A field only shows the sentence on its type if it's read through a form.
+    // allow(form-timing): the form has just one field.
+    <form
+      on.change={form.submit()}
+      on.submit={
+        set_base(form)
+        form.reset()
+      }
+    >
+      <label>"Base time in seconds" <input name="base" inputmode="decimal" value={base}/></label>
+    </form>
     <label>
       "Timer counts in"
       <select
