@@ -9,6 +9,9 @@ pub data Ladder { levels: List<Level> }
 pub fn Ladder.rung_for(self, painted: Level) -> Size {
   claim result < @levels.size
   claim every level in @levels { (@levels[result] - painted).abs() <= (level - painted).abs() }
+  claim every level in @levels {
+    if level < @levels[result] { (@levels[result] - painted).abs() < (level - painted).abs() }
+  }
 
   var best = 0
   for rung, level in @levels {

@@ -11,6 +11,8 @@ pub spec fn light_on(cell: Int, steps: [Step]) -> Int {
   steps.sum(step => if step.uncovered.get(cell) == some(true) { step.ticks } else { 0 })
 }
 
+pub spec fn ticks_in(steps: [Step]) -> Int { steps.sum(step => Int(step.ticks)) }
+
 pub type Plan {
   pub readonly timer: Timer,
   pub readonly steps: List<Step>,
@@ -19,10 +21,23 @@ pub type Plan {
   // Each cell's exposure is the exact sum of the steps that leave it uncovered.
   claim every cell in 0..@exposures.size { @exposures[cell] == light_on(cell, @steps) }
   claim every step in @steps { step.uncovered.size == @exposures.size }
+  // The first step has no card, and each card covers all that the one before it did.
+  claim not @steps.is_empty() and every is_lit in @steps[0].uncovered { is_lit }
+  claim every later in 1..@steps.size {
+    every cell, is_lit in @steps[later].uncovered {
+      if is_lit { @steps[later - 1].uncovered[cell] }
+    }
+  }
 
 pub fn Plan.new(painted: [Level], ladder: Ladder, timer: Timer) -> Plan {
   claim result.timer == timer
   claim result.steps.size == ladder.levels.size and result.exposures.size == painted.size
+
+  // Each step brings the running total to its rung's time.
+  claim every rung, step in result.steps { step.level == ladder.levels[rung] }
+  claim every rung, step in result.steps {
+    ticks_in(result.steps[..rung + 1]) == timer.ticks_for(step.level)
+  }
 
   // The timer has no part in the masks, so a new base time never means cutting new cards.
   claim every rung, step in result.steps {
