@@ -1,6 +1,6 @@
 // Chooses which levels to print when a painting has more of them than there are cards.
 import ./ladder { Ladder }
-import ./painting { LevelUse }
+import ./painting { LevelUse, LevelUses, is_used }
 import ./stops { Level, Tolerance, darkest, lightest }
 
 pub const most_cards = 8
@@ -16,17 +16,26 @@ fn Draft.top(self) -> Level { @levels[@levels.size - 1] }
 
 data Search { wanted: [LevelUse], tolerance: Tolerance }
 
-// Returns the ladder that leaves the fewest cells off target, then has the least squared error, and
-// then takes the fewest cards. Unpainted cells always get a rung, since the test strip was for
+// The base exposure takes no card. Unpainted cells always get a rung, since the test strip was for
 // them.
-pub fn fit(wanted: [LevelUse], cards: CardCount, tolerance: Tolerance) -> Ladder {
-  require not wanted.is_empty()
+pub spec fn is_allowed(rungs: [Level], wanted: [LevelUse], cards: Int) -> Bool {
+  rungs.size <= cards + 1 and (if is_used(0, wanted) { rungs.has(0) })
+}
+
+// Returns the ladder that leaves the fewest cells off target, then has the least squared error, and
+// then takes the fewest cards.
+pub fn fit(wanted: LevelUses, cards: CardCount, tolerance: Tolerance) -> Ladder {
+  claim is_allowed(result.levels, wanted, cards)
+  claim if wanted.size <= cards + 1 { result.levels == wanted.map(it => it.level) }
 
   if wanted.size <= cards + 1 { return Ladder { levels: wanted.map(it => it.level) } }
   search = Search { wanted, tolerance }
   var drafts = search.first_rungs()
   var finished = drafts.filter_map(draft => search.finish(draft))
-  for _ in 0..cards {
+  for cut in 0..cards {
+    invariant every draft in drafts { search.is_sound(draft) and draft.levels.size == cut + 1 }
+    invariant every draft in finished { is_allowed(draft.levels, wanted, cut) }
+
     drafts = search.next_rungs(drafts)
     finished.append(drafts.filter_map(draft => search.finish(draft)))
   }
@@ -35,7 +44,15 @@ pub fn fit(wanted: [LevelUse], cards: CardCount, tolerance: Tolerance) -> Ladder
   Ladder { levels: best.levels }
 }
 
+// A draft hasn't gone past unpainted cells without giving them a rung.
+spec fn Search.is_sound(self, draft: Draft) -> Bool {
+  not draft.levels.is_empty()
+    and (if is_used(0, @wanted) and draft.top() >= 0 { draft.levels.has(0) })
+}
+
 fn Search.first_rungs(self) -> List<Draft> {
+  claim every draft in result { @is_sound(draft) and draft.levels.size == 1 }
+
   var drafts = List<Draft>()
   for level in lightest..=darkest {
     cost = @cost_between(none, level) else continue
@@ -47,6 +64,11 @@ fn Search.first_rungs(self) -> List<Draft> {
 
 // For each level, the cheapest way to put it on top of one of the drafts.
 fn Search.next_rungs(self, drafts: [Draft]) -> List<Draft> {
+  proved require every draft in drafts { @is_sound(draft) }
+  claim every draft in result {
+    @is_sound(draft) and any shorter in drafts { draft.levels.size == shorter.levels.size + 1 }
+  }
+
   var longer = List<Draft>()
   for level in lightest..=darkest {
     choices = drafts.filter_map(draft => @extend(draft, level))
@@ -70,6 +92,8 @@ fn Search.finish(self, draft: Draft) -> Draft? {
 // The cost of the levels between two rungs, where none stands for an end of the ladder. Returns
 // none if unpainted cells are among them.
 fn Search.cost_between(self, below: Level?, above: Level?) -> Int? {
+  claim (result is none) == (is_used(0, @wanted) and (below else -1) < 0 < (above else 1))
+
   out_of_reach = 2 * (darkest - lightest)
   (low, high) = (below else -out_of_reach, above else out_of_reach)
   var cost = 0

@@ -1,7 +1,7 @@
 // Which parts of a painting a plan gets wrong, and what would put that right.
 import ./fitting { CardCount, fit, most_cards }
 import ./ladder { Ladder }
-import ./painting { LevelUse }
+import ./painting { LevelUses }
 import ./plan { Plan }
 import ./settings { Settings }
 import ./stops { Level, signed_text, unit_ratio }
@@ -31,7 +31,7 @@ pub fn Miss.describe(self, timer: Timer) -> Text {
 
 pub type Remedy = more_cards(CardCount) | longer_base_time | fewer_levels
 
-pub fn remedy_for(wanted: [LevelUse], settings: Settings) -> Remedy {
+pub fn remedy_for(wanted: LevelUses, settings: Settings) -> Remedy {
   levels = wanted.map(it => it.level)
   for cards in settings.cards + 1..=most_cards {
     if hits_all(levels, fit(wanted, cards, settings.tolerance), settings) {

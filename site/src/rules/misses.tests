@@ -1,3 +1,5 @@
+import ./painting { LevelUse }
+
 fn remedy(levels: [Int], settings: Settings) -> Remedy {
   remedy_for(levels.map(level => LevelUse { level, cells: 1 }), settings)
 }
