@@ -1,13 +1,73 @@
 // Chooses which levels to print when a painting has more of them than there are cards.
 import ./ladder { Ladder }
-import ./painting { LevelUse, LevelUses, is_used }
+import ./painting { LevelUse, LevelUses, is_used, most_cells }
 import ./stops { Level, Tolerance, darkest, lightest }
+
+part proofs/fitting
 
 pub const most_cards = 8
 pub type CardCount = Int where 1 <= it <= most_cards
 
-// This is more than the squared errors of a whole picture can add up to, so misses count first.
-const cost_of_a_miss = 100_000_000
+// The base exposure takes no card. Unpainted cells always get a rung, since the test strip was for
+// them.
+pub spec fn is_allowed(rungs: [Level], wanted: [LevelUse], cards: Int) -> Bool {
+  rungs.size <= cards + 1 and (if is_used(0, wanted) { rungs.has(0) })
+}
+
+pub spec fn gap(ladder: Ladder, level: Level) -> Int { (ladder.nearest(level) - level).abs() }
+
+// A gap of exactly the tolerance puts a cell at risk, since rounding to ticks may tip it over.
+pub spec fn cells_at_risk(ladder: Ladder, wanted: [LevelUse], tolerance: Tolerance) -> Int {
+  wanted.sum(it => if gap(ladder, it.level) >= tolerance { it.cells } else { 0 })
+}
+
+pub spec fn squared_error(ladder: Ladder, wanted: [LevelUse]) -> Int {
+  wanted.sum(it => it.cells * (gap(ladder, it.level) * gap(ladder, it.level)))
+}
+
+// Fewer cells at risk come first, then a smaller error, and then fewer cards.
+pub spec fn is_better(a: Ladder, b: Ladder, wanted: [LevelUse], tolerance: Tolerance) -> Bool {
+  (a_risk, b_risk) = (cells_at_risk(a, wanted, tolerance), cells_at_risk(b, wanted, tolerance))
+  (a_error, b_error) = (squared_error(a, wanted), squared_error(b, wanted))
+  if a_risk != b_risk { return a_risk < b_risk }
+  if a_error != b_error { return a_error < b_error }
+  a.levels.size < b.levels.size
+}
+
+pub fn fit(wanted: LevelUses, cards: CardCount, tolerance: Tolerance) -> Ladder {
+  claim never panics
+  claim is_allowed(result.levels, wanted, cards)
+  claim if wanted.size <= cards + 1 { result.levels == wanted.map(it => it.level) }
+  claim every other: Ladder {
+    if is_allowed(other.levels, wanted, cards) { not is_better(other, result, wanted, tolerance) }
+  }
+
+  if wanted.size <= cards + 1 {
+    ladder = Ladder { levels: wanted.map(it => it.level) }
+    prove every other: Ladder { not is_better(other, ladder, wanted, tolerance) } by {
+      nothing_beats_the_painting(other, ladder, wanted, tolerance)
+    }
+
+    return ladder
+  }
+
+  search = Search { wanted, tolerance }
+  ladder = search.cheapest(cards)
+  prove every other: Ladder {
+    if is_allowed(other.levels, wanted, cards) { not is_better(other, ladder, wanted, tolerance) }
+  } by {
+    cheaper_is_better(search, other, ladder)
+  }
+
+  ladder
+}
+
+// This is more than the squared errors of a whole picture can add up to, so risks count first.
+const cost_of_a_risk = 100_000_000
+
+// Where the ends of a ladder are taken to have a rung, which is too far off to be any level's
+// nearest.
+const out_of_reach = 2 * (darkest - lightest)
 
 // The lower rungs of a ladder, and the cost of the levels up to the top one.
 data Draft { levels: List<Level>, cost: Int }
@@ -16,46 +76,70 @@ fn Draft.top(self) -> Level { @levels[@levels.size - 1] }
 
 data Search { wanted: [LevelUse], tolerance: Tolerance }
 
-// The base exposure takes no card. Unpainted cells always get a rung, since the test strip was for
-// them.
-pub spec fn is_allowed(rungs: [Level], wanted: [LevelUse], cards: Int) -> Bool {
-  rungs.size <= cards + 1 and (if is_used(0, wanted) { rungs.has(0) })
-}
-
-// Returns the ladder that leaves the fewest cells off target, then has the least squared error, and
-// then takes the fewest cards.
-pub fn fit(wanted: LevelUses, cards: CardCount, tolerance: Tolerance) -> Ladder {
-  claim is_allowed(result.levels, wanted, cards)
-  claim if wanted.size <= cards + 1 { result.levels == wanted.map(it => it.level) }
-
-  if wanted.size <= cards + 1 { return Ladder { levels: wanted.map(it => it.level) } }
-  search = Search { wanted, tolerance }
-  var drafts = search.first_rungs()
-  var finished = drafts.filter_map(draft => search.finish(draft))
-  for cut in 0..cards {
-    invariant every draft in drafts { search.is_sound(draft) and draft.levels.size == cut + 1 }
-    invariant every draft in finished { is_allowed(draft.levels, wanted, cut) }
-
-    drafts = search.next_rungs(drafts)
-    finished.append(drafts.filter_map(draft => search.finish(draft)))
+fn Search.cheapest(self, cards: CardCount) -> Ladder {
+  proved require @is_real()
+  claim never panics
+  claim is_allowed(result.levels, @wanted, cards)
+  claim every other: Ladder {
+    if is_allowed(other.levels, @wanted, cards) { @is_as_cheap(result.levels, other.levels) }
   }
 
-  best = finished.min_by(draft => draft.cost) else panic("a single rung at 0 is always allowed")
+  var drafts = @first_rungs()
+  var finished = @finish(drafts)
+  prove every other: Ladder { @keeps_up(drafts, other.levels, 1) } by {
+    starts_level(self, drafts, other)
+  }
+
+  prove every other: Ladder {
+    if other.levels.size == 1 { @has_rival(finished, other.levels) }
+  } by {
+    finds_rival(self, drafts, finished, other)
+  }
+
+  for cut in 0..cards {
+    invariant every draft in drafts { @is_sound(draft) and draft.levels.size == cut + 1 }
+    invariant every draft in finished { @is_whole(draft) and draft.levels.size <= cut + 1 }
+    invariant every other: Ladder { @keeps_up(drafts, other.levels, cut + 1) }
+    invariant every other: Ladder {
+      if other.levels.size <= cut + 1 { @has_rival(finished, other.levels) }
+    }
+
+    spec shorter = drafts
+    drafts = @next_rungs(drafts)
+    prove every other: Ladder { @keeps_up(drafts, other.levels, cut + 2) } by {
+      stays_level(self, shorter, drafts, other, cut + 1)
+    }
+
+    more = @finish(drafts)
+    prove every other: Ladder {
+      if other.levels.size == cut + 2 { @has_rival(more, other.levels) }
+    } by {
+      finds_rival(self, drafts, more, other)
+    }
+
+    finished.append(more)
+  }
+
+  prove @has_rival(finished, only_the_base.levels)
+  best = finished.min_by(draft => (draft.cost, draft.levels.size))
+    else panic("a single rung at 0 is always allowed")
   Ladder { levels: best.levels }
 }
 
-// A draft hasn't gone past unpainted cells without giving them a rung.
-spec fn Search.is_sound(self, draft: Draft) -> Bool {
-  not draft.levels.is_empty()
-    and (if is_used(0, @wanted) and draft.top() >= 0 { draft.levels.has(0) })
-}
-
 fn Search.first_rungs(self) -> List<Draft> {
+  proved require @is_real()
+  claim never panics
   claim every draft in result { @is_sound(draft) and draft.levels.size == 1 }
+  claim every level: Level { @can_start(result, level) }
 
   var drafts = List<Draft>()
-  for level in lightest..=darkest {
-    cost = @cost_between(none, level) else continue
+  for level in lightest..darkest + 1 {
+    invariant every draft in drafts { @is_sound(draft) and draft.levels.size == 1 }
+    invariant every lower: Level {
+      if lower < level { @can_start(drafts, lower) }
+    }
+
+    cost = @cost_between(-out_of_reach, level) else continue
     drafts.push(Draft { levels: [level], cost })
   }
 
@@ -64,46 +148,120 @@ fn Search.first_rungs(self) -> List<Draft> {
 
 // For each level, the cheapest way to put it on top of one of the drafts.
 fn Search.next_rungs(self, drafts: [Draft]) -> List<Draft> {
-  proved require every draft in drafts { @is_sound(draft) }
-  claim every draft in result {
-    @is_sound(draft) and any shorter in drafts { draft.levels.size == shorter.levels.size + 1 }
+  proved require @is_real()
+    and every draft in drafts { @is_sound(draft) and draft.levels.size <= most_cards }
+  claim never panics
+  claim every draft in result { @grows_from(draft, drafts) }
+
+  claim every level: Level {
+    every draft in drafts { @can_follow(result, draft, level) }
   }
 
   var longer = List<Draft>()
-  for level in lightest..=darkest {
-    choices = drafts.filter_map(draft => @extend(draft, level))
-    if choices.min_by(draft => draft.cost) is some(best) { longer.push(best) }
+  for level in lightest..darkest + 1 {
+    invariant every draft in longer { @grows_from(draft, drafts) }
+
+    invariant every lower: Level {
+      if lower < level {
+        every draft in drafts { @can_follow(longer, draft, lower) }
+      }
+    }
+
+    if @cheapest_to(level, drafts) is some(best) { longer.push(best) }
   }
 
   longer
 }
 
+fn Search.cheapest_to(self, level: Level, drafts: [Draft]) -> Draft? {
+  proved require @is_real()
+    and every draft in drafts { @is_sound(draft) and draft.levels.size <= most_cards }
+  claim never panics
+  claim if result is some(best) { best.top() == level and @grows_from(best, drafts) }
+  claim every draft in drafts {
+    level <= draft.top()
+      or @skips_base(draft.top(), level)
+      or (result is some(best) and best.cost <= draft.cost + @span_cost(draft.top(), level))
+  }
+
+  var best: Draft? = none
+  for at, draft in drafts {
+    invariant if best is some(found) { found.top() == level and @grows_from(found, drafts) }
+    invariant every done in drafts[..at] {
+      level <= done.top()
+        or @skips_base(done.top(), level)
+        or (best is some(found) and found.cost <= done.cost + @span_cost(done.top(), level))
+    }
+
+    longer = @extend(draft, level) else continue
+    if best is some(found) and found.cost <= longer.cost { continue }
+    best = longer
+  }
+
+  best
+}
+
 fn Search.extend(self, draft: Draft, level: Level) -> Draft? {
+  proved require @is_real() and @is_sound(draft) and draft.levels.size <= most_cards
+  claim never panics
+  claim (result is none) == (level <= draft.top() or @skips_base(draft.top(), level))
+  claim if result is some(longer) {
+    @is_sound(longer)
+      and longer.levels.size == draft.levels.size + 1
+      and longer.top() == level
+      and longer.cost == draft.cost + @span_cost(draft.top(), level)
+  }
+
   if level <= draft.top() { return none }
   added = try @cost_between(draft.top(), level)
   Draft { levels: draft.levels + [level], cost: draft.cost + added }
 }
 
-fn Search.finish(self, draft: Draft) -> Draft? {
-  added = try @cost_between(draft.top(), none)
-  Draft { levels: draft.levels, cost: draft.cost + added }
+// Adds the cost of the levels above each draft's top rung.
+fn Search.finish(self, drafts: [Draft]) -> List<Draft> {
+  proved require @is_real()
+    and every draft in drafts { @is_sound(draft) and draft.levels.size <= most_cards + 1 }
+  claim never panics
+  claim every whole in result {
+    @is_whole(whole) and any draft in drafts { whole.levels.size == draft.levels.size }
+  }
+
+  claim every draft in drafts { @can_end(result, draft) }
+
+  var finished = List<Draft>()
+  for at, draft in drafts {
+    invariant every whole in finished {
+      @is_whole(whole) and any other in drafts { whole.levels.size == other.levels.size }
+    }
+
+    invariant every done in drafts[..at] { @can_end(finished, done) }
+
+    added = @cost_between(draft.top(), out_of_reach) else continue
+    finished.push(Draft { levels: draft.levels, cost: draft.cost + added })
+  }
+
+  finished
 }
 
-// The cost of the levels between two rungs, where none stands for an end of the ladder. Returns
-// none if unpainted cells are among them.
-fn Search.cost_between(self, below: Level?, above: Level?) -> Int? {
-  claim (result is none) == (is_used(0, @wanted) and (below else -1) < 0 < (above else 1))
+// The cost of the levels between two rungs. Returns none if unpainted cells are among them.
+fn Search.cost_between(self, low: Int, high: Int) -> Int? {
+  proved require @is_real() and -out_of_reach <= low <= high <= out_of_reach
+  claim never panics
+  claim (result is none) == @skips_base(low, high)
+  claim if result is some(cost) {
+    cost == @span_cost(low, high) and 0 <= cost <= most_span_cost
+  }
 
-  out_of_reach = 2 * (darkest - lightest)
-  (low, high) = (below else -out_of_reach, above else out_of_reach)
   var cost = 0
-  for it in @wanted {
+  for at, it in @wanted {
+    invariant cost == @wanted[..at].sum(use => @span_price(use, low, high))
+    invariant 0 <= cost <= 2 * cost_of_a_risk * @wanted[..at].sum(use => use.cells)
+
     if it.level <= low or it.level >= high { continue }
     if it.level == 0 { return none }
-    gap = min(it.level - low, high - it.level)
-
-    // A gap of exactly the tolerance counts as a miss, since rounding to ticks may tip it over.
-    cost += it.cells * (gap * gap + (if gap >= @tolerance { cost_of_a_miss } else { 0 }))
+    distance = min(it.level - low, high - it.level)
+    cost += it.cells
+      * (distance * distance + (if distance >= @tolerance { cost_of_a_risk } else { 0 }))
   }
 
   cost

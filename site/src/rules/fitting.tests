@@ -18,7 +18,19 @@ test "one unpainted cell still gets the base time" {
   expect fit(wanting([(-12, 900), (0, 1), (12, 800)]), 1, 3).levels == [-12, 0]
 }
 
-// The cells that are off target, the squared error, and the number of rungs.
+test "a gap of exactly the tolerance counts against a choice, as a wider one does" {
+  // A rung at 9 would be just the tolerance from both, which rounding could turn into two misses.
+  wanted = wanting([(0, 1), (6, 10), (12, 20)])
+  expect fit(wanted, 1, 3).levels == [0, 10]
+  expect fit(wanting([(0, 1), (6, 10), (12, 10)]), 1, 3).levels == [0, 8]
+  expect fit(wanting([(0, 1), (6, 10), (12, 10)]), 1, 4).levels == [0, 9]
+}
+
+test "one cell fewer at risk outweighs the error of the rest of a whole picture" {
+  expect fit(wanting([(0, 1), (14, 1), (36, most_cells - 2)]), 1, 12).levels == [0, 25]
+}
+
+// The cells that are at risk, the squared error, and the number of rungs.
 fn score(wanted: [LevelUse], rungs: [Int], tolerance: Int) -> (Int, Int, Int) {
   var missed = 0, error = 0
   for it in wanted {
@@ -39,6 +51,34 @@ test "no choice of two cards is better" (levels: [Level; 7], tolerance: Toleranc
   for a in lightest..=darkest {
     for b in a..=darkest { expect best <= score(wanted, [0, a, b], tolerance) }
   }
+}
+
+type FewCells = Int where 0 <= it <= 9
+
+test "no choice of any number of cards is better" (
+  counts: [FewCells; 12],
+  cards: CardCount,
+  tolerance: Tolerance,
+) {
+  // The levels run from −5 to 6, and a rung outside that range is no nearer to any than its end is.
+  var wanted = List<LevelUse>()
+  for i, count in counts {
+    if count > 0 or i == 11 { wanted.push(LevelUse { level: i - 5, cells: max(count, 1) }) }
+  }
+
+  var scores = List<(Int, Int, Int)>()
+  for subset in 1..(1 << 12) {
+    var rungs = List<Int>()
+    for i in 0..12 {
+      if ((subset >> i) & 1) == 1 { rungs.push(i - 5) }
+    }
+
+    if rungs.size > cards + 1 or (counts[5] > 0 and not rungs.has(0)) { continue }
+    scores.push(score(wanted, rungs, tolerance))
+  }
+
+  chosen = fit(wanted, cards, tolerance).levels
+  expect scores.min() == score(wanted, chosen.map(it => Int(it)), tolerance)
 }
 
 test "no card is wasted, and there are never too many" (
