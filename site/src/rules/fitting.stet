@@ -1,7 +1,9 @@
 // Chooses which levels to print when a painting has more of them than there are cards.
 import ./ladder { Ladder }
-import ./painting { LevelUse, LevelUses, is_used, most_cells }
+import ./painting { LevelUse, LevelUses, Painting, is_used, most_cells }
+import ./plan { Plan, keeps_ratios }
 import ./stops { Level, Tolerance, darkest, lightest }
+import ./timer { Timer }
 
 part proofs/fitting
 
@@ -60,6 +62,42 @@ pub fn fit(wanted: LevelUses, cards: CardCount, tolerance: Tolerance) -> Ladder 
   }
 
   ladder
+}
+
+// From the painting to the plan: at any base time, an unpainted cell gets that time, and with
+// enough cards every cell gets the ratio that it was painted with, to the nearest tick.
+pub proof fn prints_as_painted(
+  painting: Painting,
+  cards: CardCount,
+  tolerance: Tolerance,
+  timer: Timer,
+  cell: Size,
+) {
+  require cell < painting.levels.size
+
+  spec level = painting.levels[cell]
+  spec wanted = painting.level_uses()
+  spec ladder = fit(wanted, cards, tolerance)
+  spec plan = Plan(painting.levels, ladder, timer)
+  claim plan.steps.size <= cards + 1
+  claim if level == 0 or wanted.size <= cards + 1 {
+    timer.is_rounding_of(plan.exposures[cell], level)
+  }
+
+  prove if level == 0 or wanted.size <= cards + 1 { ladder.levels.has(level) }
+  keeps_ratios(painting.levels, ladder, timer, cell)
+}
+
+// Some painted level stops at each rung, so no card is blank or the same as the one before it.
+pub proof fn wastes_no_card(wanted: LevelUses, cards: CardCount, tolerance: Tolerance, rung: Size) {
+  spec ladder = fit(wanted, cards, tolerance)
+  claim if rung < ladder.levels.size {
+    any it in wanted { ladder.rung_for(it.level) == rung }
+  }
+
+  if rung < ladder.levels.size and every it in wanted { ladder.rung_for(it.level) != rung } {
+    spare_rung_can_go(ladder, rung, wanted, cards, tolerance)
+  }
 }
 
 // This is more than the squared errors of a whole picture can add up to, so risks count first.

@@ -270,3 +270,25 @@ proof fn nothing_beats_the_painting(
   no_error_is_exact(other, wanted, tolerance)
   if squared_error(other, wanted) == 0 { pigeonhole(exact.levels, level => level, other.levels) }
 }
+
+proof fn spare_rung_can_go(
+  ladder: Ladder,
+  rung: Size,
+  wanted: LevelUses,
+  cards: CardCount,
+  tolerance: Tolerance,
+) {
+  require rung < ladder.levels.size and is_allowed(ladder.levels, wanted, cards)
+  require every it in wanted { ladder.rung_for(it.level) != rung }
+  claim any other: Ladder {
+    is_allowed(other.levels, wanted, cards) and is_better(other, ladder, wanted, tolerance)
+  }
+
+  prove ladder.rung_for(wanted[0].level) != rung
+
+  shorter = Ladder { levels: ladder.levels.without(rung) }
+  prove every it in wanted { shorter.levels.has(ladder.nearest(it.level)) }
+  prove every it in wanted { gap(shorter, it.level) == gap(ladder, it.level) }
+  prove is_allowed(shorter.levels, wanted, cards)
+  prove is_better(shorter, ladder, wanted, tolerance)
+}
