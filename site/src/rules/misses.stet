@@ -4,20 +4,60 @@ import ./ladder { Ladder }
 import ./painting { LevelUses }
 import ./plan { Plan }
 import ./settings { Settings }
-import ./stops { Level, signed_text, unit_ratio }
+import ./stops { Level, Tolerance, signed_text, unit_ratio }
 import ./timer { Timer, Verdict }
 
 // Cells that are painted alike get the same exposure, so they hit or miss together.
 pub data Miss { key level: Level, verdict: Verdict, ticks: Int }
 
+spec fn is_listed(level: Level, misses: [Miss]) -> Bool {
+  any miss in misses { miss.level == level }
+}
+
+spec fn is_true_of_a_cell(miss: Miss, painted: [Level], plan: Plan, verdicts: [Verdict]) -> Bool {
+  miss.verdict is not :on_target and any cell, verdict in verdicts {
+    verdict == miss.verdict
+      and painted.get(cell) == some(miss.level)
+      and plan.exposures.get(cell) == some(miss.ticks)
+  }
+}
+
 pub fn misses_of(painted: [Level], plan: Plan, verdicts: [Verdict]) -> List<Miss> {
+  require painted.size == verdicts.size and verdicts.size == plan.exposures.size
+  claim result.is_empty() == every verdict in verdicts { verdict is :on_target }
+
+  // Each level that misses is listed once, lightest first, with what one of its cells gets.
+  claim every cell, verdict in verdicts {
+    verdict is :on_target or is_listed(painted[cell], result)
+  }
+
+  claim every miss in result { is_true_of_a_cell(miss, painted, plan, verdicts) }
+  claim every i in 1..result.size { result[i - 1].level < result[i].level }
+
   var misses = List<Miss>()
   for cell, verdict in verdicts {
+    invariant every done in 0..cell {
+      verdicts[done] is :on_target or is_listed(painted[done], misses)
+    }
+
+    invariant every miss in misses { is_true_of_a_cell(miss, painted, plan, verdicts) }
+    invariant misses.all_distinct(miss => miss.level)
+
     if verdict is :on_target or misses.any(miss => miss.level == painted[cell]) { continue }
     misses.push(Miss { level: painted[cell], verdict, ticks: plan.exposures[cell] })
   }
 
   misses.sorted_by(miss => miss.level)
+}
+
+// The page says "Every area is within…" when there are no misses.
+pub proof fn all_clear_is_true(painted: [Level], plan: Plan, tolerance: Tolerance) {
+  require painted.size == plan.exposures.size
+  claim if plan.verdicts(painted, tolerance) returns verdicts
+      and misses_of(painted, plan, verdicts) returns misses {
+    misses.is_empty()
+      == every cell, level in painted { plan.timer.hits(plan.exposures[cell], level, tolerance) }
+  }
 }
 
 pub fn Miss.describe(self, timer: Timer) -> Text {

@@ -85,6 +85,10 @@ pub fn Plan.verdicts(self, painted: [Level], tolerance: Tolerance) -> List<Verdi
     result[cell] == @timer.judge(@exposures[cell], level, tolerance)
   }
 
+  claim every cell, level in painted {
+    (result[cell] is :on_target) == @timer.hits(@exposures[cell], level, tolerance)
+  }
+
   List.filled_by(painted.size, cell => @timer.judge(@exposures[cell], painted[cell], tolerance))
 }
 

@@ -44,6 +44,11 @@ pub proof fn darker_is_never_shorter(timer: Timer, lighter: Level, darker: Level
 
 pub type Verdict = on_target | too_light | too_dark
 
+// Whether an exposure is no further than the tolerance from its target.
+pub spec fn Timer.hits(self, ticks: Int, target: Level, tolerance: Tolerance) -> Bool {
+  @base * ratio(target - tolerance) <= @length(ticks) <= @base * ratio(target + tolerance)
+}
+
 // Compares an exposure with the unrounded target, so that a coarse timer can cause a miss too.
 pub fn Timer.judge(self, ticks: Int, target: Level, tolerance: Tolerance) -> Verdict {
   claim (result is :too_light) == (@length(ticks) < @base * ratio(target - tolerance))
@@ -52,6 +57,48 @@ pub fn Timer.judge(self, ticks: Int, target: Level, tolerance: Tolerance) -> Ver
   given = ticks * @tick.tenths * unit_ratio
   if given < @ideal(target - tolerance) { return :too_light }
   if given > @ideal(target + tolerance) { :too_dark } else { :on_target }
+}
+
+// From this many ticks of base time, rounding moves an exposure by less than a twelfth of a stop.
+pub const ample_ticks = 36
+
+pub spec fn Timer.is_fine(self) -> Bool { @base >= ample_ticks * @tick.tenths }
+
+// With such a timer, only a gap of exactly the tolerance can go either way.
+pub proof fn fine_timer_decides_only_ties(
+  timer: Timer,
+  printed: Level,
+  target: Level,
+  tolerance: Tolerance,
+) {
+  require timer.is_fine()
+
+  spec gap = (printed - target).abs()
+  claim if gap != tolerance {
+    timer.hits(timer.ticks_for(printed), target, tolerance) == (gap < tolerance)
+  }
+
+  rounds_within_a_twelfth(timer, printed)
+  ideal_rises(timer, target - tolerance, printed - 1)
+  ideal_rises(timer, printed + 1, target + tolerance)
+  ideal_rises(timer, printed + 1, target - tolerance)
+  ideal_rises(timer, target + tolerance, printed - 1)
+}
+
+proof fn ideal_rises(timer: Timer, lower: Change, higher: Change) {
+  claim if lower <= higher { timer.base * ratio(lower) <= timer.base * ratio(higher) }
+
+  stops.more_stops_give_more_light(lower, higher)
+}
+
+proof fn rounds_within_a_twelfth(timer: Timer, level: Level) {
+  require timer.is_fine()
+  claim timer.base * ratio(level - 1)
+    < timer.length(timer.ticks_for(level))
+    < timer.base * ratio(level + 1)
+
+  prove 2 * ample_ticks * (ratio(level) - ratio(level - 1)) > unit_ratio
+  prove 2 * ample_ticks * (ratio(level + 1) - ratio(level)) > unit_ratio
 }
 
 // Writes a number of ticks as the timer shows it, as in "8.5 s".
