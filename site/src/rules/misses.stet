@@ -1,11 +1,11 @@
 // Which parts of a painting a plan gets wrong, and what would put that right.
 import ./fitting { CardCount, fit, most_cards }
 import ./ladder { Ladder }
-import ./painting { LevelUses }
+import ./painting { LevelUses, Painting }
 import ./plan { Plan }
 import ./settings { Settings }
 import ./stops { Level, Tolerance, signed_text, unit_ratio }
-import ./timer { Timer, Verdict }
+import ./timer { Timer, Verdict, fine_timer_decides_only_ties }
 
 // Cells that are painted alike get the same exposure, so they hit or miss together.
 pub data Miss { key level: Level, verdict: Verdict, ticks: Int }
@@ -71,19 +71,90 @@ pub fn Miss.describe(self, timer: Timer) -> Text {
 
 pub type Remedy = more_cards(CardCount) | longer_base_time | fewer_levels
 
+// Whether a level is on target when it's given the time of the level `printed`.
+spec fn hits(printed: Level, level: Level, settings: Settings) -> Bool {
+  settings.timer.hits(settings.timer.ticks_for(printed), level, settings.tolerance)
+}
+
+spec fn is_enough(cards: CardCount, wanted: LevelUses, settings: Settings) -> Bool {
+  ladder = fit(wanted, cards, settings.tolerance)
+  every it in wanted { hits(ladder.nearest(it.level), it.level, settings) }
+}
+
 pub fn remedy_for(wanted: LevelUses, settings: Settings) -> Remedy {
+  // The fewest extra cards that leave no miss are offered, if any do.
+  claim if result is :more_cards(offered) {
+    offered > settings.cards and is_enough(offered, wanted, settings)
+  }
+
+  claim every cards in settings.cards + 1..=most_cards {
+    if is_enough(cards, wanted, settings) { result is :more_cards(offered) and offered <= cards }
+  }
+
+  claim if result is not :more_cards(_) {
+    (result is :longer_base_time) == any it in wanted { not hits(it.level, it.level, settings) }
+  }
+
+  // Nobody is sent to lengthen a time that's long enough, or to drop values that the cards could
+  // print.
+  claim if result is :longer_base_time { not settings.timer.is_fine() }
+  claim if result is :fewer_levels and not is_enough(settings.cards, wanted, settings) {
+    wanted.size > most_cards + 1
+  }
+
   levels = wanted.map(it => it.level)
-  for cards in settings.cards + 1..=most_cards {
+  prove every it in wanted {
+    if settings.timer.is_fine() { hits(it.level, it.level, settings) }
+  } by {
+    fine_timer_decides_only_ties(settings.timer, it.level, it.level, settings.tolerance)
+  }
+
+  for cards in settings.cards + 1..most_cards + 1 {
+    invariant every fewer in settings.cards + 1..cards { not is_enough(fewer, wanted, settings) }
+
     if hits_all(levels, fit(wanted, cards, settings.tolerance), settings) {
       return :more_cards(cards)
     }
   }
 
+  proof a_card_each_is_enough(wanted, settings)
+
   // If a card for every level wouldn't do, it's the timer's ticks that are too coarse.
   if hits_all(levels, Ladder { levels }, settings) { :fewer_levels } else { :longer_base_time }
 }
 
+proof fn a_card_each_is_enough(wanted: LevelUses, settings: Settings) {
+  claim if wanted.size <= most_cards + 1
+      and every it in wanted { hits(it.level, it.level, settings) } {
+    is_enough(most_cards, wanted, settings)
+  }
+
+  ladder = fit(wanted, most_cards, settings.tolerance)
+  prove if wanted.size <= most_cards + 1 {
+    every i, it in wanted {
+      ladder.levels[i] == it.level and ladder.nearest(it.level) == it.level
+    }
+  }
+}
+
+// Once the offered cards are taken, the whole painting has no misses.
+pub proof fn offered_cards_work(painting: Painting, settings: Settings, cell: Size) {
+  require cell < painting.levels.size
+
+  spec wanted = painting.level_uses()
+  claim if remedy_for(wanted, settings) returns :more_cards(cards)
+      and Plan(
+        painting.levels,
+        fit(wanted, cards, settings.tolerance),
+        settings.timer,
+      ) returns plan {
+    plan.timer.hits(plan.exposures[cell], painting.levels[cell], settings.tolerance)
+  }
+}
+
 fn hits_all(levels: [Level], ladder: Ladder, settings: Settings) -> Bool {
+  claim result == every level in levels { hits(ladder.nearest(level), level, settings) }
+
   verdicts = Plan(levels, ladder, settings.timer).verdicts(levels, settings.tolerance)
   verdicts.all(verdict => verdict is :on_target)
 }
