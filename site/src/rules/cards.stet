@@ -2,7 +2,7 @@
 import ./enlarger { Enlarger }
 import ./grid { Grid, Point, corners_of }
 import ./outline { Outline }
-import ./plan { Plan }
+import ./plan { Plan, Step }
 
 const least_margin = 6
 
@@ -15,7 +15,20 @@ pub fn margin_for(enlarger: Enlarger) -> Int {
   max(least_margin, enlarger.blur_radius().ceil().to_int_clamped() + 2)
 }
 
+// The card is traced around just the cells that the step covers.
+spec fn is_cut_for(card: Card, step: Step, grid: Grid, margin: Int) -> Bool {
+  covered = step.uncovered.map(is_lit => not is_lit)
+  if Outline(grid, covered, margin) returns outline and outline.path() returns path {
+    card.path == path
+  }
+}
+
 pub fn cards_of(plan: Plan, grid: Grid, margin: Int) -> List<Card> {
+  claim result.size == plan.steps.size - 1
+  claim every i, card in result {
+    card.step == i + 1 and is_cut_for(card, plan.steps[i + 1], grid, margin)
+  }
+
   var cards = List<Card>()
   for step in 1..plan.steps.size {
     outline = Outline(grid, plan.steps[step].uncovered.map(it => not it), margin)

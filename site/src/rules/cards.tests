@@ -1,5 +1,10 @@
+import ./fitting { CardCount, fit }
 import ./ladder { Ladder }
-import ./stops { Level }
+import ./misses { misses_of }
+import ./outline { encloses }
+import ./painting { Painting }
+import ./sheet { sheet_rows }
+import ./stops { Level, Tolerance }
 import ./timer { Timer }
 
 fn card_for(spot: Level) -> Card {
@@ -16,4 +21,55 @@ test "a dodged spot is a piece on a wire, and a burned one is a hole in a larger
 
 test "a card's margin is wider than the light can leak" (enlarger: Enlarger) {
   expect F64(margin_for(enlarger)) * enlarger.cell_on_print() > enlarger.soft_edge() / 2.0
+}
+
+test "a dodge that reaches any edge of the picture needs no wire" {
+  for grid in [Grid { columns: 9, rows: 3 }, Grid { columns: 3, rows: 9 }] {
+    for spot in 0..27 {
+      painted: List<Level> = List.filled_by(27, cell => if cell == spot { -12 } else { 0 })
+      card = cards_of(Plan(painted, Ladder { levels: [-12, 0] }, Timer {}), grid, 6)[0]
+      is_inside =
+        0 < spot % grid.columns < grid.columns - 1 and 0 < spot / grid.columns < grid.rows - 1
+      expect card.loose_pieces == if is_inside { 1 } else { 0 }
+    }
+  }
+}
+
+// Does as the printer would: sets each time that's written on the sheet, and holds up its outline.
+fn seconds_on(center: Point, plan: Plan, cards: [Card]) -> F64 {
+  var total = 0.0
+  for row in sheet_rows(plan) {
+    if cards.any(card => card.step == row.step and encloses(card.path, center.x, center.y)) {
+      continue
+    }
+
+    total += row.time.replace(" s", "").to_float() else panic("a time is a number")
+  }
+
+  total
+}
+
+test "following the sheet and the outlines gives each cell its target, unless it's listed as a miss" (
+  levels: [Level; 12],
+  count: CardCount,
+  tolerance: Tolerance,
+  timer: Timer,
+) {
+  grid = Grid { columns: 4, rows: 3 }
+  wanted = Painting { grid, levels: levels.map(it => it) }.level_uses()
+  plan = Plan(levels, fit(wanted, count, tolerance), timer)
+  cards = cards_of(plan, grid, 2)
+  misses = misses_of(levels, plan, plan.verdicts(levels, tolerance))
+  expect cards.size <= count
+  for cell, level in levels {
+    given = seconds_on(Point { x: F64(cell % 4) + 0.5, y: F64(cell / 4) + 0.5 }, plan, cards)
+    expect given.is_near(F64(plan.exposures[cell] * timer.tick.tenths) / 10.0, 0.000001)
+
+    // The ratios are only kept to a millionth, so that near the tolerance either verdict is right.
+    target = F64(timer.base) / 10.0 * (F64(level) / 12.0).exp2()
+    excess = max(given / target, target / given) / (F64(tolerance) / 12.0).exp2()
+    if not excess.is_near(1.0, 0.000001) {
+      expect misses.any(miss => miss.level == level) == (excess > 1.0)
+    }
+  }
 }

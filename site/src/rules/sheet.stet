@@ -1,16 +1,35 @@
 // A plan in words, as it's pinned up beside the enlarger.
 import fields
-import ./plan { Plan }
+import ./plan { Plan, ticks_in }
 import ./stops { signed_text }
+import ./timer { tenths_in }
+
+const skip_it = "Too short, so skip it"
 
 // `step` is a position in the plan's steps, and `total` includes this step's time.
 pub data SheetRow { step: Int, title: Text, purpose: Text, time: Text, total: Text }
 pub SheetRow is fields.Fields
 
+// The row has its step's title, and its times read back as just the ticks that the plan gives.
+spec fn is_row_for(row: SheetRow, plan: Plan, position: Int) -> Bool {
+  (step, tick) = (plan.steps[position], plan.timer.tick.tenths)
+  row.step == position
+    and row.title == step_title(position)
+    and tenths_in(row.time) == some(step.ticks * tick)
+    and tenths_in(row.total) == some(ticks_in(plan.steps[..position + 1]) * tick)
+    and (row.purpose == skip_it) == (step.ticks == 0)
+}
+
 pub fn sheet_rows(plan: Plan) -> List<SheetRow> {
+  claim result.size == plan.steps.size
+  claim every position, row in result { is_row_for(row, plan, position) }
+
   var rows = List<SheetRow>()
   var elapsed = 0
   for position, step in plan.steps {
+    invariant elapsed == ticks_in(plan.steps[..position]) and rows.size == position
+    invariant every done, row in rows { is_row_for(row, plan, done) }
+
     elapsed += step.ticks
     rows.push(SheetRow {
       step: position,
@@ -34,7 +53,7 @@ pub fn short_title(position: Int) -> Text {
 
 fn purpose_of(plan: Plan, position: Int) -> Text {
   step = plan.steps[position]
-  if step.ticks == 0 { return "Too short, so skip it" }
+  if step.ticks == 0 { return skip_it }
   if position == 0 { return "No card" }
   if step.level > 0 { return "Burn to {signed_text(step.level)}" }
   "Dodge at {signed_text(plan.steps[position - 1].level)}"

@@ -101,8 +101,20 @@ proof fn rounds_within_a_twelfth(timer: Timer, level: Level) {
   prove 2 * ample_ticks * (ratio(level + 1) - ratio(level)) > unit_ratio
 }
 
+// What someone who reads "8.5 s" or "8 s" would set a timer to, in tenths of a second.
+pub spec fn tenths_in(text: Str) -> Int? {
+  (number, unit) = text.cut(' ')
+  if unit != some("s") { return none }
+  (whole, fraction) = number.cut('.')
+  seconds = try whole.to_int()
+  digit = fraction else return seconds * 10
+  if digit.size == 1 { seconds * 10 + try digit.to_int() } else { none }
+}
+
 // Writes a number of ticks as the timer shows it, as in "8.5 s".
 pub fn Timer.time_text(self, ticks: Int) -> Text {
+  claim if ticks >= 0 { tenths_in(result) == some(ticks * @tick.tenths) }
+
   if @tick is :second { "{ticks} s" } else { "{tenths_text(ticks * @tick.tenths)} s" }
 }
 
