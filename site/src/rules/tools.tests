@@ -21,10 +21,16 @@ test "a dab is round, and a fast stroke has no gaps" {
   expect drawn(:brush, [(1.0, 3.0), (90.0, 3.0)]) == ["......", "......", "######", "######"]
 }
 
+test "a stroke follows its bends" {
+  expect drawn(:brush, [(0.5, 0.0), (6.0, 0.0), (6.0, 4.0)])
+    == ["######", ".....#", ".....#", ".....#"]
+}
+
 test "a lasso closes itself, and may leave the picture" {
   triangle = [(-1.0, -1.0), (5.2, -1.0), (-1.0, 5.2)]
   expect drawn(:lasso, triangle) == ["####..", "###...", "##....", "#....."]
   expect drawn(:lasso, triangle[..] + triangle) == drawn(:lasso, triangle)
+  expect drawn(:lasso, triangle.reversed()) == drawn(:lasso, triangle)
   expect drawn(:lasso, [(2.0, 2.0)]) == ["......", "......", "......", "......"]
 }
 
