@@ -31,6 +31,23 @@ pub fn open_cleared() -> BrowserTab {
   tab
 }
 
+// Opens a picture that's one row of cells, which are painted with these levels.
+pub fn open_row(levels: [Int]) -> BrowserTab {
+  tab = open_sample()
+  grid = "\{\"columns\":{levels.size},\"rows\":1}"
+  list = levels.map(level => "{level}").join(",")
+  tab.store(:local, "work", "\{\"source\":\"sample\",\"painting\":\{\"grid\":{grid},\"levels\":[{list}]}}")
+  tab
+}
+
+// The outline of each card in the rack.
+pub fn paths(tab: BrowserTab) -> List<Text> {
+  List.filled_by(
+    tab.count(css(".rack li")),
+    i => tab.attribute(css(".rack li:nth-child({i + 1}) path"), "d") else "",
+  )
+}
+
 pub fn point(tab: BrowserTab, x: F64, y: F64) { tab.point_at(css("#surface"), x, y) }
 
 pub fn paint(tab: BrowserTab, swatch: Str, path: [(F64, F64)]) {

@@ -1,5 +1,5 @@
 import test_tabs { BrowserTab, css }
-import ../helpers { enter, open_sample, times }
+import ../helpers { enter, open_row, open_sample, times }
 import ../rules/outline { encloses }
 
 with test_tabs
@@ -47,4 +47,27 @@ test "a miss that's the timer's fault asks for a longer base time" {
   expect times(tab) == ["1 s", "0 s", "0 s", "1 s", "1 s"]
   expect hatched(tab) == ["suit", "chapel", "low sky"]
   expect tab.has_text(css(".remedy"), "use a longer base time")
+}
+
+test "a tighter tolerance finds a miss that's too light, and hatches just its cells" {
+  tab = open_row([0, 6, 6, 6, 8, 6])
+  tab.type("Cut no more than", "1 card")
+  expect tab.is_visible("Every area is within ¼ stop of its target.")
+  tab.type("Tolerance", "¹\u{2044}₁₂ stop")
+  expect not tab.has_text(css(".panel .accuracy"), "Every area")
+  expect tab.texts(css(".panel .accuracy li"))
+    == ["+⅔ is too light: it gets 17.0 s and needs 19.0 s."]
+  for drawing in ["#surface", ".work-print"] {
+    path = tab.attribute(css("{drawing} .missed"), "d") else ""
+    expect List.filled_by(6, x => encloses(path, F64(x) + 0.5, 0.5))
+      == [false, false, false, false, true, false]
+  }
+}
+
+test "a painting with too many values for eight cards asks for fewer" {
+  tab = open_row([-24, -18, -12, -6, 0, 6, 12, 18, 24, 30])
+  expect tab.texts(css(".remedy"))
+    == ["Even 8 cards aren't enough. Paint with fewer values, or allow a wider tolerance."]
+  tab.type("Cut no more than", "8 cards")
+  expect times(tab).size == 9 and tab.texts(css(".panel .accuracy li")).size == 1
 }

@@ -1,15 +1,8 @@
-import test_tabs { BrowserTab, css }
-import ../helpers { enter, gray_at, open_cleared, open_sample, paint }
+import test_tabs { css }
+import ../helpers { enter, gray_at, open_cleared, open_sample, paint, paths }
 import ../rules/outline { encloses }
 
 with test_tabs
-
-fn paths(tab: BrowserTab) -> List<Text> {
-  List.filled_by(
-    tab.count(css(".rack li")),
-    i => tab.attribute(css(".rack li:nth-child({i + 1}) path"), "d") else "",
-  )
-}
 
 test "each card covers the areas that have had enough light, whatever the timer" {
   tab = open_sample()
@@ -40,4 +33,16 @@ test "raising a card makes it smaller, and its edge softer" {
   expect tab.texts(css(".rack li")) == ["Card A 12 × 12 mm, 1 piece on a wire"]
   expect tab.has_text(css(".card-height"), "cut at 50% size, and their edges soften over 13.1 mm.")
   expect gray_at(tab, 27.0, 66.0) > beside + 10
+}
+
+test "a softer edge gives a card a wider margin, and a new print length keeps the rest" {
+  tab = open_cleared()
+  paint(tab, "Burn +1", [(60.0, 40.0)])
+  tab.type("Card height", "50")
+  tab.type("Lens", "150 mm")
+  tab.type("Aperture", "f/4")
+  enter(tab, "Long side of the print in mm", "240")
+
+  // Light leaks 18.75 mm, or under 10 cells, so the margin is 12 cells of 1 mm each.
+  expect tab.texts(css(".rack li")) == ["Card A 144 × 104 mm"]
 }

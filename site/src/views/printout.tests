@@ -1,5 +1,5 @@
 import test_tabs { css }
-import ../helpers { enter, open_cleared, open_sample, paint }
+import ../helpers { enter, open_cleared, open_sample, paint, paths }
 
 with test_tabs
 
@@ -40,4 +40,38 @@ test "a card that's larger than a sheet is spread over several" {
   tab.set_printing(true)
   expect tab.texts(css(".cutting-sheet h3")) == ["Card A 275 × 192 mm", "Card A 275 × 192 mm"]
   expect tab.texts(css(".tile"))[1] == "Sheet 2 of 2: row 1, column 2. Join them at the crosses."
+}
+
+test "each printed step and cutting sheet has its own card, under the settings that were entered" {
+  tab = open_sample()
+  enter(tab, "Base time in seconds", "12.4")
+  tab.type("Timer counts in", "0.5 s")
+  cards = paths(tab)
+  tab.set_printing(true)
+  expect tab.texts(css(".setup")) == ["Base time 12.4 s · 250 mm print · 80 mm lens at f/5.6"]
+  expect tab.has_text(css(".front"), "Hold the cards 40% of the way up to the lens.")
+  expect cards.size == 4 and tab.count(css(".printout tbody tr:nth-child(1) path")) == 0
+  for i, path in cards {
+    expect tab.attribute(css(".printout tbody tr:nth-child({i + 2}) path"), "d") == path
+    sheet = ".cutting-sheet:nth-child({i + 2})"
+    expect tab.attribute(css("{sheet} .cut"), "d") == path
+    expect tab.texts(css("{sheet} h3"))[0].starts_with("Card {["A", "B", "C", "D"][i]} ")
+  }
+}
+
+test "the sheets of a large card each show their own part of it" {
+  tab = open_cleared()
+  paint(tab, "Burn +1", [(60.0, 40.0)])
+  tab.type("Card height", "0")
+  enter(tab, "Long side of the print in mm", "300")
+  tab.set_printing(true)
+
+  // The card is 330 × 230 mm, in the middle of four tiles of 172 × 196 that have 4 mm of bleed.
+  corners = [(11.0, 85.0), (-161.0, 85.0), (11.0, -111.0), (-161.0, -111.0)]
+  (cuts, sheets) = (tab.bounding_boxes(css(".cut")), tab.bounding_boxes(css(".template")))
+  expect cuts.size == corners.size
+  for i, (left, top) in corners {
+    expect ((cuts[i].x - sheets[i].x) / pixels_per_mm).is_near(left, 0.5)
+    expect ((cuts[i].y - sheets[i].y) / pixels_per_mm).is_near(top, 0.5)
+  }
 }
