@@ -3,17 +3,18 @@ import ../rules/progress { progress_at, start_of }
 import ./job
 import ./setup
 
+// This is in tenths of a second, so that it means the same if the timer's tick is changed.
 var position = 0
 pub var is_playing = false
 
 // These are in ticks. The plan may have got shorter since the position was set.
 pub live total = start_of(job.plan, job.plan.steps.size)
-pub live elapsed = min(@position, @total)
+pub live elapsed = min(@position / setup.timer.tick.tenths, @total)
 pub live current = progress_at(job.plan, @elapsed)
 
 pub fn seek(ticks: Int) {
   pause()
-  @position = ticks
+  @position = ticks * setup.timer.tick.tenths
 }
 
 pub fn pause() { @is_playing = false }
@@ -25,14 +26,12 @@ pub fn play() {
 
 task keep_time {
   run while @is_playing
-  restart on setup.timer
 
-  // Drawing takes time too, so the ticks are read from the clock and not counted.
-  tick_ms = setup.timer.tick.tenths * 100
-  (began, first) = (Clock.monotonic(), @elapsed)
+  // Drawing takes time too, so the position is read from the clock and not counted.
+  (began, first) = (Clock.monotonic(), @position)
   while @current is not none {
     await sleep(50ms)
-    @position = first + (Clock.monotonic() - began).ms() / tick_ms
+    @position = first + (Clock.monotonic() - began).ms() / 100
   }
 
   pause()

@@ -39,3 +39,16 @@ test "a plan that shrinks during a rehearsal ends it" {
   wait(1s)
   expect tab.texts(role(:timer)) == ["Finished in 12.0 s"] and tab.is_visible("Play")
 }
+
+test "a rehearsal keeps real time on a coarse timer, and keeps its place when the tick changes" {
+  tab = open_sample()
+  tab.click("Rehearse")
+  wait(2s)
+  tab.type("Timer counts in", "1 s")
+  expect tab.texts(role(:timer)) == ["Base exposure 6 s"]
+  wait(3s)
+  expect tab.texts(role(:timer)) == ["Base exposure 3 s"]
+  tab.type("Time so far", "13")
+  tab.type("Timer counts in", "0.5 s")
+  expect tab.texts(role(:timer)) == ["Card C 6.0 s"]
+}
