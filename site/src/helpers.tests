@@ -36,7 +36,11 @@ pub fn open_row(levels: [Int]) -> BrowserTab {
   tab = open_sample()
   grid = "\{\"columns\":{levels.size},\"rows\":1}"
   list = levels.map(level => "{level}").join(",")
-  tab.store(:local, "work", "\{\"source\":\"sample\",\"painting\":\{\"grid\":{grid},\"levels\":[{list}]}}")
+  tab.store(
+    :local,
+    "work",
+    "\{\"source\":\"sample\",\"painting\":\{\"grid\":{grid},\"levels\":[{list}]}}",
+  )
   tab
 }
 

@@ -36,6 +36,8 @@ pub spec fn is_better(a: Ladder, b: Ladder, wanted: [LevelUse], tolerance: Toler
   a.levels.size < b.levels.size
 }
 
+// Returns the best ladder that's allowed. It isn't given the timer, so that a new base time never
+// means cutting new cards.
 pub fn fit(wanted: LevelUses, cards: CardCount, tolerance: Tolerance) -> Ladder {
   claim never panics
   claim is_allowed(result.levels, wanted, cards)
@@ -84,7 +86,6 @@ pub proof fn prints_as_painted(
     timer.is_rounding_of(plan.exposures[cell], level)
   }
 
-  prove if level == 0 or wanted.size <= cards + 1 { ladder.levels.has(level) }
   keeps_ratios(painting.levels, ladder, timer, cell)
 }
 
@@ -114,6 +115,7 @@ fn Draft.top(self) -> Level { @levels[@levels.size - 1] }
 
 data Search { wanted: [LevelUse], tolerance: Tolerance }
 
+// Builds ladders a rung at a time, and keeps only the cheapest draft for each top rung.
 fn Search.cheapest(self, cards: CardCount) -> Ladder {
   proved require @is_real()
   claim never panics
@@ -135,6 +137,7 @@ fn Search.cheapest(self, cards: CardCount) -> Ladder {
   }
 
   for cut in 0..cards {
+    // Any other ladder's lower rungs are matched by a draft, and a short one by a finished draft.
     invariant every draft in drafts { @is_sound(draft) and draft.levels.size == cut + 1 }
     invariant every draft in finished { @is_whole(draft) and draft.levels.size <= cut + 1 }
     invariant every other: Ladder { @keeps_up(drafts, other.levels, cut + 1) }
@@ -148,16 +151,10 @@ fn Search.cheapest(self, cards: CardCount) -> Ladder {
       stays_level(self, shorter, drafts, other, cut + 1)
     }
 
-    more = @finish(drafts)
-    prove every other: Ladder {
-      if other.levels.size == cut + 2 { @has_rival(more, other.levels) }
-    } by {
-      finds_rival(self, drafts, more, other)
-    }
-
-    finished.append(more)
+    finished.append(@finish(drafts))
   }
 
+  // There's always a finished draft, since one does as well as the ladder with no cards.
   prove @has_rival(finished, only_the_base.levels)
   best = finished.min_by(draft => (draft.cost, draft.levels.size))
     else panic("a single rung at 0 is always allowed")
@@ -171,12 +168,7 @@ fn Search.first_rungs(self) -> List<Draft> {
   claim every level: Level { @can_start(result, level) }
 
   var drafts = List<Draft>()
-  for level in lightest..darkest + 1 {
-    invariant every draft in drafts { @is_sound(draft) and draft.levels.size == 1 }
-    invariant every lower: Level {
-      if lower < level { @can_start(drafts, lower) }
-    }
-
+  for level in lightest..=darkest {
     cost = @cost_between(-out_of_reach, level) else continue
     drafts.push(Draft { levels: [level], cost })
   }
@@ -190,21 +182,12 @@ fn Search.next_rungs(self, drafts: [Draft]) -> List<Draft> {
     and every draft in drafts { @is_sound(draft) and draft.levels.size <= most_cards }
   claim never panics
   claim every draft in result { @grows_from(draft, drafts) }
-
   claim every level: Level {
     every draft in drafts { @can_follow(result, draft, level) }
   }
 
   var longer = List<Draft>()
-  for level in lightest..darkest + 1 {
-    invariant every draft in longer { @grows_from(draft, drafts) }
-
-    invariant every lower: Level {
-      if lower < level {
-        every draft in drafts { @can_follow(longer, draft, lower) }
-      }
-    }
-
+  for level in lightest..=darkest {
     if @cheapest_to(level, drafts) is some(best) { longer.push(best) }
   }
 
@@ -223,14 +206,7 @@ fn Search.cheapest_to(self, level: Level, drafts: [Draft]) -> Draft? {
   }
 
   var best: Draft? = none
-  for at, draft in drafts {
-    invariant if best is some(found) { found.top() == level and @grows_from(found, drafts) }
-    invariant every done in drafts[..at] {
-      level <= done.top()
-        or @skips_base(done.top(), level)
-        or (best is some(found) and found.cost <= done.cost + @span_cost(done.top(), level))
-    }
-
+  for draft in drafts {
     longer = @extend(draft, level) else continue
     if best is some(found) and found.cost <= longer.cost { continue }
     best = longer
@@ -267,13 +243,7 @@ fn Search.finish(self, drafts: [Draft]) -> List<Draft> {
   claim every draft in drafts { @can_end(result, draft) }
 
   var finished = List<Draft>()
-  for at, draft in drafts {
-    invariant every whole in finished {
-      @is_whole(whole) and any other in drafts { whole.levels.size == other.levels.size }
-    }
-
-    invariant every done in drafts[..at] { @can_end(finished, done) }
-
+  for draft in drafts {
     added = @cost_between(draft.top(), out_of_reach) else continue
     finished.push(Draft { levels: draft.levels, cost: draft.cost + added })
   }
@@ -292,7 +262,6 @@ fn Search.cost_between(self, low: Int, high: Int) -> Int? {
 
   var cost = 0
   for at, it in @wanted {
-    invariant cost == @wanted[..at].sum(use => @span_price(use, low, high))
     invariant 0 <= cost <= 2 * cost_of_a_risk * @wanted[..at].sum(use => use.cells)
 
     if it.level <= low or it.level >= high { continue }

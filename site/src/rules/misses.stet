@@ -40,7 +40,6 @@ pub fn misses_of(painted: [Level], plan: Plan, verdicts: [Verdict]) -> List<Miss
       verdicts[done] is :on_target or is_listed(painted[done], misses)
     }
 
-    invariant every miss in misses { is_true_of_a_cell(miss, painted, plan, verdicts) }
     invariant misses.all_distinct(miss => miss.level)
 
     if verdict is :on_target or misses.any(miss => miss.level == painted[cell]) { continue }

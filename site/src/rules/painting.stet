@@ -42,13 +42,11 @@ pub spec fn is_used(level: Int, uses: [LevelUse]) -> Bool {
 pub fn Painting.level_uses(self) -> LevelUses {
   claim never panics
   claim every level in @levels { is_used(level, result) }
-
   claim every use in result { use.cells == @levels.count(level => level == use.level) }
 
   var counts = List.filled(darkest - lightest + 1, 0)
   for at, level in @levels {
     invariant counts.sum() == at
-    invariant every seen in @levels[..at] { counts[seen - lightest] > 0 }
     invariant every i, cells in counts { cells == @levels[..at].count(it => it == lightest + i) }
 
     counts[level - lightest] += 1
@@ -61,7 +59,6 @@ pub fn Painting.level_uses(self) -> LevelUses {
       use.level < lightest + i and use.cells == counts[use.level - lightest]
     }
 
-    invariant every j in 1..uses.size { uses[j - 1].level < uses[j].level }
     invariant every level in @levels {
       if level < lightest + i { is_used(level, uses) }
     }

@@ -87,8 +87,6 @@ pub proof fn fine_timer_decides_only_ties(
 
 proof fn ideal_rises(timer: Timer, lower: Change, higher: Change) {
   claim if lower <= higher { timer.base * ratio(lower) <= timer.base * ratio(higher) }
-
-  stops.more_stops_give_more_light(lower, higher)
 }
 
 proof fn rounds_within_a_twelfth(timer: Timer, level: Level) {

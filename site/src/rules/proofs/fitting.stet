@@ -5,6 +5,7 @@ part of fitting
 const most_span_cost = 2 * cost_of_a_risk * most_cells
 const only_the_base = Ladder { levels: [0] }
 
+// It has no more cells than a picture can, which is what makes `cost_of_a_risk` large enough.
 spec fn Search.is_real(self) -> Bool { @wanted.sum(use => use.cells) <= most_cells }
 
 spec fn is_rising(rungs: [Level]) -> Bool {
@@ -47,6 +48,7 @@ spec fn Search.keeps_base(self, rungs: [Level]) -> Bool {
   if is_used(0, @wanted) { rungs.has(0) }
 }
 
+// Its rungs rise, it hasn't passed over unpainted cells, and its cost is right.
 spec fn Search.is_sound(self, draft: Draft) -> Bool {
   not draft.levels.is_empty()
     and is_rising(draft.levels)
@@ -59,6 +61,7 @@ spec fn Search.grows_from(self, draft: Draft, drafts: [Draft]) -> Bool {
   @is_sound(draft) and any shorter in drafts { draft.levels.size == shorter.levels.size + 1 }
 }
 
+// A finished draft, whose cost includes the levels above its top rung.
 spec fn Search.is_whole(self, draft: Draft) -> Bool {
   not draft.levels.is_empty()
     and is_rising(draft.levels)
@@ -172,6 +175,7 @@ proof fn rung_adds_a_span(search: Search, use: LevelUse, rungs: [Level]) {
   if top_of(below) <= use.level { top_is_nearest(below, use.level) }
 }
 
+// Adding up the spans charges each level for its distance to the nearest rung.
 proof fn spans_add_up(search: Search, rungs: [Level]) {
   require is_rising(rungs)
   claim search.lower_cost(rungs) == search.wanted.sum(use => search.lower_price(use, rungs))
@@ -185,13 +189,6 @@ proof fn spans_add_up(search: Search, rungs: [Level]) {
     } by {
       rung_adds_a_span(search, use, rungs)
     }
-
-    sums_add(
-      search.wanted,
-      use => search.lower_price(use, below),
-      use => search.span_price(use, top_of(below), top_of(rungs)),
-      use => search.lower_price(use, rungs),
-    )
   }
 }
 
@@ -199,10 +196,6 @@ proof fn price_is_by_gap(search: Search, use: LevelUse, ladder: Ladder) {
   claim search.price(use, gap(ladder, use.level))
     == search.lower_price(use, ladder.levels)
       + search.span_price(use, top_of(ladder.levels), out_of_reach)
-
-  prove gap(ladder, use.level) == distance_to(ladder.levels, use.level)
-
-  if top_of(ladder.levels) <= use.level { top_is_nearest(ladder.levels, use.level) }
 }
 
 proof fn prices_add_up(search: Search, uses: [LevelUse], ladder: Ladder) {
@@ -215,6 +208,7 @@ proof fn prices_add_up(search: Search, uses: [LevelUse], ladder: Ladder) {
   if not uses.is_empty() { prices_add_up(search, uses[..uses.size - 1], ladder) }
 }
 
+// The cost holds the cells at risk and the squared error, and the error never carries over.
 proof fn cost_ranks(search: Search, ladder: Ladder) {
   require search.is_real()
   claim search.whole_cost(ladder.levels)
@@ -257,6 +251,7 @@ proof fn no_error_is_exact(ladder: Ladder, uses: [LevelUse], tolerance: Toleranc
   if not uses.is_empty() { no_error_is_exact(ladder, uses[..uses.size - 1], tolerance) }
 }
 
+// A ladder with no error has every painted level, so it's no shorter than the list of them.
 proof fn nothing_beats_the_painting(
   other: Ladder,
   exact: Ladder,
@@ -284,11 +279,8 @@ proof fn spare_rung_can_go(
     is_allowed(other.levels, wanted, cards) and is_better(other, ladder, wanted, tolerance)
   }
 
-  prove ladder.rung_for(wanted[0].level) != rung
-
   shorter = Ladder { levels: ladder.levels.without(rung) }
   prove every it in wanted { shorter.levels.has(ladder.nearest(it.level)) }
   prove every it in wanted { gap(shorter, it.level) == gap(ladder, it.level) }
   prove is_allowed(shorter.levels, wanted, cards)
-  prove is_better(shorter, ladder, wanted, tolerance)
 }
