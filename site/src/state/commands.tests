@@ -17,9 +17,9 @@ test "keys choose the paint, the brush's size and the view, and undo and redo" {
   expect times(tab) == ["12.0 s", "36.0 s"]
 }
 
-test "Escape or Undo in the middle of a stroke drops only that stroke" {
+test "Escape, Undo or Redo in the middle of a stroke drops only that stroke" {
   tab = open_cleared()
-  for key in ["escape", "ctrl+z"] {
+  for key in ["escape", "ctrl+z", "ctrl+shift+z"] {
     point(tab, 60.0, 40.0)
     tab.pointer_down()
     expect tab.count(css(".wet")) == 1

@@ -46,6 +46,15 @@ test "a saved painting of the wrong size gives way to the sample" {
   expect times(tab).size == 5
 }
 
+test "a saved base time that's out of range gives way to the usual one" {
+  tab = open_cleared()
+  for (tenths, time) in [(6000, "600.0 s"), (6001, "12.0 s")] {
+    tab.store(:local, "settings", "\{\"timer\":\{\"base\":{tenths}}}")
+    tab.reload()
+    expect times(tab) == [time]
+  }
+}
+
 test "a saved picture that's damaged is reported, and its times are still there" {
   tab = open_sample()
   cells = `{"grid":{"columns":2,"rows":1},"levels":[0,12]}`

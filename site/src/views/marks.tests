@@ -1,5 +1,5 @@
 import test_tabs { css }
-import ../helpers { gray_at, open_cleared, open_sample, paint, point }
+import ../helpers { gray_at, open_cleared, open_row, open_sample, paint, point, wait_for_print }
 import ../rules/outline { encloses }
 
 with test_tabs
@@ -30,4 +30,17 @@ test "pointing at a cell adds up the steps that it gets" {
   expect tab.texts(css(".meter")) == ["Painted −⅓: Base 7.6 s + A 1.9 s = 9.5 s"]
   point(tab, 60.0, 50.0)
   expect tab.texts(css(".meter")) == ["Unpainted: Base 7.6 s + A 1.9 s + B 2.5 s = 12.0 s"]
+}
+
+test "the eraser takes paint off, and the meter reads the very cell that's pointed at" {
+  tab = open_row([12, 12, 12, 12, 12, 12, 12, 12, 12, 12, 12, 12])
+  tab.type("Brush size", "3")
+  wait_for_print(tab)
+  paint(tab, "Erase to 0", [(5.5, 0.5)])
+  (burned, erased) =
+    ("Painted +1: Base 12.0 s + A 12.0 s = 24.0 s", "Unpainted: Base 12.0 s = 12.0 s")
+  for (x, reading) in [(3.5, burned), (4.5, erased), (6.5, erased), (7.5, burned)] {
+    point(tab, x, 0.5)
+    expect tab.texts(css(".meter")) == [reading]
+  }
 }
