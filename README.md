@@ -19,31 +19,39 @@ Help lists the keys. The current picture and its painting outlast a reload, but 
 
 ## The rules that it keeps
 
-These are **proved**, for every painting, timer and choice of levels to print:
+These are **proved**, for every painting and every setting:
 
-- **Each cell's exposure is the exact sum of the steps that leave it uncovered,** and each step is a whole number of ticks.
-- **Changing the base time keeps the ratios, up to rounding.** A cell gets the base time multiplied by its level's ratio, to within half a tick, however many steps it takes. That's the painted level if the plan prints it, and otherwise the nearest one that the plan does print. The timer has no part in which cells a step uncovers.
-- **A cell counts as a miss exactly when it's further than the tolerance from its painted target,** whether a shared card or a coarse timer put it there.
+- **Each cell's exposure is the exact sum of the steps that leave it uncovered,** and each step is a whole number of ticks. The first step has no card, and each card covers all that the last one did.
+- **Changing the base time keeps the ratios, up to rounding.** An unpainted cell gets the base time, to within half a tick. With enough cards, every cell gets that time multiplied by its painted ratio, to within half a tick, however many steps it takes. With fewer, it gets the ratio of the nearest level that's printed. The timer has no part in which cells a step uncovers.
+- **The plan keeps to the number of cards, and no other choice of levels is better,** by the order that's given below. Some cell stops at each step, so no card is blank or the same as the last.
+- **A cell counts as a miss exactly when it's further than the tolerance from its painted target,** whether a shared card or a coarse timer put it there. The list of misses is empty exactly when no cell misses, and otherwise has each level that does, once.
+- **"Fix it with N cards" leaves no miss,** and no smaller increase would. A longer base time is asked for only if some level would miss with a card of its own, and never once the base time is 36 ticks or more. If there are misses, fewer values are asked for only when there are more than nine.
+- **The timer sheet has a row for each step,** whose time and running total read back as exactly the plan's. It says to skip just the steps that have no ticks. Each step after the first has one card, and the cells that are given to be traced for it are just those that the step covers.
 - Each stop exactly doubles the ratio. What's painted darker never gets less light than what's painted lighter. Paint changes just the cells that it's given.
 
-These are **only tested**:
+The proofs stop at the functions in site/src/rules, and at the values that those return. Counting the painted levels and choosing among them are also proved never to panic, but that the other functions don't is left to the tests. These are **only tested**:
 
-- Choosing the levels to print. That keeps to the number of cards, gives unpainted areas the base time, and is compared with a search of every two-card plan.
-- The ratios between whole stops, which are right to a millionth.
-- The outlines, which keep every cell's center on its own side, and their size on paper.
-- Which cells a tool covers, the soft edges, saving and Undo.
-- Everything that's drawn or written, including the hatching and the timer sheet.
+- That the page hands those functions the current painting and settings, and shows what they return. That includes the hatching, the printed sheets and every message.
+- The wording of the steps' names and purposes, of a miss, and of a cell's sum.
+- The ratios between whole stops, which are each compared with a power of two, and are right to a millionth. The proofs take them as given.
+- Tracing the outlines, which keep every cell's center on its own side, and their margins, wires and size on paper. One test follows the written times and the outlines as a printer would, on generated paintings.
+- Which cells a tool covers, the soft edges, the rehearsal, saving and Undo.
+
+These are **checked at run time**: that a typed base time is from 1 to 600 seconds and a print length from 100 to 600 mm, and that what's read back from the browser's storage is in range and of the right size.
 
 ## Where the brief was silent
 
 - The *base time* is what an unpainted area gets. The *base exposure* is the first step, which has no card, so it's shorter if anything is dodged.
-- Each card covers all that the last one did. The cards depend on the painting, the number of cards and the tolerance, so a new base time never means cutting new ones. A step that rounds to no ticks keeps its letter, and the sheet says to skip it.
+- When there are more values than cards, unpainted areas always keep the base time. Of the choices that are left, the best has the fewest cells *at risk*, then the least squared error in stops, and then the fewest cards.
+- A cell is at risk if its printed level is the tolerance or more from its painted one. That's stricter than the hatching, for which exactly the tolerance is no miss. The levels are chosen without the timer, whose rounding can tip such a cell either way. So now and then, another choice would have hatched less at one particular base time.
+- A level that's halfway between two printed ones takes the lighter.
+- The cards depend on the painting, the number of cards and the tolerance, so a new base time never means cutting new ones. A step that rounds to no ticks keeps its letter, and the sheet says to skip it.
 - A picture is 120 cells along its long side. Exposures and misses are worked out with sharp masks, and soft edges show only in the preview. So an area that's narrower than the soft edge prints weaker than its sum, and isn't hatched for that.
 - The preview assumes a typical paper of normal grade. It ignores reciprocity failure and a lamp's warming up.
 - Two tabs share one print, and a change in one clears the other's Undo.
 
 ## The code
 
-site/src/rules has plain functions and their claims, and plan.stet is the place to start. site/src/state has the vars, and site/src/views has the markup.
+site/src/rules has plain functions and their claims, and plan.stet is the place to start. The lemmas behind fitting.stet are in its proofs/ folder. site/src/state has the vars, and site/src/views has the markup.
 
 It uses Stet's look, data table, undo, uploads, icons, tabs, dialog, toasts, tooltips and shortcuts. It leaves out extra/zoomable, since a drag on the print has to paint and every cell is already large enough to see; extra/sortable, since the plan decides the steps' order; extra/panes, since the print already fits itself to the window; and menus, since each list of choices is short enough for a plain select.
