@@ -21,6 +21,8 @@ fn cells_along(length: Int, longest: Int) -> Side {
 
 // `rgba` has four bytes for each pixel. The weights are those of Rec. 601.
 pub fn Picture.from_rgba(grid: Grid, rgba: [u8]) -> Picture {
+  require rgba.size == 4 * grid.cell_count() * cell_pixels * cell_pixels
+
   grays = List.filled_by(rgba.size / 4, pixel => {
     at = pixel * 4
     u8((299 * Int(rgba[at]) + 587 * Int(rgba[at + 1]) + 114 * Int(rgba[at + 2]) + 500) / 1000)
