@@ -15,6 +15,17 @@ test "the picture, the painting and the settings outlast a reload" {
   expect times(tab) == ["5.0 s", "15.0 s"] and gray_at(tab, 90.0, 150.0) == 100
 }
 
+test "the painting and the settings outlast a browser that's killed" {
+  tab = open_cleared()
+  paint(tab, "Burn +2", [(20.0, 20.0)])
+  enter(tab, "Base time in seconds", "5")
+
+  // No step kills the browser, so this takes away what it needn't have written to the disk yet.
+  for key in tab.stored_keys(:local) { tab.store(:local, key, none, is_heard: false) }
+  tab.reload()
+  expect times(tab) == ["5.0 s", "15.0 s"]
+}
+
 test "two tabs paint on one print, and neither can undo the other's work" {
   set_time_limit(120s)
   first = open_cleared()
