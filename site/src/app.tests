@@ -1,4 +1,4 @@
-import test_tabs { BrowserTab, css }
+import test_tabs { BrowserTab, TabStorageArea, css }
 import ./helpers { enter, gray_at, open_cleared, open_sample, point, sheet, times }
 
 with test_tabs
@@ -92,4 +92,14 @@ test "the page fits a phone" {
 test "nothing panics under random use" {
   set_time_limit(120s)
   open_sample().run_random_steps(40)
+}
+
+test "whatever is saved under random use is kept where a crash can't take it" {
+  set_time_limit(120s)
+  tab = open_cleared()
+  tab.type("Card height", "0")
+  tab.run_random_steps(20)
+  areas: List<TabStorageArea> = [:local, :session, :device, :tab]
+  expect areas.flat_map(area => tab.stored_keys(area)) == []
+  expect not tab.stored_keys(:unsent).is_empty()
 }
