@@ -15,7 +15,7 @@ Paint lighter and darker areas over a picture, in stops. The page turns them int
 4. Raise the cards to soften their edges. **Rehearse** plays the steps in real time.
 5. Print at 100%. Each outline is scaled for the card's height, and a large one is spread over several sheets.
 
-Help lists the keys. The current picture and its painting outlast a reload, but Undo's history doesn't.
+Help lists the keys. The current picture, its painting and the settings outlast a reload or a browser's crash, but Undo's history doesn't.
 
 ## The rules that it keeps
 

@@ -37,7 +37,7 @@ pub fn open_row(levels: [Int]) -> BrowserTab {
   grid = "\{\"columns\":{levels.size},\"rows\":1}"
   list = levels.map(level => "{level}").join(",")
   tab.store(
-    :local,
+    :unsent,
     "work",
     "\{\"source\":\"sample\",\"painting\":\{\"grid\":{grid},\"levels\":[{list}]}}",
   )

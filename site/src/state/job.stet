@@ -24,7 +24,13 @@ pub var is_unreadable = false
 // plan isn't worked out again at every move.
 pub var stroke: Stroke? = none
 
-live saved = storage.slot("work", Work.sample(), on.outside_change: forget_history())
+// Only `:unsent` outlasts a browser that's killed. Earlier versions of the page saved in `:local`,
+// so what's there stands in until the first change.
+live inherited = storage.slot("work", Work.sample())
+
+live saved =
+  storage.slot("work", @inherited.value, area: :unsent, on.outside_change: forget_history())
+
 pub live work = @saved.value
 pub live source = @work.source
 pub live painting = @work.painting

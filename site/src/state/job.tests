@@ -1,4 +1,4 @@
-import test_tabs { becomes_true, css, role }
+import test_tabs { becomes_true, css, open_blank_tab, role }
 import ../helpers {
   drop_upright_picture, enter, gray_at, open_cleared, open_sample, paint, times, wait_for_upright,
 }
@@ -26,6 +26,22 @@ test "the painting and the settings outlast a browser that's killed" {
   expect times(tab) == ["5.0 s", "15.0 s"]
 }
 
+test "what an earlier version saved is opened, and can be changed without losing the rest" {
+  tab = open_blank_tab()
+  cells = `{"grid":{"columns":2,"rows":1},"levels":[0,12]}`
+  tab.store(:local, "work", "\{\"source\":\"sample\",\"painting\":{cells}}")
+  tab.store(:local, "settings", `{"timer":{"base":70}}`)
+  tab.visit("/")
+  expect times(tab) == ["7.0 s", "7.0 s"]
+  tab.type("Timer counts in", "1 s")
+  tab.click("Clear the painting")
+  tab.click("Undo")
+  expect times(tab) == ["7 s", "7 s"]
+  tab.click("Redo")
+  tab.reload()
+  expect times(tab) == ["7 s"]
+}
+
 test "two tabs paint on one print, and neither can undo the other's work" {
   set_time_limit(120s)
   first = open_cleared()
@@ -49,7 +65,7 @@ test "painting goes on when nothing can be saved" {
 test "a saved painting of the wrong size gives way to the sample" {
   tab = open_cleared()
   tab.store(
-    :local,
+    :unsent,
     "work",
     `{"source":"sample","painting":{"grid":{"columns":2,"rows":2},"levels":[0]}}`,
   )
@@ -60,7 +76,7 @@ test "a saved painting of the wrong size gives way to the sample" {
 test "a saved base time that's out of range gives way to the usual one" {
   tab = open_cleared()
   for (tenths, time) in [(6000, "600.0 s"), (6001, "12.0 s")] {
-    tab.store(:local, "settings", "\{\"timer\":\{\"base\":{tenths}}}")
+    tab.store(:unsent, "settings", "\{\"timer\":\{\"base\":{tenths}}}")
     tab.reload()
     expect times(tab) == [time]
   }
@@ -70,7 +86,7 @@ test "a saved picture that's damaged is reported, and its times are still there"
   tab = open_sample()
   cells = `{"grid":{"columns":2,"rows":1},"levels":[0,12]}`
   file = `{"file":["old.jpg","AAAA"]}`
-  tab.store(:local, "work", "\{\"source\":{file},\"painting\":{cells}}")
+  tab.store(:unsent, "work", "\{\"source\":{file},\"painting\":{cells}}")
   expect becomes_true(2s, () => tab.has_text(role(:alert), "couldn't be loaded"))
   expect times(tab) == ["12.0 s", "12.0 s"]
 }

@@ -7,7 +7,9 @@ import ../rules/settings { Settings }
 import ../rules/stops { Tolerance }
 import ../rules/timer { Timer }
 
-live saved = storage.slot("settings", Settings {})
+// As with the work, `:local` has only what an earlier version of the page saved.
+live inherited = storage.slot("settings", Settings {})
+live saved = storage.slot("settings", @inherited.value, area: :unsent)
 
 pub live settings = @saved.value
 pub live timer = @settings.timer
