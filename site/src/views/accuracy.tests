@@ -71,3 +71,11 @@ test "a painting with too many values for eight cards asks for fewer" {
   tab.type("Cut no more than", "8 cards")
   expect times(tab).size == 9 and tab.texts(css(".panel .accuracy li")).size == 1
 }
+
+test "a burn keeps its card when a larger area is within the tolerance without one" {
+  tab = open_row([0, 4, 4, 36])
+  tab.type("Cut no more than", "1 card")
+  tab.type("Tolerance", "⅓ stop")
+  expect times(tab) == ["12.0 s", "84.0 s"]
+  expect tab.is_visible("Every area is within ⅓ stop of its target.")
+}
