@@ -1,5 +1,7 @@
 import ./grid { Grid }
 import ./painting { Painting }
+import ./stops { one_stop }
+import ./timer { ample_ticks }
 
 fn wanting(pairs: [(Int, Int)]) -> List<LevelUse> {
   pairs.map(((level, cells)) => LevelUse { level, cells })
@@ -90,4 +92,36 @@ test "no card is wasted, and there are never too many" (
   ladder = fit(painting.level_uses(), cards, tolerance)
   expect ladder.levels.size <= cards + 1
   expect Set.of(levels.map(level => ladder.rung_for(level))).size == ladder.levels.size
+}
+
+// Every swatch is a whole number of sixths of a stop.
+type Sixths = Int where -12 <= it <= 18
+
+// Whether a level is on target at its rung for each base time from 3.6 to 12 seconds.
+fn always_hits(ladder: Ladder, level: Level, tolerance: Tolerance) -> Bool {
+  printed = ladder.levels[ladder.rung_for(level)]
+  for base in ample_ticks..=120 {
+    timer = Timer { base }
+    if timer.judge(timer.ticks_for(printed), level, tolerance) is not :on_target { return false }
+  }
+
+  true
+}
+
+test "nothing is hatched if another choice of two cards would be clear at every base time" (
+  sixths: [Sixths; 5],
+) {
+  levels: List<Level> = sixths.map(it => 2 * it)
+  wanted = Painting { grid: Grid { columns: 6, rows: 1 }, levels: levels + [0] }.level_uses()
+  for tolerance in 1..=one_stop {
+    chosen = fit(wanted, 2, tolerance)
+    if wanted.all(it => always_hits(chosen, it.level, tolerance)) { continue }
+    for a in lightest..=darkest {
+      for b in a + 1..=darkest {
+        rungs: List<Level> = if a == 0 or b == 0 { [a, b] } else { [0, a, b] }
+        other = Ladder { levels: rungs.sorted() }
+        expect not wanted.all(it => always_hits(other, it.level, tolerance))
+      }
+    }
+  }
 }
