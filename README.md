@@ -23,7 +23,7 @@ These are **proved**, for every painting and every setting:
 
 - **Each cell's exposure is the exact sum of the steps that leave it uncovered,** and each step is a whole number of ticks. The first step has no card, and each card covers all that the last one did.
 - **Changing the base time keeps the ratios, up to rounding.** An unpainted cell gets the base time, to within half a tick. With enough cards, every cell gets that time multiplied by its painted ratio, to within half a tick, however many steps it takes. With fewer, it gets the ratio of the nearest level that's printed. The timer has no part in which cells a step uncovers.
-- **The plan keeps to the number of cards, and no other choice of levels is better,** by the order that's given below. Some cell stops at each step, so no card is blank or the same as the last.
+- **The plan keeps to the number of cards, and no other choice of levels is better,** by the order that's given below. If the base time is a whole number of ticks, and 36 or more, only a cell that's at risk can miss. Some cell stops at each step, so no card is blank or the same as the last.
 - **A cell counts as a miss exactly when it's further than the tolerance from its painted target,** whether a shared card or a coarse timer put it there. The list of misses is empty exactly when no cell misses, and otherwise has each level that does, once.
 - **"Fix it with N cards" leaves no miss,** and no smaller increase would. A longer base time is asked for only if some level would miss with a card of its own, and never once the base time is 36 ticks or more. If there are misses, fewer values are asked for only when there are more than nine.
 - **The timer sheet has a row for each step,** whose time and running total read back as exactly the plan's. It says to skip just the steps that have no ticks. Each step after the first has one card, and the cells that are given to be traced for it are just those that the step covers.
@@ -33,6 +33,7 @@ The proofs stop at the functions in site/src/rules, and at the values that those
 
 - That the page hands those functions the current painting and settings, and shows what they return. That includes the hatching, the printed sheets and every message.
 - The wording of the steps' names and purposes, of a miss, and of a cell's sum.
+- That nothing is hatched when another choice of levels would be clear at every base time. That's tried with two cards.
 - The ratios between whole stops, which are each compared with a power of two, and are right to a millionth. The proofs take them as given.
 - Tracing the outlines, which keep every cell's center on its own side, and their margins, wires and size on paper. One test follows the written times and the outlines as a printer would, on generated paintings.
 - Which cells a tool covers, the soft edges, the rehearsal, saving and Undo.
@@ -42,8 +43,8 @@ These are **checked at run time**: that a typed base time is from 1 to 600 secon
 ## Where the brief was silent
 
 - The *base time* is what an unpainted area gets. The *base exposure* is the first step, which has no card, so it's shorter if anything is dodged.
-- When there are more values than cards, unpainted areas always keep the base time. Of the choices that are left, the best has the fewest cells *at risk*, then the least squared error in stops, and then the fewest cards.
-- A cell is at risk if its printed level is the tolerance or more from its painted one. That's stricter than the hatching, for which exactly the tolerance is no miss. The levels are chosen without the timer, whose rounding can tip such a cell either way. So now and then, another choice would have hatched less at one particular base time.
+- When there are more values than cards, unpainted areas always keep the base time. Of the choices that are left, the best has the fewest cells *at risk*, then the fewest that are the tolerance or more from their painted level, then the least squared error in stops, and then the fewest cards.
+- A cell is at risk if its printed level is further than the tolerance from its painted one. It's also at risk at exactly the tolerance, where the timer's rounding can tip it, unless it's printed at 0, +1, +2 or +3. The levels are chosen without the timer. So another choice may hatch less at one particular base time, above all one that's short or falls between ticks.
 - A level that's halfway between two printed ones takes the lighter.
 - The cards depend on the painting, the number of cards and the tolerance, so a new base time never means cutting new ones. A step that rounds to no ticks keeps its letter, and the sheet says to skip it.
 - A picture is 120 cells along its long side. Exposures and misses are worked out with sharp masks, and soft edges show only in the preview. So an area that's narrower than the soft edge prints weaker than its sum, and isn't hatched for that.

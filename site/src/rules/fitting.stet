@@ -2,8 +2,8 @@
 import ./ladder { Ladder }
 import ./painting { LevelUse, LevelUses, Painting, is_used, most_cells }
 import ./plan { Plan, keeps_ratios }
-import ./stops { Level, Tolerance, darkest, lightest }
-import ./timer { Timer }
+import ./stops { Level, Tolerance, darkest, lightest, one_stop }
+import ./timer { Timer, fine_timer_decides_only_ties }
 
 part proofs/fitting
 
@@ -18,8 +18,23 @@ pub spec fn is_allowed(rungs: [Level], wanted: [LevelUse], cards: Int) -> Bool {
 
 pub spec fn gap(ladder: Ladder, level: Level) -> Int { (ladder.nearest(level) - level).abs() }
 
-// A gap of exactly the tolerance puts a cell at risk, since rounding to ticks may tip it over.
+// Rounding to ticks may tip a gap of exactly the tolerance over, unless the printed time is the
+// base time or a doubling of it.
+pub spec fn is_at_risk(printed: Int, level: Level, tolerance: Tolerance) -> Bool {
+  distance = (printed - level).abs()
+  distance > tolerance or (distance == tolerance and not (printed >= 0 and printed % one_stop == 0))
+}
+
 pub spec fn cells_at_risk(ladder: Ladder, wanted: [LevelUse], tolerance: Tolerance) -> Int {
+  wanted.sum(it => if is_at_risk(ladder.nearest(it.level), it.level, tolerance) {
+    it.cells
+  } else {
+    0
+  })
+}
+
+// These have no room to spare, and even a doubling is rounded if the base time falls between ticks.
+pub spec fn cells_at_limit(ladder: Ladder, wanted: [LevelUse], tolerance: Tolerance) -> Int {
   wanted.sum(it => if gap(ladder, it.level) >= tolerance { it.cells } else { 0 })
 }
 
@@ -27,11 +42,13 @@ pub spec fn squared_error(ladder: Ladder, wanted: [LevelUse]) -> Int {
   wanted.sum(it => it.cells * (gap(ladder, it.level) * gap(ladder, it.level)))
 }
 
-// Fewer cells at risk come first, then a smaller error, and then fewer cards.
+// Fewer cells at risk come first, then fewer at the limit, a smaller error, and fewer cards.
 pub spec fn is_better(a: Ladder, b: Ladder, wanted: [LevelUse], tolerance: Tolerance) -> Bool {
   (a_risk, b_risk) = (cells_at_risk(a, wanted, tolerance), cells_at_risk(b, wanted, tolerance))
+  (a_limit, b_limit) = (cells_at_limit(a, wanted, tolerance), cells_at_limit(b, wanted, tolerance))
   (a_error, b_error) = (squared_error(a, wanted), squared_error(b, wanted))
   if a_risk != b_risk { return a_risk < b_risk }
+  if a_limit != b_limit { return a_limit < b_limit }
   if a_error != b_error { return a_error < b_error }
   a.levels.size < b.levels.size
 }
@@ -89,6 +106,15 @@ pub proof fn prints_as_painted(
   keeps_ratios(painting.levels, ladder, timer, cell)
 }
 
+// If the base time is ample and a whole number of ticks, only a cell that's at risk can miss.
+pub proof fn only_risks_miss(timer: Timer, printed: Level, level: Level, tolerance: Tolerance) {
+  require timer.is_fine() and timer.base % timer.tick.tenths == 0
+  claim is_at_risk(printed, level, tolerance)
+    or timer.hits(timer.ticks_for(printed), level, tolerance)
+
+  fine_timer_decides_only_ties(timer, printed, level, tolerance)
+}
+
 // Some painted level stops at each rung, so no card is blank or the same as the one before it.
 pub proof fn wastes_no_card(wanted: LevelUses, cards: CardCount, tolerance: Tolerance, rung: Size) {
   spec ladder = fit(wanted, cards, tolerance)
@@ -101,8 +127,9 @@ pub proof fn wastes_no_card(wanted: LevelUses, cards: CardCount, tolerance: Tole
   }
 }
 
-// This is more than the squared errors of a whole picture can add up to, so risks count first.
-const cost_of_a_risk = 100_000_000
+// Each of these is more than the lesser costs of a whole picture can add up to.
+const cost_at_limit = 100_000_000
+const cost_of_a_risk = cost_at_limit * (most_cells + 1)
 
 // Where the ends of a ladder are taken to have a rung, which is too far off to be any level's
 // nearest.
@@ -266,10 +293,17 @@ fn Search.cost_between(self, low: Int, high: Int) -> Int? {
 
     if it.level <= low or it.level >= high { continue }
     if it.level == 0 { return none }
-    distance = min(it.level - low, high - it.level)
-    cost += it.cells
-      * (distance * distance + (if distance >= @tolerance { cost_of_a_risk } else { 0 }))
+    nearer = if it.level - low <= high - it.level { low } else { high }
+    cost += it.cells * @cell_cost(it.level, nearer)
   }
 
   cost
+}
+
+fn Search.cell_cost(self, level: Level, printed: Int) -> Int {
+  distance = (printed - level).abs()
+  error = distance * distance
+  if distance < @tolerance { return error }
+  is_safe = distance == @tolerance and printed >= 0 and printed % one_stop == 0
+  error + cost_at_limit + (if is_safe { 0 } else { cost_of_a_risk })
 }

@@ -32,16 +32,26 @@ test "one cell fewer at risk outweighs the error of the rest of a whole picture"
   expect fit(wanting([(0, 1), (14, 1), (36, most_cells - 2)]), 1, 12).levels == [0, 25]
 }
 
-// The cells that are at risk, the squared error, and the number of rungs.
-fn score(wanted: [LevelUse], rungs: [Int], tolerance: Int) -> (Int, Int, Int) {
-  var missed = 0, error = 0
+test "one cell fewer at risk outweighs the rest of a whole picture at the limit" {
+  expect fit(wanting([(0, 1), (4, most_cells - 2), (36, 1)]), 1, 4).levels == [0, 36]
+}
+
+test "room to spare is worth a larger error, since a base time may fall between ticks" {
+  expect fit(wanting([(0, 1), (6, 1), (12, 900)]), 1, 6).levels == [0, 11]
+}
+
+// The cells that are at risk, those at the limit, the squared error, and the number of rungs.
+fn score(wanted: [LevelUse], rungs: [Int], tolerance: Int) -> (Int, Int, Int, Int) {
+  var at_risk = 0, at_limit = 0, error = 0
   for it in wanted {
-    gap = rungs.map(rung => (rung - it.level).abs()).min() else panic("there's a rung")
-    if gap >= tolerance { missed += it.cells }
+    (gap, printed) =
+      rungs.map(rung => ((rung - it.level).abs(), rung)).min() else panic("there's a rung")
+    if gap >= tolerance + (if printed is 0 | 12 | 24 | 36 { 1 } else { 0 }) { at_risk += it.cells }
+    if gap >= tolerance { at_limit += it.cells }
     error += it.cells * gap * gap
   }
 
-  (missed, error, Set.of(rungs).size)
+  (at_risk, at_limit, error, Set.of(rungs).size)
 }
 
 test "no choice of two cards is better" (levels: [Level; 7], tolerance: Tolerance) {
@@ -68,7 +78,7 @@ test "no choice of any number of cards is better" (
     if count > 0 or i == 11 { wanted.push(LevelUse { level: i - 5, cells: max(count, 1) }) }
   }
 
-  var scores = List<(Int, Int, Int)>()
+  var scores = List<(Int, Int, Int, Int)>()
   for subset in 1..(1 << 12) {
     var rungs = List<Int>()
     for i in 0..12 {

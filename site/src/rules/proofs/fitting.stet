@@ -16,12 +16,20 @@ spec fn top_of(rungs: [Level]) -> Int {
   if rungs.is_empty() { -out_of_reach } else { rungs[rungs.size - 1] }
 }
 
-spec fn Search.price(self, use: LevelUse, distance: Int) -> Int {
-  use.cells * (distance * distance + (if distance >= @tolerance { cost_of_a_risk } else { 0 }))
+spec fn Search.price(self, use: LevelUse, printed: Int) -> Int {
+  distance = (printed - use.level).abs()
+  for_limit = if distance >= @tolerance { cost_at_limit } else { 0 }
+  for_risk = if is_at_risk(printed, use.level, @tolerance) { cost_of_a_risk } else { 0 }
+  use.cells * (distance * distance + for_limit + for_risk)
+}
+
+// As on a ladder, a tie goes to the lighter rung.
+spec fn nearer_of(low: Int, high: Int, level: Level) -> Int {
+  if level - low <= high - level { low } else { high }
 }
 
 spec fn Search.span_price(self, use: LevelUse, low: Int, high: Int) -> Int {
-  if low < use.level < high { @price(use, min(use.level - low, high - use.level)) } else { 0 }
+  if low < use.level < high { @price(use, nearer_of(low, high, use.level)) } else { 0 }
 }
 
 spec fn Search.span_cost(self, low: Int, high: Int) -> Int {
@@ -136,18 +144,26 @@ proof fn finds_rival(search: Search, drafts: [Draft], finished: [Draft], other: 
   claim search.has_rival(finished, other.levels)
 }
 
-// How far a level is from the nearest of some rungs.
-spec fn distance_to(rungs: [Level], level: Level) -> Int {
-  claim 0 <= result
-  claim every rung in rungs { result <= (rung - level).abs() }
-  claim rungs.is_empty() or any rung in rungs { result == (rung - level).abs() }
+// The nearest of some rungs, and the lighter of two that are as near.
+spec fn nearest_of(rungs: [Level], level: Level) -> Int {
+  claim if rungs.is_empty() {
+    result == -out_of_reach
+  } else {
+    any rung in rungs { rung == result }
+  }
 
-  if rungs.is_empty() { return level + out_of_reach }
-  min(distance_to(rungs[..rungs.size - 1], level), (top_of(rungs) - level).abs())
+  claim every rung in rungs { (result - level).abs() <= (rung - level).abs() }
+  claim every rung in rungs {
+    if rung < result { (result - level).abs() < (rung - level).abs() }
+  }
+
+  if rungs.is_empty() { return -out_of_reach }
+  (earlier, last) = (nearest_of(rungs[..rungs.size - 1], level), top_of(rungs))
+  nearer_of(min(earlier, last), max(earlier, last), level)
 }
 
 spec fn Search.lower_price(self, use: LevelUse, rungs: [Level]) -> Int {
-  if use.level <= top_of(rungs) { @price(use, distance_to(rungs, use.level)) } else { 0 }
+  if use.level <= top_of(rungs) { @price(use, nearest_of(rungs, use.level)) } else { 0 }
 }
 
 proof fn sums_add(
@@ -162,7 +178,7 @@ proof fn sums_add(
 
 proof fn top_is_nearest(rungs: [Level], level: Level) {
   require is_rising(rungs) and top_of(rungs) <= level
-  claim distance_to(rungs, level) == level - top_of(rungs)
+  claim nearest_of(rungs, level) == top_of(rungs)
 }
 
 proof fn rung_adds_a_span(search: Search, use: LevelUse, rungs: [Level]) {
@@ -175,7 +191,7 @@ proof fn rung_adds_a_span(search: Search, use: LevelUse, rungs: [Level]) {
   if top_of(below) <= use.level { top_is_nearest(below, use.level) }
 }
 
-// Adding up the spans charges each level for its distance to the nearest rung.
+// Adding up the spans charges each level for being printed at the nearest rung.
 proof fn spans_add_up(search: Search, rungs: [Level]) {
   require is_rising(rungs)
   claim search.lower_cost(rungs) == search.wanted.sum(use => search.lower_price(use, rungs))
@@ -192,15 +208,18 @@ proof fn spans_add_up(search: Search, rungs: [Level]) {
   }
 }
 
-proof fn price_is_by_gap(search: Search, use: LevelUse, ladder: Ladder) {
-  claim search.price(use, gap(ladder, use.level))
+proof fn price_is_by_nearest(search: Search, use: LevelUse, ladder: Ladder) {
+  claim search.price(use, ladder.nearest(use.level))
     == search.lower_price(use, ladder.levels)
       + search.span_price(use, top_of(ladder.levels), out_of_reach)
 }
 
 proof fn prices_add_up(search: Search, uses: [LevelUse], ladder: Ladder) {
-  claim uses.sum(use => search.price(use, gap(ladder, use.level)))
-    == cost_of_a_risk * cells_at_risk(ladder, uses, search.tolerance) + squared_error(ladder, uses)
+  claim uses.sum(use => search.price(use, ladder.nearest(use.level)))
+    == cost_of_a_risk * cells_at_risk(ladder, uses, search.tolerance)
+      + cost_at_limit * cells_at_limit(ladder, uses, search.tolerance)
+      + squared_error(ladder, uses)
+  claim 0 <= cells_at_limit(ladder, uses, search.tolerance) <= uses.sum(use => use.cells)
   claim 0
     <= squared_error(ladder, uses)
     <= (darkest - lightest) * (darkest - lightest) * uses.sum(use => use.cells)
@@ -208,28 +227,30 @@ proof fn prices_add_up(search: Search, uses: [LevelUse], ladder: Ladder) {
   if not uses.is_empty() { prices_add_up(search, uses[..uses.size - 1], ladder) }
 }
 
-// The cost holds the cells at risk and the squared error, and the error never carries over.
+// The cost holds both counts of cells and the squared error, and none carries into the next.
 proof fn cost_ranks(search: Search, ladder: Ladder) {
   require search.is_real()
   claim search.whole_cost(ladder.levels)
     == cost_of_a_risk * cells_at_risk(ladder, search.wanted, search.tolerance)
+      + cost_at_limit * cells_at_limit(ladder, search.wanted, search.tolerance)
       + squared_error(ladder, search.wanted)
-  claim 0 <= squared_error(ladder, search.wanted) < cost_of_a_risk
+  claim 0 <= cells_at_limit(ladder, search.wanted, search.tolerance) <= most_cells
+  claim 0 <= squared_error(ladder, search.wanted) < cost_at_limit
 
   spans_add_up(search, ladder.levels)
   prove every use in search.wanted {
-    search.price(use, gap(ladder, use.level))
+    search.price(use, ladder.nearest(use.level))
       == search.lower_price(use, ladder.levels)
         + search.span_price(use, top_of(ladder.levels), out_of_reach)
   } by {
-    price_is_by_gap(search, use, ladder)
+    price_is_by_nearest(search, use, ladder)
   }
 
   sums_add(
     search.wanted,
     use => search.lower_price(use, ladder.levels),
     use => search.span_price(use, top_of(ladder.levels), out_of_reach),
-    use => search.price(use, gap(ladder, use.level)),
+    use => search.price(use, ladder.nearest(use.level)),
   )
   prices_add_up(search, search.wanted, ladder)
 }
@@ -245,8 +266,9 @@ proof fn cheaper_is_better(search: Search, a: Ladder, b: Ladder) {
 
 proof fn no_error_is_exact(ladder: Ladder, uses: [LevelUse], tolerance: Tolerance) {
   claim squared_error(ladder, uses) >= 0 and cells_at_risk(ladder, uses, tolerance) >= 0
+  claim cells_at_limit(ladder, uses, tolerance) >= cells_at_risk(ladder, uses, tolerance)
   claim (squared_error(ladder, uses) == 0) == every use in uses { ladder.levels.has(use.level) }
-  claim if squared_error(ladder, uses) == 0 { cells_at_risk(ladder, uses, tolerance) == 0 }
+  claim if squared_error(ladder, uses) == 0 { cells_at_limit(ladder, uses, tolerance) == 0 }
 
   if not uses.is_empty() { no_error_is_exact(ladder, uses[..uses.size - 1], tolerance) }
 }
@@ -281,6 +303,6 @@ proof fn spare_rung_can_go(
 
   shorter = Ladder { levels: ladder.levels.without(rung) }
   prove every it in wanted { shorter.levels.has(ladder.nearest(it.level)) }
-  prove every it in wanted { gap(shorter, it.level) == gap(ladder, it.level) }
+  prove every it in wanted { shorter.nearest(it.level) == ladder.nearest(it.level) }
   prove is_allowed(shorter.levels, wanted, cards)
 }
