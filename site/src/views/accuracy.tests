@@ -79,3 +79,12 @@ test "a burn keeps its card when a larger area is within the tolerance without o
   expect times(tab) == ["12.0 s", "84.0 s"]
   expect tab.is_visible("Every area is within ⅓ stop of its target.")
 }
+
+test "many values that the cards could print ask for a longer base time, and that works" {
+  tab = open_row([-24, -18, -12, -8, -4, 0, 8, 12, 18, 24, 36])
+  tab.type("Cut no more than", "8 cards")
+  tab.type("Timer counts in", "1 s")
+  expect tab.has_text(css(".remedy"), "use a longer base time")
+  enter(tab, "Base time in seconds", "36")
+  expect tab.is_visible("Every area is within ¼ stop of its target.")
+}
