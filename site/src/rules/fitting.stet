@@ -18,6 +18,11 @@ pub spec fn is_allowed(rungs: [Level], wanted: [LevelUse], cards: Int) -> Bool {
 
 pub spec fn gap(ladder: Ladder, level: Level) -> Int { (ladder.nearest(level) - level).abs() }
 
+// Every level is nearer to its rung than the tolerance, so a long enough base time leaves no miss.
+pub spec fn has_room(ladder: Ladder, wanted: [LevelUse], tolerance: Tolerance) -> Bool {
+  every it in wanted { gap(ladder, it.level) < tolerance }
+}
+
 // Rounding to ticks may tip a gap of exactly the tolerance over, unless the printed time is the
 // base time or a doubling of it.
 pub spec fn is_at_risk(printed: Int, level: Level, tolerance: Tolerance) -> Bool {

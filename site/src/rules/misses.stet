@@ -1,5 +1,5 @@
 // Which parts of a painting a plan gets wrong, and what would put that right.
-import ./fitting { CardCount, fit, most_cards }
+import ./fitting { CardCount, fit, has_room, is_allowed, most_cards }
 import ./ladder { Ladder }
 import ./painting { LevelUses, Painting }
 import ./plan { Plan }
@@ -98,7 +98,10 @@ pub fn remedy_for(wanted: LevelUses, settings: Settings) -> Remedy {
   // print.
   claim if result is :longer_base_time { not settings.timer.is_fine() }
   claim if result is :fewer_levels and not is_enough(settings.cards, wanted, settings) {
-    wanted.size > most_cards + 1
+    wanted.size > most_cards + 1 and every other: Ladder {
+      not (is_allowed(other.levels, wanted, most_cards)
+        and has_room(other, wanted, settings.tolerance))
+    }
   }
 
   levels = wanted.map(it => it.level)
