@@ -25,7 +25,7 @@ These are **proved**, for every painting and every setting:
 - **Changing the base time keeps the ratios, up to rounding.** An unpainted cell gets the base time, to within half a tick. With enough cards, every cell gets that time multiplied by its painted ratio, to within half a tick, however many steps it takes. With fewer, it gets the ratio of the nearest level that's printed. The timer has no part in which cells a step uncovers.
 - **The plan keeps to the number of cards, and no other choice of levels is better,** by the order that's given below. If the base time is a whole number of ticks, and 36 or more, only a cell that's at risk can miss. Some cell stops at each step, so no card is blank or the same as the last.
 - **A cell counts as a miss exactly when it's further than the tolerance from its painted target,** whether a shared card or a coarse timer put it there. The list of misses is empty exactly when no cell misses, and otherwise has each level that does, once.
-- **"Fix it with N cards" leaves no miss,** and no smaller increase would. A longer base time is asked for only if some level would miss with a card of its own, and never once the base time is 36 ticks or more. If there are misses, fewer values are asked for only when there are more than nine.
+- **"Fix it with N cards" leaves no miss,** and no smaller increase would. A longer base time is asked for only if the timer is to blame: some level misses with a card of its own, or eight cards print every level nearer than the tolerance and rounding spoils that. It's never asked for once the base time is 36 ticks or more. If there are misses, fewer values are asked for only when there are more than nine, and no choice of eight cards could print them all nearer than the tolerance.
 - **The timer sheet has a row for each step,** whose time and running total read back as exactly the plan's. It says to skip just the steps that have no ticks. Each step after the first has one card, and the cells that are given to be traced for it are just those that the step covers.
 - Each stop exactly doubles the ratio. What's painted darker never gets less light than what's painted lighter. Paint changes just the cells that it's given.
 

@@ -120,6 +120,17 @@ pub proof fn only_risks_miss(timer: Timer, printed: Level, level: Level, toleran
   fine_timer_decides_only_ties(timer, printed, level, tolerance)
 }
 
+// If any ladder that's allowed has room to spare, so has the one that's chosen.
+pub proof fn finds_room(wanted: LevelUses, cards: CardCount, tolerance: Tolerance, other: Ladder) {
+  spec ladder = fit(wanted, cards, tolerance)
+  claim if is_allowed(other.levels, wanted, cards) and has_room(other, wanted, tolerance) {
+    has_room(ladder, wanted, tolerance)
+  }
+
+  room_costs_nothing(other, wanted, tolerance)
+  room_costs_nothing(ladder, wanted, tolerance)
+}
+
 // Some painted level stops at each rung, so no card is blank or the same as the one before it.
 pub proof fn wastes_no_card(wanted: LevelUses, cards: CardCount, tolerance: Tolerance, rung: Size) {
   spec ladder = fit(wanted, cards, tolerance)

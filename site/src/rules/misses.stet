@@ -1,5 +1,5 @@
 // Which parts of a painting a plan gets wrong, and what would put that right.
-import ./fitting { CardCount, fit, has_room, is_allowed, most_cards }
+import ./fitting { CardCount, finds_room, fit, has_room, is_allowed, most_cards }
 import ./ladder { Ladder }
 import ./painting { LevelUses, Painting }
 import ./plan { Plan }
@@ -90,8 +90,13 @@ pub fn remedy_for(wanted: LevelUses, settings: Settings) -> Remedy {
     if is_enough(cards, wanted, settings) { result is :more_cards(offered) and offered <= cards }
   }
 
+  // The timer is blamed if a level misses with a card of its own, or with room to spare.
+  spec fullest = fit(wanted, most_cards, settings.tolerance)
   claim if result is not :more_cards(_) {
-    (result is :longer_base_time) == any it in wanted { not hits(it.level, it.level, settings) }
+    (result is :longer_base_time)
+      == ((any it in wanted { not hits(it.level, it.level, settings) })
+        or (has_room(fullest, wanted, settings.tolerance)
+          and not is_enough(most_cards, wanted, settings)))
   }
 
   // Nobody is sent to lengthen a time that's long enough, or to drop values that the cards could
@@ -121,8 +126,45 @@ pub fn remedy_for(wanted: LevelUses, settings: Settings) -> Remedy {
 
   proof a_card_each_is_enough(wanted, settings)
 
-  // If a card for every level wouldn't do, it's the timer's ticks that are too coarse.
-  if hits_all(levels, Ladder { levels }, settings) { :fewer_levels } else { :longer_base_time }
+  if levels.any(level => misses_alone(level, settings)) { return :longer_base_time }
+
+  // If the most cards print every level nearer than the tolerance, only rounding can cause a miss.
+  ladder = fit(wanted, most_cards, settings.tolerance)
+  is_close =
+    levels.all(level => (ladder.levels[ladder.rung_for(level)] - level).abs() < settings.tolerance)
+  proof room_is_enough(wanted, settings)
+  prove every other: Ladder {
+    if is_allowed(other.levels, wanted, most_cards)
+        and has_room(other, wanted, settings.tolerance) {
+      is_close
+    }
+  } by {
+    finds_room(wanted, most_cards, settings.tolerance, other)
+  }
+
+  if is_close and not hits_all(levels, ladder, settings) {
+    :longer_base_time
+  } else {
+    :fewer_levels
+  }
+}
+
+proof fn room_is_enough(wanted: LevelUses, settings: Settings) {
+  spec ladder = fit(wanted, most_cards, settings.tolerance)
+  claim if settings.timer.is_fine() and has_room(ladder, wanted, settings.tolerance) {
+    is_enough(most_cards, wanted, settings)
+  }
+
+  if settings.timer.is_fine() and has_room(ladder, wanted, settings.tolerance) {
+    prove every it in wanted { hits(ladder.nearest(it.level), it.level, settings) } by {
+      fine_timer_decides_only_ties(
+        settings.timer,
+        ladder.nearest(it.level),
+        it.level,
+        settings.tolerance,
+      )
+    }
+  }
 }
 
 proof fn a_card_each_is_enough(wanted: LevelUses, settings: Settings) {
@@ -152,6 +194,12 @@ pub proof fn offered_cards_work(painting: Painting, settings: Settings, cell: Si
       ) returns plan {
     plan.timer.hits(plan.exposures[cell], painting.levels[cell], settings.tolerance)
   }
+}
+
+fn misses_alone(level: Level, settings: Settings) -> Bool {
+  claim result == not hits(level, level, settings)
+
+  settings.timer.judge(settings.timer.ticks_for(level), level, settings.tolerance) is not :on_target
 }
 
 fn hits_all(levels: [Level], ladder: Ladder, settings: Settings) -> Bool {

@@ -273,6 +273,13 @@ proof fn no_error_is_exact(ladder: Ladder, uses: [LevelUse], tolerance: Toleranc
   if not uses.is_empty() { no_error_is_exact(ladder, uses[..uses.size - 1], tolerance) }
 }
 
+proof fn room_costs_nothing(ladder: Ladder, uses: [LevelUse], tolerance: Tolerance) {
+  claim 0 <= cells_at_risk(ladder, uses, tolerance) <= cells_at_limit(ladder, uses, tolerance)
+  claim has_room(ladder, uses, tolerance) == (cells_at_limit(ladder, uses, tolerance) == 0)
+
+  if not uses.is_empty() { room_costs_nothing(ladder, uses[..uses.size - 1], tolerance) }
+}
+
 // A ladder with no error has every painted level, so it's no shorter than the list of them.
 proof fn nothing_beats_the_painting(
   other: Ladder,
