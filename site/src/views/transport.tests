@@ -52,3 +52,12 @@ test "a rehearsal keeps real time on a coarse timer, and keeps its place when th
   tab.type("Timer counts in", "0.5 s")
   expect tab.texts(role(:timer)) == ["Card C 6.0 s"]
 }
+
+test "asking for a rehearsal while one is playing starts it again" {
+  tab = open_sample()
+  tab.press("4")
+  wait(5s)
+  tab.press("4")
+  wait(1s)
+  expect tab.texts(role(:timer)) == ["Base exposure 6.6 s"]
+}
