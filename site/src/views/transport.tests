@@ -1,3 +1,4 @@
+import random
 import test_tabs { css, role, wait }
 import ../helpers { gray_at, open_sample }
 
@@ -60,4 +61,34 @@ test "asking for a rehearsal while one is playing starts it again" {
   tab.press("4")
   wait(1s)
   expect tab.texts(role(:timer)) == ["Base exposure 6.6 s"]
+}
+
+test "whatever is pressed, and in any order, a rehearsal keeps time with a stopwatch" {
+  set_time_limit(120s)
+  tab = open_sample()
+  tab.click("Rehearse")
+  var rng = random.new(1), tenths = 0, is_running = true
+  for _ in 0..40 {
+    match rng.below(4) {
+      0 => {
+        tab.press_in(css("#surface"), "4")
+        tenths = 0
+        is_running = true
+      }
+      1 => {
+        tab.click(if is_running { "Pause" } else { "Play" })
+        is_running = not is_running
+      }
+      2 => {
+        tenths = rng.below(100)
+        tab.type("Time so far", "{tenths}")
+        is_running = false
+      }
+      else => tab.type("Card height", "{5 * rng.below(15)}")
+    }
+
+    wait(500ms)
+    if is_running { tenths += 5 }
+    expect tab.value("Time so far") == "{tenths}"
+  }
 }
