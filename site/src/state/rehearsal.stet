@@ -5,7 +5,10 @@ import ./setup
 
 // This is in tenths of a second, so that it means the same if the timer's tick is changed.
 var position = 0
-pub var is_playing = false
+
+// When it last began to play, and from what position. This is none while it's paused.
+var began: (MonotonicTime, Int)? = none
+pub live is_playing = @began is not none
 
 // These are in ticks. The plan may have got shorter since the position was set.
 pub live total = start_of(job.plan, job.plan.steps.size)
@@ -17,21 +20,21 @@ pub fn seek(ticks: Int) {
   @position = ticks * setup.timer.tick.tenths
 }
 
-pub fn pause() { @is_playing = false }
+pub fn pause() { @began = none }
 
 pub fn play() {
   if @current is none { @position = 0 }
-  @is_playing = true
+  @began = (Clock.monotonic(), @position)
 }
 
 task keep_time {
   run while @is_playing
 
   // Drawing takes time too, so the position is read from the clock and not counted.
-  (began, first) = (Clock.monotonic(), @position)
   while @current is not none {
     await sleep(50ms)
-    @position = first + (Clock.monotonic() - began).ms() / 100
+    (moment, first) = @began else return
+    @position = first + (Clock.monotonic() - moment).ms() / 100
   }
 
   pause()
