@@ -64,13 +64,22 @@ pub fn paint(tab: BrowserTab, swatch: Str, path: [(F64, F64)]) {
   tab.pointer_up()
 }
 
-// Makes "upright.bmp", which is two pixels wide and three high, and a gray of 100 all over.
-pub fn add_upright_picture(tab: BrowserTab) {
+// Makes a BMP file in which every row has these grays.
+pub fn add_picture(tab: BrowserTab, name: Str, grays: [u8], height: Int) {
+  size = 4 * grays.size * height
   var bytes: List<u8> = "BM".bytes
-  for field in [78, 0, 54, 40, 2, 3, 0x20_0001, 0, 24, 0, 0, 0, 0] { bytes.put_le32(u32(field)) }
-  for _ in 0..6 { bytes.extend([100, 100, 100, 255]) }
-  tab.add_file("upright.bmp", "image/bmp", bytes)
+  for field in [54 + size, 0, 54, 40, grays.size, height, 0x20_0001, 0, size, 0, 0, 0, 0] {
+    bytes.put_le32(u32(field))
+  }
+
+  for _ in 0..height {
+    for gray in grays { bytes.extend([gray, gray, gray, 255]) }
+  }
+
+  tab.add_file(name, "image/bmp", bytes)
 }
+
+pub fn add_upright_picture(tab: BrowserTab) { add_picture(tab, "upright.bmp", [100, 100], 3) }
 
 pub fn drop_upright_picture(tab: BrowserTab) {
   add_upright_picture(tab)

@@ -1,7 +1,7 @@
 import test_tabs { becomes_true, css }
 import ../helpers {
-  add_upright_picture, drop_upright_picture, gray_at, open_sample, paint, times, wait_for_print,
-  wait_for_upright,
+  add_picture, add_upright_picture, drop_upright_picture, gray_at, open_sample, paint, times,
+  wait_for_print, wait_for_upright,
 }
 
 with test_tabs
@@ -33,4 +33,16 @@ test "a file that isn't a picture is refused, and the painting stays" {
   tab.drop_files(css("#surface"), ["invoice.txt"])
   expect becomes_true(2s, () => tab.has_text(css(".toast"), "invoice.txt couldn't be read"))
   expect times(tab).size == 5 and tab.is_disabled("Undo")
+}
+
+test "the cells span all of a panorama's long side, which is what the cards are scaled by" {
+  tab = open_sample()
+
+  // Its height is 20.5 cells, and its first and last cells are black.
+  grays = List.filled_by(240, x => u8(if 2 <= x < 238 { 255 } else { 0 }))
+  add_picture(tab, "guests.bmp", grays, 41)
+  tab.drop_files(css("#surface"), ["guests.bmp"])
+  expect becomes_true(10s, () => times(tab).size == 1)
+  wait_for_print(tab)
+  expect [0.5, 1.5, 118.5, 119.5].map(x => gray_at(tab, x, 5.0) < 128) == [true, false, false, true]
 }
