@@ -7,9 +7,18 @@ pub const cell_pixels = 8
 pub data Picture { grid: Grid, grays: List<u8> }
   where grays.size == grid.cell_count() * cell_pixels * cell_pixels
 
-// The grid whose shape is nearest to a picture's.
+// With the picture's long side at just `long_side` cells, these cells lie within this side of it,
+// and leave less than one over. A side that's thinner than a cell has to have one all the same.
+spec fn spans(cells: Int, length: Int, longest: Int) -> Bool {
+  (cells == 1 or cells * longest <= length * long_side)
+    and length * long_side < (cells + 1) * longest
+}
+
+// Cards are scaled by the print's long side, so the grid has to have all of that.
 pub fn grid_for(width: Int, height: Int) -> Grid {
   require width > 0 and height > 0
+  claim spans(result.columns, width, max(width, height))
+  claim spans(result.rows, height, max(width, height))
 
   longest = max(width, height)
   Grid { columns: cells_along(width, longest), rows: cells_along(height, longest) }
