@@ -27,7 +27,7 @@ These are **proved**, for every painting and every setting:
 - **A cell counts as a miss exactly when it's further than the tolerance from its painted target,** whether a shared card or a coarse timer put it there. The list of misses is empty exactly when no cell misses, and otherwise has each level that does, once.
 - **"Fix it with N cards" leaves no miss,** and no smaller increase would. A longer base time is asked for only if the timer is to blame: some level misses with a card of its own, or eight cards print every level nearer than the tolerance and rounding spoils that. It's never asked for once the base time is 36 ticks or more. If there are misses, fewer values are asked for only when there are more than nine, and no choice of eight cards could print them all nearer than the tolerance.
 - **The timer sheet has a row for each step,** whose time and running total read back as exactly the plan's. It says to skip just the steps that have no ticks. Each step after the first has one card, and the cells that are given to be traced for it are just those that the step covers.
-- Each stop exactly doubles the ratio. What's painted darker never gets less light than what's painted lighter. Paint changes just the cells that it's given.
+- Each stop exactly doubles the ratio. What's painted darker never gets less light than what's painted lighter. Paint changes just the cells that it's given. The grid has all of a picture's long side, and all but less than a cell of the other, unless that's thinner than a cell.
 
 The proofs stop at the functions in site/src/rules, and at the values that those return. Counting the painted levels and choosing among them are also proved never to panic, but that the other functions don't is left to the tests. These are **only tested**:
 
@@ -36,7 +36,7 @@ The proofs stop at the functions in site/src/rules, and at the values that those
 - That nothing is hatched when another choice of levels would be clear at every base time. That's tried with two cards.
 - The ratios between whole stops, which are each compared with a power of two, and are right to a millionth. The proofs take them as given.
 - Tracing the outlines, which keep every cell's center on its own side, and their margins, wires and size on paper. One test follows the written times and the outlines as a printer would, on generated paintings.
-- Which cells a tool covers, the soft edges, the rehearsal, saving and Undo.
+- Scaling a picture to its grid, which cells a tool covers, the soft edges, the rehearsal, saving and Undo.
 
 These are **checked at run time**: that a typed base time is from 1 to 600 seconds and a print length from 100 to 600 mm, and that what's read back from the browser's storage is in range and of the right size.
 
@@ -47,7 +47,7 @@ These are **checked at run time**: that a typed base time is from 1 to 600 secon
 - A cell is at risk if its printed level is further than the tolerance from its painted one. It's also at risk at exactly the tolerance, where the timer's rounding can tip it, unless it's printed at 0, +1, +2 or +3. The levels are chosen without the timer. So another choice may hatch less at one particular base time, above all one that's short or falls between ticks.
 - A level that's halfway between two printed ones takes the lighter.
 - The cards depend on the painting, the number of cards and the tolerance, so a new base time never means cutting new ones. A step that rounds to no ticks keeps its letter, and the sheet says to skip it.
-- A picture is 120 cells along its long side. Exposures and misses are worked out with sharp masks, and soft edges show only in the preview. So an area that's narrower than the soft edge prints weaker than its sum, and isn't hatched for that.
+- A picture is 120 cells along its long side, and its short side is trimmed to a whole number of cells. Exposures and misses are worked out with sharp masks, and soft edges show only in the preview. So an area that's narrower than the soft edge prints weaker than its sum, and isn't hatched for that.
 - The preview assumes a typical paper of normal grade. It ignores reciprocity failure and a lamp's warming up.
 - Two tabs share one print, and a change in one clears the other's Undo.
 

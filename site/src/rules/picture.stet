@@ -24,9 +24,7 @@ pub fn grid_for(width: Int, height: Int) -> Grid {
   Grid { columns: cells_along(width, longest), rows: cells_along(height, longest) }
 }
 
-fn cells_along(length: Int, longest: Int) -> Side {
-  max(1, (length * long_side + longest / 2) / longest)
-}
+fn cells_along(length: Int, longest: Int) -> Side { max(1, length * long_side / longest) }
 
 // `rgba` has four bytes for each pixel. The weights are those of Rec. 601.
 pub fn Picture.from_rgba(grid: Grid, rgba: [u8]) -> Picture {

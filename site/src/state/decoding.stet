@@ -36,7 +36,7 @@ fn bitmap_from(source: Source) -> ImageBitmap {
   }
 }
 
-// Scales a bitmap to cover the grid, which may crop a sliver from two of its edges. It's drawn
+// Scales a bitmap to cover the grid, which may crop under a cell from its short side. It's drawn
 // over white, in case it's partly transparent.
 fn fitted(bitmap: ImageBitmap, grid: Grid) -> OffscreenCanvasRenderingContext2D {
   (width, height) = (F64(grid.columns * cell_pixels), F64(grid.rows * cell_pixels))
