@@ -37,3 +37,9 @@ test "the help opens and closes" {
   tab.click("Close")
   expect not tab.is_visible(role(:dialog))
 }
+
+test "the help says how to paint with the keys" {
+  tab = open_cleared()
+  tab.press("?")
+  for words in ["arrow keys", "Shift", "Space"] { expect tab.has_text(css(".help p"), words) }
+}

@@ -1,5 +1,5 @@
 import test_tabs { css }
-import ../helpers { gray_at, open_cleared, paint, point, sheet, times }
+import ../helpers { gray_at, open_cleared, open_row, paint, point, sheet, times }
 import ../rules/outline { encloses }
 
 with test_tabs
@@ -79,4 +79,10 @@ test "the keys can paint, and tabbing away drops an unfinished stroke" {
   }
 
   expect gray_at(tab, 40.0, 40.0) < before - 30
+}
+
+test "the keys can read the cell next to the middle one" {
+  tab = open_row([0, 0, 0, 0, 0, 12, 0, 0])
+  tab.press_in(css("#surface"), "right")
+  expect tab.texts(css(".meter")) == ["Painted +1: Base 12.0 s + A 12.0 s = 24.0 s"]
 }
