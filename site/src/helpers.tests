@@ -32,9 +32,11 @@ pub fn open_cleared() -> BrowserTab {
 }
 
 // Opens a picture that's one row of cells, which are painted with these levels.
-pub fn open_row(levels: [Int]) -> BrowserTab {
+pub fn open_row(levels: [Int]) -> BrowserTab { open_rows(1, levels) }
+
+pub fn open_rows(rows: Int, levels: [Int]) -> BrowserTab {
   tab = open_sample()
-  grid = "\{\"columns\":{levels.size},\"rows\":1}"
+  grid = "\{\"columns\":{levels.size / rows},\"rows\":{rows}}"
   list = levels.map(level => "{level}").join(",")
   tab.store(
     :unsent,

@@ -1,5 +1,5 @@
 import test_tabs { css }
-import ../helpers { gray_at, open_cleared, open_row, paint, point, sheet, times }
+import ../helpers { gray_at, open_cleared, open_row, open_rows, paint, point, sheet, times }
 import ../rules/outline { encloses }
 
 with test_tabs
@@ -85,4 +85,29 @@ test "the keys can read the cell next to the middle one" {
   tab = open_row([0, 0, 0, 0, 0, 12, 0, 0])
   tab.press_in(css("#surface"), "right")
   expect tab.texts(css(".meter")) == ["Painted +1: Base 12.0 s + A 12.0 s = 24.0 s"]
+}
+
+test "the keys can read every cell, just as the pointer does" {
+  set_time_limit(120s)
+  (columns, rows) = (5, 4)
+  tab = open_rows(rows, List.filled_by(columns * rows, cell => cell))
+  var by_keys = List<Text>(), by_pointer = List<Text>()
+  tab.press_in(css("#surface"), "shift+up")
+  for _ in 0..rows {
+    tab.press("shift+left")
+    for _ in 0..columns {
+      by_keys.append(tab.texts(css(".meter")))
+      tab.press("right")
+    }
+
+    tab.press("down")
+  }
+
+  for cell in 0..columns * rows {
+    point(tab, F64(cell % columns) + 0.5, F64(cell / columns) + 0.5)
+    by_pointer.append(tab.texts(css(".meter")))
+  }
+
+  expect Set.of(by_keys).size == columns * rows
+  expect by_keys == by_pointer
 }
