@@ -17,7 +17,7 @@ fn point_of(event: PointerEvent) -> Point {
 
 fn steer(event: KeyEvent) {
   if event.alt or event.ctrl or event.meta { return }
-  distance = if event.shift { 10.0 } else { 2.0 }
+  distance = if event.shift { 10.0 } else { 1.0 }
   match event.key {
     "ArrowLeft" => hand.nudge(-distance, 0.0)
     "ArrowRight" => hand.nudge(distance, 0.0)

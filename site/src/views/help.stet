@@ -24,6 +24,9 @@ pub view Help() {
         " without moving the paper. The base exposure is what the lightest area needs, and the cards add the rest."
       </li>
     </ol>
+    <p>
+      "To paint without a mouse, Tab to the print. The arrow keys move one cell, or ten with Shift, and Space starts or ends a stroke."
+    </p>
     <shortcuts.Sheet class="keys" commands={commands.all}/>
     <footer><button on.click={commands.close_help()}>"Close"</button></footer>
   </dialog.Dialog>
