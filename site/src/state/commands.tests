@@ -1,5 +1,5 @@
 import test_tabs { css, role }
-import ../helpers { open_cleared, point, times }
+import ../helpers { open_cleared, paint, point, times }
 
 with test_tabs
 
@@ -17,7 +17,7 @@ test "keys choose the paint, the brush's size and the view, and undo and redo" {
   expect times(tab) == ["12.0 s", "36.0 s"]
 }
 
-test "Escape, Undo or Redo in the middle of a stroke drops only that stroke" {
+test "Escape, Undo or Redo in the middle of a stroke drops that stroke" {
   tab = open_cleared()
   for key in ["escape", "ctrl+z", "ctrl+shift+z"] {
     point(tab, 60.0, 40.0)
@@ -27,6 +27,20 @@ test "Escape, Undo or Redo in the middle of a stroke drops only that stroke" {
     point(tab, 80.0, 40.0)
     tab.pointer_up()
     expect times(tab) == ["12.0 s"]
+  }
+}
+
+test "in the middle of a stroke, Undo leaves the earlier ones, and Redo still brings one back" {
+  tab = open_cleared()
+  for swatch in ["Burn +1", "Burn +2"] { paint(tab, swatch, [(20.0, 20.0)]) }
+  tab.click("Undo")
+  tab.click("Dodge −1")
+  for (key, burn) in [("ctrl+z", "12.0 s"), ("ctrl+shift+z", "36.0 s")] {
+    point(tab, 60.0, 40.0)
+    tab.pointer_down()
+    tab.press(key)
+    tab.pointer_up()
+    expect times(tab) == ["12.0 s", burn]
   }
 }
 
