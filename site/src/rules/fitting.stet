@@ -169,9 +169,7 @@ fn Search.cheapest(self, cards: CardCount) -> Ladder {
 
   var drafts = @first_rungs()
   var finished = @finish(drafts)
-  prove every other: Ladder { @keeps_up(drafts, other.levels, 1) } by {
-    starts_level(self, drafts, other)
-  }
+  prove every other: Ladder { @keeps_up(drafts, other.levels, 1) }
 
   prove every other: Ladder {
     if other.levels.size == 1 { @has_rival(finished, other.levels) }
@@ -180,9 +178,10 @@ fn Search.cheapest(self, cards: CardCount) -> Ladder {
   }
 
   for cut in 0..cards {
-    // Any other ladder's lower rungs are matched by a draft, and a short one by a finished draft.
     invariant every draft in drafts { @is_sound(draft) and draft.levels.size == cut + 1 }
     invariant every draft in finished { @is_whole(draft) and draft.levels.size <= cut + 1 }
+
+    // Any other ladder's lower rungs are matched by a draft, and a short one by a finished draft.
     invariant every other: Ladder { @keeps_up(drafts, other.levels, cut + 1) }
     invariant every other: Ladder {
       if other.levels.size <= cut + 1 { @has_rival(finished, other.levels) }

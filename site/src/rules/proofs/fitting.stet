@@ -121,11 +121,6 @@ spec fn Search.has_rival(self, finished: [Draft], rungs: [Level]) -> Bool {
   }
 }
 
-proof fn starts_level(search: Search, drafts: [Draft], other: Ladder) {
-  require search.can_start(drafts, other.levels[0])
-  claim search.keeps_up(drafts, other.levels, 1)
-}
-
 proof fn stays_level(search: Search, drafts: [Draft], longer: [Draft], other: Ladder, size: Int) {
   require size >= 1 and search.keeps_up(drafts, other.levels, size)
   require every level: Level {
@@ -208,12 +203,6 @@ proof fn spans_add_up(search: Search, rungs: [Level]) {
   }
 }
 
-proof fn price_is_by_nearest(search: Search, use: LevelUse, ladder: Ladder) {
-  claim search.price(use, ladder.nearest(use.level))
-    == search.lower_price(use, ladder.levels)
-      + search.span_price(use, top_of(ladder.levels), out_of_reach)
-}
-
 proof fn prices_add_up(search: Search, uses: [LevelUse], ladder: Ladder) {
   claim uses.sum(use => search.price(use, ladder.nearest(use.level)))
     == cost_of_a_risk * cells_at_risk(ladder, uses, search.tolerance)
@@ -238,13 +227,6 @@ proof fn cost_ranks(search: Search, ladder: Ladder) {
   claim 0 <= squared_error(ladder, search.wanted) < cost_at_limit
 
   spans_add_up(search, ladder.levels)
-  prove every use in search.wanted {
-    search.price(use, ladder.nearest(use.level))
-      == search.lower_price(use, ladder.levels)
-        + search.span_price(use, top_of(ladder.levels), out_of_reach)
-  } by {
-    price_is_by_nearest(search, use, ladder)
-  }
 
   sums_add(
     search.wanted,
