@@ -53,13 +53,14 @@ test "two tabs paint on one print, and neither can undo the other's work" {
   expect times(second) == ["6.0 s", "6.0 s", "12.0 s"] and second.is_disabled("Undo")
 }
 
-test "painting goes on when nothing can be saved" {
+test "painting goes on when nothing can be saved, and the page says so" {
   tab = open_cleared()
   tab.set_storage_full(true)
   paint(tab, "Burn +1", [(20.0, 20.0)])
   enter(tab, "Base time in seconds", "5")
   tab.type("Timer counts in", "1 s")
   expect times(tab) == ["5 s", "5 s"]
+  expect tab.has_text(css("body"), "couldn't be saved")
 }
 
 test "a saved painting of the wrong size gives way to the sample" {
