@@ -7,6 +7,13 @@ Paint lighter and darker areas over a picture, in stops. The page turns them int
     stet prove
     stet release        # writes the site to site/dist
 
+## Open questions for the owner
+
+1. **Should an area that's narrower than the soft edge be marked?** The brief defines an exposure as a sum of steps, so it isn't. With the usual settings, the smallest dab of −2 prints about half a stop lighter, while the page says that every area is within ¼ stop. The alternative is a second mark that follows the card's height.
+2. **Should an earlier print be kept?** Only the current one is saved. After Sample, Clear or another picture, Undo is the only way back, and a reload or a change in another tab ends that. The alternatives are to ask first, or to keep a list of prints.
+3. **How should a card that falls into pieces be held?** Three dodges on three edges of the picture are listed as one card with no wires, though nothing joins them. The alternatives are to count them as pieces on wires, or to join them with a frame.
+4. **May a new base time change the cards?** It never does, so cut cards stay good. The price is that a choice made for one base time could sometimes hatch less.
+
 ## Using it
 
 1. Drop in a picture of the straight print, or use the sample. Enter the base time from your test strip.
