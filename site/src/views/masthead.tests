@@ -1,4 +1,4 @@
-import test_tabs { becomes_true, css }
+import test_tabs { BrowserTab, becomes_true, css }
 import ../helpers {
   add_picture, add_upright_picture, drop_upright_picture, gray_at, open_sample, paint, times,
   wait_for_print, wait_for_upright,
@@ -45,4 +45,36 @@ test "the cells span all of a panorama's long side, which is what the cards are 
   expect becomes_true(10s, () => times(tab).size == 1)
   wait_for_print(tab)
   expect [0.5, 1.5, 118.5, 119.5].map(x => gray_at(tab, x, 5.0) < 128) == [true, false, false, true]
+}
+
+fn is_asking(tab: BrowserTab) -> Bool { tab.is_visible(css("dialog")) }
+
+test "Sample, Clear and a dropped picture ask before they replace a painting" {
+  set_time_limit(120s)
+  tab = open_sample()
+  tab.click("Clear the painting")
+  expect not is_asking(tab) and times(tab) == ["12.0 s"]
+  paint(tab, "Dodge −1", [(60.0, 40.0)])
+  tab.click("Sample")
+  expect is_asking(tab)
+  tab.click("Keep")
+  tab.reload()
+  expect times(tab) == ["6.0 s", "6.0 s"]
+
+  tab.click("Sample")
+  tab.click("Replace")
+  expect times(tab) == ["7.6 s", "1.9 s", "2.5 s", "7.0 s", "14.9 s"]
+  tab.click("Undo")
+  expect times(tab) == ["6.0 s", "6.0 s"]
+
+  tab.click("Clear the painting")
+  tab.click("Keep")
+  add_upright_picture(tab)
+  tab.drop_files(css("#surface"), ["upright.bmp"])
+  expect becomes_true(10s, () => is_asking(tab))
+  tab.click("Keep")
+  tab.add_file("invoice.txt", "text/plain", "Two prints".bytes)
+  tab.drop_files(css("#surface"), ["invoice.txt"])
+  expect becomes_true(2s, () => tab.has_text(css(".toast"), "invoice.txt couldn't be read"))
+  expect not is_asking(tab) and times(tab) == ["6.0 s", "6.0 s"]
 }
