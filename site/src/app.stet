@@ -1,8 +1,11 @@
 import uploads
+import widgets/dialog
 import widgets/tabs
 import widgets/toasts
 import widgets/tooltips
+import ./rules/work { Work }
 import ./state/commands
+import ./state/job
 import ./state/opening
 import ./state/showing
 import ./views/accuracy { Accuracy, AccuracyFields, Remedy }
@@ -17,6 +20,14 @@ import ./views/test_strip { TestStrip }
 import ./views/toolbar { Toolbar }
 import ./views/transport { Transport }
 import ./views/timer_sheet { TimerFields, TimerSheet }
+
+// The printer's own paint is never replaced unless she has said so. Only a stroke, Undo and Redo
+// can change the work in any other way.
+claim before job.replace_work(_) {
+  Work.has_own_paint returned false or dialog.confirm returned true
+}
+
+claim never uses job.change except [job.replace_work, job.end_stroke]
 
 view Page() {
   <div class="dark" on.keydown={commands.hear(event)}>

@@ -14,6 +14,9 @@ pub Work is Json
 
 pub fn Work.sample() -> Work { Work { source: :sample, painting: sample_painting() } }
 
+// Whether it has any paint that the printer couldn't get back by opening the sample.
+pub fn Work.has_own_paint(self) -> Bool { not @painting.is_blank() and self != Work.sample() }
+
 pub fn Source.title(self) -> Text {
   match self {
     :sample => "The chapel by the lake"

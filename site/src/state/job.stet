@@ -79,15 +79,16 @@ pub fn extend_stroke(point: Point) {
 
 pub fn end_stroke() {
   level = @stroke?.level else return
-  repaint(@painting.painted(@wet_cells else return, level))
+  change(Work { source: @source, painting: @painting.painted(@wet_cells else return, level) })
 }
 
 pub fn cancel_stroke() { @stroke = none }
-pub fn clear() { repaint(Painting.blank(@grid)) }
+pub fn clear() { replace_work(Work { source: @source, painting: Painting.blank(@grid) }) }
 
-fn repaint(changed: Painting) { replace_work(Work { source: @source, painting: changed }) }
+// Unlike a stroke, this takes away all of the paint, so app.stet says when it may be called.
+pub fn replace_work(take fresh: Work) { change(fresh) }
 
-pub fn replace_work(take changed: Work) {
+fn change(take changed: Work) {
   @stroke = none
   if changed == @work { return }
   @history.record(@work)

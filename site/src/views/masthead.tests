@@ -1,7 +1,7 @@
 import test_tabs { BrowserTab, becomes_true, css }
 import ../helpers {
-  add_picture, add_upright_picture, drop_upright_picture, gray_at, open_sample, paint, times,
-  wait_for_print, wait_for_upright,
+  add_picture, add_upright_picture, drop_upright_picture, gray_at, open_cleared, open_sample, paint,
+  times, wait_for_print, wait_for_upright,
 }
 
 with test_tabs
@@ -77,4 +77,78 @@ test "Sample, Clear and a dropped picture ask before they replace a painting" {
   tab.drop_files(css("#surface"), ["invoice.txt"])
   expect becomes_true(2s, () => tab.has_text(css(".toast"), "invoice.txt couldn't be read"))
   expect not is_asking(tab) and times(tab) == ["6.0 s", "6.0 s"]
+}
+
+type Way = sample | clear | drop | choose
+
+fn try_to_replace(tab: BrowserTab, way: Way) {
+  add_picture(tab, "square.bmp", [100, 100], 2)
+  match way {
+    :sample => tab.click("Sample")
+    :clear => tab.click("Clear the painting")
+    :drop => tab.drop_files(css("#surface"), ["square.bmp"])
+    :choose => tab.type(css("input[type=file]"), "square.bmp")
+  }
+}
+
+fn is_replaced(tab: BrowserTab, way: Way) -> Bool {
+  (steps, cells) = (times(tab).size, tab.attribute(css("#surface"), "viewBox"))
+  match way {
+    :sample => steps == 5 and cells == "0 0 120 80"
+    :clear => steps == 1 and cells != "0 0 120 120"
+    :drop | :choose => steps == 1 and cells == "0 0 120 120"
+  }
+}
+
+fn saved(tab: BrowserTab) -> List<Text?> {
+  tab.stored_keys(:unsent).map(key => tab.stored(:unsent, key))
+}
+
+// Says no in each way, and then yes.
+fn expect_to_be_asked(tab: BrowserTab, way: Way) {
+  paint(tab, "Burn +3", [(40.0, 20.0)])
+  tab.click("Undo")
+  tab.click("After")
+  (painted, before) = (times(tab), saved(tab))
+  for key in [none, some("escape")] {
+    try_to_replace(tab, way)
+    expect becomes_true(10s, () => is_asking(tab)) and saved(tab) == before
+    if key is some(name) { tab.press(name) } else { tab.click("Keep") }
+    expect not is_asking(tab) and saved(tab) == before and times(tab) == painted
+    expect tab.is_enabled("Redo") and tab.texts(css("[aria-selected=true]")) == ["After"]
+  }
+
+  try_to_replace(tab, way)
+  expect becomes_true(10s, () => is_asking(tab))
+  tab.click("Replace")
+  expect is_replaced(tab, way)
+  tab.click("Undo")
+  expect times(tab) == painted
+}
+
+test "one dab on the sample's own painting is only replaced if the printer says so" {
+  set_time_limit(120s)
+  tab = open_sample()
+  paint(tab, "Dodge −2", [(60.0, 40.0)])
+  expect_to_be_asked(tab, each(Way.sample, Way.clear, Way.drop, Way.choose))
+}
+
+test "paint on her own picture is only replaced if the printer says so" {
+  set_time_limit(120s)
+  tab = open_sample()
+  drop_upright_picture(tab)
+  paint(tab, "Dodge −2", [(60.0, 40.0)])
+  expect_to_be_asked(tab, each(Way.sample, Way.clear, Way.drop, Way.choose))
+}
+
+test "nothing is asked if there's no paint, or if the sample is back as it comes" {
+  set_time_limit(120s)
+  tab = open_sample()
+  for way in [Way.clear, Way.sample, Way.drop, Way.sample, Way.choose] {
+    wait_for_print(tab)
+    paint(tab, "Dodge −2", [(60.0, 40.0)])
+    tab.click("Undo")
+    try_to_replace(tab, way)
+    expect becomes_true(10s, () => is_replaced(tab, way)) and not is_asking(tab)
+  }
 }
