@@ -10,9 +10,8 @@ Paint lighter and darker areas over a picture, in stops. The page turns them int
 ## Open questions for the owner
 
 1. **Should an area that's narrower than the soft edge be marked?** The brief defines an exposure as a sum of steps, so it isn't. With the usual settings, the smallest dab of −2 prints about half a stop lighter, while the page says that every area is within ¼ stop. The alternative is a second mark that follows the card's height.
-2. **Should an earlier print be kept?** Only the current one is saved. After Sample, Clear or another picture, Undo is the only way back, and a reload or a change in another tab ends that. The alternatives are to ask first, or to keep a list of prints.
-3. **How should a card that falls into pieces be held?** Three dodges on three edges of the picture are listed as one card with no wires, though nothing joins them. The alternatives are to count them as pieces on wires, or to join them with a frame.
-4. **May a new base time change the cards?** It never does, so cut cards stay good. The price is that a choice made for one base time could sometimes hatch less.
+2. **How should a card that falls into pieces be held?** Three dodges on three edges of the picture are listed as one card with no wires, though nothing joins them. The alternatives are to count them as pieces on wires, or to join them with a frame.
+3. **May a new base time change the cards?** It never does, so cut cards stay good. The price is that a choice made for one base time could sometimes hatch less.
 
 ## Using it
 
@@ -23,6 +22,8 @@ Paint lighter and darker areas over a picture, in stops. The page turns them int
 5. Print at 100%. Each outline is scaled for the card's height, and a large one is spread over several sheets.
 
 Help lists the keys. The current picture, its painting and the settings outlast a reload or a browser's crash, but Undo's history doesn't.
+
+Only one print is kept. So Sample, Clear and another picture ask before they replace a painting that has paint on it, unless that's the sample just as it comes. **Keep** or Escape changes nothing, and **Replace** can be undone. A file that isn't a picture is refused without asking.
 
 ## The rules that it keeps
 

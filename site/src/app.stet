@@ -21,12 +21,12 @@ import ./views/toolbar { Toolbar }
 import ./views/transport { Transport }
 import ./views/timer_sheet { TimerFields, TimerSheet }
 
-// The printer's own paint is never replaced unless she has said so. Only a stroke, Undo and Redo
-// can change the work in any other way.
+// The printer's own paint is never replaced unless she has said so.
 claim before job.replace_work(_) {
   Work.has_own_paint returned false or dialog.confirm returned true
 }
 
+// Only a stroke can make a new change to the work in any other way.
 claim never uses job.change except [job.replace_work, job.end_stroke]
 
 view Page() {
@@ -73,6 +73,7 @@ view Darkroom() {
       </aside>
     </main>
     if commands.shows_help { <Help/> }
+    <dialog.ConfirmDialog/>
     <tooltips.Tooltips/>
     <toasts.ToastList/>
   </uploads.DropZone>

@@ -83,7 +83,10 @@ pub fn end_stroke() {
 }
 
 pub fn cancel_stroke() { @stroke = none }
-pub fn clear() { replace_work(Work { source: @source, painting: Painting.blank(@grid) }) }
+
+pub fn clear() {
+  replace_work(Work { source: @source, painting: Painting.blank(@grid) })
+}
 
 // Unlike a stroke, this takes away all of the paint, so app.stet says when it may be called.
 pub fn replace_work(take fresh: Work) { change(fresh) }

@@ -35,6 +35,7 @@ test "what an earlier version saved is opened, and can be changed without losing
   expect times(tab) == ["7.0 s", "7.0 s"]
   tab.type("Timer counts in", "1 s")
   tab.click("Clear the painting")
+  tab.click("Replace")
   tab.click("Undo")
   expect times(tab) == ["7 s", "7 s"]
   tab.click("Redo")

@@ -24,6 +24,7 @@ test "a chosen picture takes paint where the pointer is, and the sample can be h
   paint(tab, "Burn +1", [(20.0, 100.0)])
   expect gray_at(tab, 30.0, 150.0) == 46 and gray_at(tab, 90.0, 150.0) == 100
   tab.click("Sample")
+  tab.click("Replace")
   expect times(tab).size == 5
 }
 
@@ -151,4 +152,34 @@ test "nothing is asked if there's no paint, or if the sample is back as it comes
     try_to_replace(tab, way)
     expect becomes_true(10s, () => is_replaced(tab, way)) and not is_asking(tab)
   }
+}
+
+test "while the page asks, the keys change nothing, and a dropped picture takes over the question" {
+  tab = open_cleared()
+  paint(tab, "Dodge −1", [(60.0, 40.0)])
+  tab.click("Clear the painting")
+  expect tab.is_focused("Keep")
+  tab.press("ctrl+z")
+  add_upright_picture(tab)
+  tab.drop_files(css("dialog"), ["upright.bmp"])
+  expect becomes_true(10s, () => tab.has_text(css("dialog"), "“upright.bmp” will be opened"))
+  tab.click("Keep")
+  expect not is_asking(tab) and times(tab) == ["6.0 s", "6.0 s"]
+}
+
+test "if another tab opens a picture while this one asks, Clear leaves that picture there" {
+  set_time_limit(120s)
+  first = open_cleared()
+  paint(first, "Dodge −1", [(60.0, 40.0)])
+  first.click("Clear the painting")
+  second = open_sample()
+  try_to_replace(second, :drop)
+  expect becomes_true(10s, () => is_asking(second))
+  second.click("Replace")
+  wait_for_print(second)
+  paint(second, "Burn +2", [(60.0, 40.0)])
+  first.click("Replace")
+  expect is_replaced(first, :drop) and is_replaced(second, :drop)
+  first.click("Undo")
+  expect times(second) == ["12.0 s", "36.0 s"]
 }

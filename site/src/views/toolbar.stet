@@ -4,6 +4,7 @@ import widgets/tabs
 import ../rules/tools { Tool }
 import ../state/hand
 import ../state/job
+import ../state/opening
 import ../state/showing { Look }
 
 pub view Toolbar() {
@@ -40,7 +41,7 @@ pub view Toolbar() {
         label="Clear the painting"
         icon={icons.trash_2}
         disabled={job.painting.is_blank()}
-        on.click={job.clear()}
+        on.click={opening.clear()}
       />
     </div>
     <tabs.Tabs
