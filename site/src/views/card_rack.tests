@@ -46,3 +46,21 @@ test "a softer edge gives a card a wider margin, and a new print length keeps th
   // Light leaks 18.75 mm, or under 10 cells, so the margin is 12 cells of 1 mm each.
   expect tab.texts(css(".rack li")) == ["Card A 144 × 104 mm"]
 }
+
+test "a card that falls into pieces says how many, and how many are on wires" {
+  set_time_limit(120s)
+  tab = open_sample()
+  expect tab.texts(css(".rack li p")) == [
+    "10 × 42 mm, 1 piece on a wire",
+    "94 × 42 mm, 2 pieces on wires",
+    "165 × 65 mm",
+    "165 × 91 mm",
+  ]
+  tab.click("Clear the painting")
+  for place in [(1.0, 40.0), (119.0, 40.0), (60.0, 1.0)] { paint(tab, "Dodge −1", [place]) }
+  expect tab.texts(css(".rack li")) == ["Card A 165 × 65 mm, 3 pieces, 2 on wires"]
+  paint(tab, "Dodge −1", [(60.0, 40.0)])
+  expect tab.texts(css(".rack li")) == ["Card A 165 × 65 mm, 4 pieces, 3 on wires"]
+  tab.set_printing(true)
+  expect tab.texts(css(".cutting-sheet h3")) == ["Card A 165 × 65 mm, 4 pieces, 3 on wires"]
+}
