@@ -1,4 +1,6 @@
+import random
 import ./fitting { CardCount, fit }
+import ./grid { Side }
 import ./ladder { Ladder }
 import ./misses { misses_of }
 import ./outline { encloses }
@@ -33,6 +35,62 @@ test "a dodge that reaches any edge of the picture needs no wire" {
       expect card.loose_pieces == if is_inside { 1 } else { 0 }
     }
   }
+}
+
+// What the description of the card that covers these cells says after its size.
+fn holding_of(grid: Grid, covered: [Bool]) -> Text {
+  painted: List<Level> = covered.map(is_covered => if is_covered { -12 } else { 0 })
+  card = cards_of(Plan(painted, Ladder { levels: [-12, 0] }, Timer {}), grid, 6)[0]
+  card.describe(Enlarger {}).cut_text(" mm").1 else panic("a description has a size")
+}
+
+// Lifts the pieces off the grid one at a time, with no outline, and says how they'd be held.
+fn holding_by_hand(grid: Grid, covered: [Bool]) -> Text {
+  var left = covered.map(it => it), pieces = 0, is_held = false
+  while left.find(true) is some(first) {
+    pieces += 1
+    var waiting: List<(Int, Int)> = [(first % grid.columns, first / grid.columns)]
+    while waiting.pop() is some((x, y)) {
+      if not (0 <= x < grid.columns and 0 <= y < grid.rows) {
+        is_held = true
+      } else if replace(edit left[y * grid.columns + x], false) {
+        waiting.extend([(x - 1, y), (x + 1, y), (x, y - 1), (x, y + 1)])
+      }
+    }
+  }
+
+  match (is_held, pieces) {
+    (false, 1) => ", 1 piece on a wire"
+    (false, _) => ", {pieces} pieces on wires"
+    (true, 1) => ""
+    (true, 2) => ", 2 pieces, 1 on a wire"
+    (true, _) => ", {pieces} pieces, {pieces - 1} on wires"
+  }
+}
+
+test "a description accounts for every piece of any card" (columns: Side, rows: Side, seed: u32) {
+  grid = Grid { columns: (columns - 1) % 12 + 1, rows: (rows - 1) % 12 + 1 }
+  var rng = random.new(seed)
+  tenths = rng.below(10)
+  var covered = List.filled_by(grid.cell_count(), _ => rng.below(10) < tenths)
+  covered[rng.below(covered.size)] = true
+  expect holding_of(grid, covered) == holding_by_hand(grid, covered)
+}
+
+fn holding_for(rows: [Str]) -> Text {
+  holding_of(
+    Grid { columns: rows[0].size, rows: rows.size },
+    rows.join("").bytes.map(it => it == '#'),
+  )
+}
+
+test "pieces that meet at a corner are separate, a hole is none, and an island in a hole is one" {
+  expect holding_for(["#..", ".#.", "..."]) == ", 2 pieces, 1 on a wire"
+  expect holding_for(["#.", ".#"]) == ", 2 pieces, 1 on a wire"
+  expect holding_for(["....", ".#..", "..#.", "...."]) == ", 2 pieces on wires"
+  expect holding_for([".....", ".###.", ".#.#.", ".###.", "....."]) == ", 1 piece on a wire"
+  expect holding_for(["####", "#.##", "##.#", "####"]) == ""
+  expect holding_for(["#####", "#...#", "#.#.#", "#...#", "#####"]) == ", 2 pieces, 1 on a wire"
 }
 
 // Does as the printer would: sets each time that's written on the sheet, and holds up its outline.
