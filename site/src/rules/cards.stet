@@ -6,9 +6,16 @@ import ./plan { Plan, Step }
 
 const least_margin = 6
 
-// The path and its corners are measured in cells. `loose_pieces` don't reach the picture's edge, so
-// they have to be held on wires.
-pub data Card { key step: Int, path: Text, top_left: Point, bottom_right: Point, loose_pieces: Int }
+// The path and its corners are measured in cells. If any piece reaches the picture's edge, one such
+// piece is held by hand. Every other piece is on a wire.
+pub data Card {
+  key step: Int,
+  path: Text,
+  top_left: Point,
+  bottom_right: Point,
+  pieces: Int,
+  is_held: Bool,
+}
 
 // How many cells a card runs past the picture, so that its soft edge leaks no light back in.
 pub fn margin_for(enlarger: Enlarger) -> Int {
@@ -33,23 +40,27 @@ pub fn cards_of(plan: Plan, grid: Grid, margin: Int) -> List<Card> {
   for step in 1..plan.steps.size {
     outline = Outline(grid, plan.steps[step].uncovered.map(it => not it), margin)
     (top_left, bottom_right) = corners_of(outline.loops.flat_map(points => points))
-    loose_pieces = outline.loops.count(points => is_loose_piece(points, grid))
-    cards.push(Card { step, path: outline.path(), top_left, bottom_right, loose_pieces })
+    pieces = outline.loops.count(points => is_piece(points))
+    is_held = not (is_within(top_left, grid) and is_within(bottom_right, grid))
+    cards.push(Card { step, path: outline.path(), top_left, bottom_right, pieces, is_held })
   }
 
   cards
 }
 
 // A piece is traced clockwise, which gives it a positive area, and a hole is traced the other way.
-fn is_loose_piece(points: [Point], grid: Grid) -> Bool {
+fn is_piece(points: [Point]) -> Bool {
   var area = 0.0
   for i, from in points {
-    if not (0.0 < from.x < F64(grid.columns) and 0.0 < from.y < F64(grid.rows)) { return false }
     to = points[(i + 1) % points.size]
     area += from.x * to.y - to.x * from.y
   }
 
   area > 0.0
+}
+
+fn is_within(point: Point, grid: Grid) -> Bool {
+  0.0 < point.x < F64(grid.columns) and 0.0 < point.y < F64(grid.rows)
 }
 
 // Its width and height once it's cut, in whole millimeters.
@@ -62,6 +73,10 @@ pub fn Card.cut_size(self, enlarger: Enlarger) -> (Int, Int) {
 pub fn Card.describe(self, enlarger: Enlarger) -> Text {
   (width, height) = @cut_size(enlarger)
   size = "{width} × {height} mm"
-  if @loose_pieces == 0 { return size }
-  "{size}, {@loose_pieces.with_noun("piece on a wire", "pieces on wires")}"
+  if not @is_held {
+    return "{size}, {@pieces.with_noun("piece on a wire", "pieces on wires")}"
+  }
+
+  if @pieces == 1 { return size }
+  "{size}, {@pieces} pieces, {(@pieces - 1).with_noun("on a wire", "on wires")}"
 }

@@ -32,7 +32,7 @@ test "a dodge that reaches any edge of the picture needs no wire" {
       card = cards_of(Plan(painted, Ladder { levels: [-12, 0] }, Timer {}), grid, 6)[0]
       is_inside =
         0 < spot % grid.columns < grid.columns - 1 and 0 < spot / grid.columns < grid.rows - 1
-      expect card.loose_pieces == if is_inside { 1 } else { 0 }
+      expect card.pieces == 1 and card.is_held == not is_inside
     }
   }
 }

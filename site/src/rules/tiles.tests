@@ -2,7 +2,7 @@ import ./grid { Point }
 
 fn corners(width: F64, height: F64) -> List<(F64, F64)> {
   (top_left, bottom_right) = (Point { x: 0.0, y: 0.0 }, Point { x: width / 2.0, y: height / 2.0 })
-  card = Card { step: 1, path: "", top_left, bottom_right, loose_pieces: 0 }
+  card = Card { step: 1, path: "", top_left, bottom_right, pieces: 1, is_held: true }
   tiles_for(card, Enlarger { print_length: 480, card_height: 50 }).map(it => (it.left, it.top))
 }
 
