@@ -1,5 +1,5 @@
 import test_tabs { css }
-import ../helpers { gray_at, open_cleared, open_row, open_rows, paint, point, sheet, times }
+import ../helpers { gray_at, open_cleared, open_row, open_rows, paint, paths, point, sheet, times }
 import ../rules/outline { encloses }
 
 with test_tabs
@@ -79,6 +79,22 @@ test "the keys can paint, and tabbing away drops an unfinished stroke" {
   }
 
   expect gray_at(tab, 40.0, 40.0) < before - 30
+}
+
+test "pressing the pointer drops the keys' unfinished stroke, and starts its own" {
+  tab = open_cleared()
+  paint(tab, "Dodge −1", [(60.0, 40.0)])
+  first_dab = paths(tab)
+  for key in ["space", "shift+right", "shift+right"] { tab.press(key) }
+  expect encloses(tab.attribute(css(".wet"), "d") else "", 75.5, 40.5)
+  point(tab, 20.0, 40.0)
+  tab.pointer_down()
+  tab.pointer_up()
+  expect tab.texts(css(".rack li")) == ["Card A 65 × 15 mm, 2 pieces on wires"]
+  point(tab, 75.5, 40.5)
+  expect tab.texts(css(".meter b")) == ["Unpainted:"]
+  tab.click("Undo")
+  expect paths(tab) == first_dab
 }
 
 test "the keys can read the cell next to the middle one" {
