@@ -1,5 +1,8 @@
-import test_tabs { css }
-import ../helpers { gray_at, open_cleared, open_row, open_rows, paint, paths, point, sheet, times }
+import random
+import test_tabs { BrowserTab, css }
+import ../helpers {
+  gray_at, open_cleared, open_row, open_rows, paint, paths, point, sheet, times, wait_for_print,
+}
 import ../rules/outline { encloses }
 
 with test_tabs
@@ -95,6 +98,41 @@ test "pressing the pointer drops the keys' unfinished stroke, and starts its own
   expect tab.texts(css(".meter b")) == ["Unpainted:"]
   tab.click("Undo")
   expect paths(tab) == first_dab
+}
+
+// The cells of a row of 24 that are marked as painted.
+fn painted_cells(tab: BrowserTab) -> List<Int> {
+  if tab.count(css("#surface .patch")) == 0 { return [] }
+  path = tab.attribute(css("#surface .patch"), "d") else ""
+  List.filled_by(24, x => x).filter(x => encloses(path, F64(x) + 0.5, 0.5))
+}
+
+test "whatever keys came before, a mouse or a first finger paints its own dab, and no more" {
+  set_time_limit(120s)
+  tab = open_row([0; 24])
+  wait_for_print(tab)
+  tab.type("Brush size", "3")
+  keys = ["space", "space", "right", "left", "escape"]
+  var rng = random.new(1)
+  for round in 0..24 {
+    point(tab, 5.5, 0.5)
+    for _ in 0..rng.below(5) { tab.press_in(css("#surface"), keys[rng.below(keys.size)]) }
+    before = painted_cells(tab)
+    if round % 2 == 0 {
+      point(tab, 20.5, 0.5)
+      tab.pointer_down()
+      tab.pointer_up()
+    } else {
+      tab.finger_down(css("#surface"), 20.5, 0.5)
+      tab.finger_down(css("#surface"), 14.5, 0.5, finger: 2)
+      tab.finger_up(finger: 2)
+      tab.finger_up()
+    }
+
+    expect painted_cells(tab) == before + [19, 20, 21] and tab.count(css(".wet")) == 0
+    tab.click("Undo")
+    expect painted_cells(tab) == before
+  }
 }
 
 test "the keys can read the cell next to the middle one" {
