@@ -20,7 +20,7 @@ Paint lighter and darker areas over a picture, in stops. The page turns them int
 4. Raise the cards to soften their edges. **Rehearse** plays the steps in real time.
 5. Print at 100%. Each outline is scaled for the card's height, and a large one is spread over several sheets.
 
-Help lists the keys. The current picture, its painting and the settings outlast a reload or a browser's crash, but Undo's history doesn't.
+Help lists the keys. Pressing the pointer on the print drops a stroke that the keys haven't finished, and a second finger is ignored. The current picture, its painting and the settings outlast a reload or a browser's crash, but Undo's history doesn't.
 
 Only one print is kept. So Sample, Clear and another picture ask before they replace a painting that has paint on it, unless that's the sample just as it comes. **Keep** or Escape changes nothing, and **Replace** can be undone. A file that isn't a picture is refused without asking.
 
