@@ -48,6 +48,16 @@ test "a base time that can't be used changes nothing, and says what would do" {
   }
 }
 
+test "8.50 is taken as a base time, and 8.25 isn't" {
+  tab = open_sample()
+  steps: List<Text> = ["5.4 s", "1.3 s", "1.8 s", "5.0 s", "10.5 s"]
+  enter(tab, "Base time in seconds", "8.50")
+  expect times(tab) == steps and complaints(tab) == []
+  expect tab.value("Base time in seconds") == "8.5"
+  enter(tab, "Base time in seconds", "8.25")
+  expect times(tab) == steps and complaints(tab).size == 1
+}
+
 test "a print length that can't be used changes nothing, and says what would do" {
   tab = open_sample()
   tab.type("Card height", "0")
