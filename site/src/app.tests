@@ -1,4 +1,4 @@
-import test_tabs { BrowserTab, TabStorageArea, css }
+import test_tabs { BrowserTab, TabStorageArea, css, open_blank_tab }
 import ./helpers { enter, gray_at, open_cleared, open_sample, point, sheet, times }
 
 with test_tabs
@@ -56,6 +56,35 @@ test "8.50 is taken as a base time, and 8.25 isn't" {
   expect tab.value("Base time in seconds") == "8.5"
   enter(tab, "Base time in seconds", "8.25")
   expect times(tab) == steps and complaints(tab).size == 1
+}
+
+test "zeros at the end of a base time's decimals never matter, in any language" {
+  set_time_limit(120s)
+  (language, mark, digits) = each(
+    ("en", ".", "0123456789"),
+    ("de", ",", "0123456789"),
+    ("de", ".", "0123456789"),
+    ("ar-EG", "٫", "٠١٢٣٤٥٦٧٨٩"),
+  )
+  tab = open_blank_tab()
+  tab.set_language(language)
+  tab.visit("/")
+  tab.click("Clear the painting")
+  numerals = digits.chars.list()
+  for (plain, is_taken) in [("600.0", true), ("10.5", true), ("8.05", false), ("600.1", false)] {
+    for zeros in [1, 2, 25] {
+      enter(tab, "Base time in seconds", "100")
+      typed = (plain + "0".repeat(zeros)).bytes.map(it => if it == '.' {
+        "{mark}"
+      } else {
+        "{numerals[it - '0']}"
+      })
+
+      enter(tab, "Base time in seconds", typed.join(""))
+      expect times(tab) == [if is_taken { "{plain} s" } else { "100.0 s" }]
+      expect complaints(tab).is_empty() == is_taken
+    }
+  }
 }
 
 test "a print length that can't be used changes nothing, and says what would do" {
