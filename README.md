@@ -45,11 +45,12 @@ The proofs stop at the functions in site/src/rules, and at the values that those
 - Tracing the outlines, which keep every cell's center on its own side, and their margins, wires and size on paper. One test follows the written times and the outlines as a printer would, on generated paintings.
 - Scaling a picture to its grid, which cells a tool covers, the soft edges, the rehearsal, saving and Undo.
 
-These are **checked at run time**: that a typed base time is from 1 to 600 seconds and a print length from 100 to 600 mm, and that what's read back from the browser's storage is in range and of the right size.
+These are **checked at run time**: that a typed base time is from 1 to 600 seconds, in whole tenths, and a print length from 100 to 600 mm, and that what's read back from the browser's storage is in range and of the right size.
 
 ## Where the brief was silent
 
 - The *base time* is what an unpainted area gets. The *base exposure* is the first step, which has no card, so it's shorter if anything is dodged.
+- Zeros at the end of a base time's decimals don't matter, so 8.50 is 8.5. 8.25 is refused.
 - When there are more values than cards, unpainted areas always keep the base time. Of the choices that are left, the best has the fewest cells *at risk*, then the fewest that are the tolerance or more from their painted level, then the least squared error in stops, and then the fewest cards.
 - A cell is at risk if its printed level is further than the tolerance from its painted one. It's also at risk at exactly the tolerance, where the timer's rounding can tip it, unless it's printed at 0, +1, +2 or +3. The levels are chosen without the timer. So another choice may hatch less at one particular base time, above all one that's short or falls between ticks.
 - A level that's halfway between two printed ones takes the lighter.

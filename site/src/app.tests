@@ -36,7 +36,7 @@ test "a base time that can't be used changes nothing, and says what would do" {
   spelling = "Enter a plain number such as 1.5, with at most 1 decimal place."
   for (mistake, complaint) in [
     ("", "This is required."), ("0", range), ("-4", range), ("0.9", range), ("600.1", range),
-    ("700", range), ("ten", spelling), ("8.25", spelling),
+    ("700", range), ("ten", spelling), ("8.25", spelling), ("1,000", spelling),
   ] {
     enter(tab, "Base time in seconds", mistake)
     expect times(tab) == before and complaints(tab) == [complaint]
@@ -71,9 +71,11 @@ test "zeros at the end of a base time's decimals never matter, in any language" 
   tab.visit("/")
   tab.click("Clear the painting")
   numerals = digits.chars.list()
-  for (plain, is_taken) in [("600.0", true), ("10.5", true), ("8.05", false), ("600.1", false)] {
-    for zeros in [1, 2, 25] {
-      enter(tab, "Base time in seconds", "100")
+  for zeros in [1, 2, 20] {
+    // Each entry is paired with the base time that it should leave.
+    for (plain, left) in [
+      ("600.0", "600.0"), ("8.05", "600.0"), ("10.5", "10.5"), ("600.1", "10.5"),
+    ] {
       typed = (plain + "0".repeat(zeros)).bytes.map(it => if it == '.' {
         "{mark}"
       } else {
@@ -81,8 +83,7 @@ test "zeros at the end of a base time's decimals never matter, in any language" 
       })
 
       enter(tab, "Base time in seconds", typed.join(""))
-      expect times(tab) == [if is_taken { "{plain} s" } else { "100.0 s" }]
-      expect complaints(tab).is_empty() == is_taken
+      expect times(tab) == ["{left} s"] and complaints(tab).is_empty() == (plain == left)
     }
   }
 }

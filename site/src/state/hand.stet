@@ -32,7 +32,8 @@ pub fn shift_level(places: Int) {
   @level = palette[(position + places).clamp(0, palette.size - 1)]
 }
 
-// The keys' stroke isn't held down, so it's easily left unfinished, and a pointer takes over from it.
+// The keys' stroke isn't held down, so it's easily left unfinished, and a pointer takes over from
+// it.
 pub fn press(device: Device, point: Point) {
   if @owner is :keyboard { job.cancel_stroke() }
   if job.stroke is not none { return }

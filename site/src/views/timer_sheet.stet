@@ -1,5 +1,7 @@
 // The steps, and the timer that they're set on.
+import browser
 import extra/data_table
+import ../rules/entry { without_spare_zeros }
 import ../rules/sheet { SheetRow, sheet_rows }
 import ../rules/timer { Tick, Timer }
 import ../state/job
@@ -11,6 +13,14 @@ type Seconds = Decimal(1) where 1.0 <= it <= 600.0, "Enter a time from 1 to 600 
 fn set_base(base: Seconds) { setup.set_timer(Timer { ..setup.timer, base: base.units }) }
 
 pub view TimerFields() {
+  var base_field: HTMLInputElement? = none
+
+  // A form counts zeros as decimal places, so they have to go before it reads the field.
+  fn drop_spare_zeros() {
+    field = @base_field else return
+    field.value = without_spare_zeros(field.value)
+  }
+
   base: Seconds = Seconds.units(setup.timer.base)
 
   <div class="pair">
@@ -19,11 +29,15 @@ pub view TimerFields() {
     <form
       on.change={form.submit()}
       on.submit={
+        drop_spare_zeros()
         set_base(form)
         form.reset()
       }
     >
-      <label>"Base time in seconds" <input name="base" inputmode="decimal" value={base}/></label>
+      <label>
+        "Base time in seconds"
+        <input name="base" inputmode="decimal" value={base} on.mount={@base_field = element}/>
+      </label>
     </form>
     <label>
       "Timer counts in"
