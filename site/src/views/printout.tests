@@ -19,6 +19,20 @@ test "the printout has the times, the misses and a sheet for each card, and no c
   expect (tab.bounding_boxes(css(".ruler"))[0].width / pixels_per_mm).is_near(30.0, 0.05)
 }
 
+test "the hatching's legend is drawn in lines, which print when backgrounds don't" {
+  tab = open_sample()
+  tab.type("Cut no more than", "2 cards")
+  tab.set_printing(true)
+  expect tab.texts(css(".printout p:has(> .hatching)"))
+    == ["Hatched areas miss by more than ¼ stop."]
+  expect tab.is_visible(css(".printout .hatching path"))
+  (box, stripes) = (
+    tab.bounding_box(css(".printout .hatching")),
+    tab.bounding_box(css(".printout .hatching path")),
+  )
+  expect stripes.width > 0.8 * box.width and stripes.height > 0.8 * box.height
+}
+
 test "an outline is printed at the size that casts the painted shadow" {
   tab = open_cleared()
   tab.click("Lasso")
