@@ -3,7 +3,7 @@
 Paint lighter and darker areas over a picture, in stops. The page turns them into a base exposure and a few timed steps, each with a card to cut, and prints the cards' outlines and a timer sheet. It has no server, and your picture stays in your browser. It's written in Stet, whose pages are experimental, and has been tried only in Chromium, and not in a real darkroom.
 
     stet run --watch    # serves it at http://127.0.0.1:8080, with Node 22.15 or later
-    stet test           # the page tests need Chromium
+    stet test --scripts # the page tests and the script need Chromium
     stet prove
     stet release        # writes the site to site/dist
 

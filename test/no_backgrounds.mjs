@@ -29,7 +29,7 @@ async function backgrounds() {
       .map(it => `${element.cloneNode().outerHTML} has the background ${it.background}`));
 }
 
-const { CHROME, CHROME_PATH, PORT, SITE, SKIP_FILE } = process.env;
+const { CHROME, CHROME_PATH, SITE, SKIP_FILE } = process.env;
 const program = [CHROME, CHROME_PATH, "chromium", "chromium-browser", "google-chrome"]
   .find(name => name && spawnSync(name, ["--version"]).status === 0);
 if (!program) {
@@ -46,7 +46,8 @@ const server = createServer((request, response) => {
   } catch {
     response.writeHead(404).end();
   }
-}).listen(PORT, "127.0.0.1");
+}).listen(0, "127.0.0.1");
+await once(server, "listening");
 
 const profile = mkdtempSync(join(tmpdir(), "printout-"));
 const browser = spawn(
@@ -82,7 +83,7 @@ await send("Page.enable", {}, sessionId);
 await send("Emulation.setEmulatedMedia", { media: "print" }, sessionId);
 await Promise.all([
   heard("Page.loadEventFired"),
-  send("Page.navigate", { url: `http://127.0.0.1:${PORT}/` }, sessionId),
+  send("Page.navigate", { url: `http://127.0.0.1:${server.address().port}/` }, sessionId),
 ]);
 const question = { expression: `(${backgrounds})()`, awaitPromise: true, returnByValue: true };
 const { result } = await send("Runtime.evaluate", question, sessionId);

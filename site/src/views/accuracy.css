@@ -10,5 +10,7 @@ ul, .remedy { margin-left: 1.5rem; }
   width: 1rem;
   height: 1rem;
   border: 1px solid var(--miss);
-  background: repeating-linear-gradient(135deg, var(--miss) 0 2px, transparent 2px 5px);
+  stroke: var(--miss);
+  stroke-width: 2;
+  stroke-linecap: square;
 }

@@ -37,13 +37,20 @@ pub view Accuracy(children: view()) {
     if job.misses.is_empty() {
       <p><Icon name={icons.check}/>"Every area is within {tolerance} of its target."</p>
     } else {
-      <p><span class="hatching"></span>"Hatched areas miss by more than {tolerance}."</p>
+      <p><HatchingKey/>"Hatched areas miss by more than {tolerance}."</p>
       <ul>
         for miss in job.misses { <li>{miss.describe(setup.timer)}</li> }
       </ul>
       children()
     }
   </div>
+}
+
+// Its stripes are lines, since a background may not be printed.
+view HatchingKey() {
+  <svg class="hatching" viewBox="0 0 14 14" aria-hidden="true">
+    <path d="M0 7L7 0M0 14L14 0M7 14L14 7"/>
+  </svg>
 }
 
 pub view Remedy() {
