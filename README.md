@@ -18,7 +18,7 @@ Paint lighter and darker areas over a picture, in stops. The page turns them int
 2. Pick a change from −2 to +3 stops, and paint it with the brush, the lasso or the wand. New paint replaces old. Point at any spot to see its exposure added up.
 3. Say how many cards you'll cut. If there are more values than cards, close ones share a card, and any that miss the tolerance are hatched on the map.
 4. Raise the cards to soften their edges. **Rehearse** plays the steps in real time.
-5. Print at 100%. Each outline is scaled for the card's height, and a large one is spread over several sheets.
+5. Print at 100%. Each outline is scaled for the card's height, and a large one is spread over several sheets. If a card and the picture's dashed edge fit on one sheet together, both are shown whole.
 
 Help lists the keys. Pressing the pointer on the print drops a stroke that the keys haven't finished, and a second finger is ignored. The current picture, its painting and the settings outlast a reload or a browser's crash, but Undo's history doesn't.
 

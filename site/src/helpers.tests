@@ -1,5 +1,7 @@
 import test_tabs { BrowserTab, becomes_true, css, open_tab }
 
+pub const pixels_per_mm = 96.0 / 25.4
+
 pub fn open_sample() -> BrowserTab {
   tab = open_tab("/")
   wait_for_print(tab)

@@ -1,9 +1,11 @@
-import ./grid { Point }
+import ./grid { Side }
 
+// The picture is 240 mm each way on this card, so its edge never fits on one sheet.
 fn corners(width: F64, height: F64) -> List<(F64, F64)> {
   (top_left, bottom_right) = (Point { x: 0.0, y: 0.0 }, Point { x: width / 2.0, y: height / 2.0 })
   card = Card { step: 1, path: "", top_left, bottom_right, pieces: 1, is_held: true }
-  tiles_for(card, Enlarger { print_length: 480, card_height: 50 }).map(it => (it.left, it.top))
+  tiles_for(card, Grid { columns: 120, rows: 120 }, Enlarger { print_length: 480, card_height: 50 })
+    .map(it => (it.left, it.top))
 }
 
 expect corners(0.0, 0.0) == [(-86.0, -98.0)]
@@ -24,4 +26,58 @@ test "a card of any size is covered row by row, with no sheet to spare" {
         == starts(height, 196).flat_map(top => starts(width, 172).map(left => (left, top)))
     }
   }
+}
+
+// A place along a side of the picture, or in the margin beyond it, as a percentage of that side.
+type Percent = Int where -10 <= it <= 110
+
+// Whether one sheet shows everything between these corners, which are in millimeters.
+fn shows(tile: Tile, left: F64, top: F64, right: F64, bottom: F64) -> Bool {
+  tile.left - 4.001 <= left
+    and right <= tile.left + 176.001
+    and tile.top - 4.001 <= top
+    and bottom <= tile.top + 200.001
+}
+
+test "a card and the picture's edge are shown whole if they fit together, at no cost in sheets" (
+  across: [Percent; 2],
+  down: [Percent; 2],
+  short_side: Side,
+  is_upright: Bool,
+  enlarger: Enlarger,
+) {
+  (columns, rows) = if is_upright { (short_side, 120) } else { (120, short_side) }
+  (top_left, bottom_right) = corners_of([0, 1].map(i => Point {
+    x: F64(across[i] * columns) / 100.0,
+    y: F64(down[i] * rows) / 100.0,
+  }))
+
+  card = Card { step: 1, path: "", top_left, bottom_right, pieces: 1, is_held: true }
+  tiles = tiles_for(card, Grid { columns, rows }, enlarger)
+  (width, height) = card.cut_size(enlarger)
+  expect tiles.size <= starts(width, 172).size * starts(height, 196).size
+
+  cell = enlarger.cell_on_card()
+  (left, right) = (min(0.0, top_left.x) * cell, max(F64(columns), bottom_right.x) * cell)
+  (top, bottom) = (min(0.0, top_left.y) * cell, max(F64(rows), bottom_right.y) * cell)
+  if right - left <= 180.0 and bottom - top <= 204.0 {
+    expect tiles.size == 1 and shows(tiles[0], left, top, right, bottom)
+  }
+
+  for (tile, corner) in [(tiles[0], top_left), (tiles[tiles.size - 1], bottom_right)] {
+    expect shows(tile, corner.x * cell, corner.y * cell, corner.x * cell, corner.y * cell)
+  }
+}
+
+test "a picture that's exactly as wide as a sheet is shown whole, and a wider one gives way to the card" {
+  (top_left, bottom_right) = (Point { x: 10.0, y: 10.0 }, Point { x: 20.0, y: 20.0 })
+  card = Card { step: 1, path: "", top_left, bottom_right, pieces: 1, is_held: false }
+  grid = Grid { columns: 120, rows: 80 }
+  for (print_length, card_height) in [
+    (180, 0), (200, 10), (225, 20), (300, 40), (400, 55), (600, 70),
+  ] {
+    expect tiles_for(card, grid, Enlarger { print_length, card_height })[0].left.is_near(4.0, 0.001)
+  }
+
+  expect tiles_for(card, grid, Enlarger { print_length: 181, card_height: 0 })[0].left < -60.0
 }

@@ -6,7 +6,8 @@ small { color: inherit; font-size: 10pt; font-weight: 400; }
 p { margin: 0; font-size: 9pt; }
 .ruler { width: 30mm; border: .3mm solid #000; border-top: 0; font-size: 6.5pt; text-align: center; }
 
-.template { display: block; max-width: none; }
+/* A line that runs along the very edge still shows its whole width. */
+.template { display: block; max-width: none; overflow: clip; overflow-clip-margin: content-box 1px; }
 path, rect { fill: none; stroke: #000; stroke-width: 1px; stroke-linejoin: round; vector-effect: non-scaling-stroke; }
 rect { stroke-dasharray: 5; }
 .cut { fill: #e4e4e4; fill-rule: evenodd; }

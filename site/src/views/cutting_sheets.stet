@@ -1,16 +1,16 @@
 // A card's outline at its true size, on as many sheets as it takes.
 import ../rules/cards { Card }
 import ../rules/sheet { step_title }
-import ../rules/tiles { Tile, bleed, tile_height, tile_width, tiles_for }
+import ../rules/tiles { Tile, bleed, shown_height, shown_width, tile_height, tile_width, tiles_for }
 import ../state/job
 import ../state/setup
 import ./card_rack { CardPicture }
 
-const width = tile_width + 2 * bleed
-const height = tile_height + 2 * bleed
+const width = shown_width
+const height = shown_height
 
 pub view CuttingSheets(card: Card) {
-  live tiles = tiles_for(card, setup.enlarger)
+  live tiles = tiles_for(card, job.grid, setup.enlarger)
 
   for i, tile in @tiles key i {
     <section class="cutting-sheet">

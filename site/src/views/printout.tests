@@ -1,9 +1,7 @@
 import test_tabs { css }
-import ../helpers { enter, open_cleared, open_sample, paint, paths }
+import ../helpers { enter, open_cleared, open_sample, paint, paths, pixels_per_mm }
 
 with test_tabs
-
-const pixels_per_mm = 96.0 / 25.4
 
 test "the printout has the times, the misses and a sheet for each card, and no controls" {
   tab = open_sample()
@@ -43,8 +41,14 @@ test "an outline is printed at the size that casts the painted shadow" {
   (cut, sheet) = (tab.bounding_box(css(".cut")), tab.bounding_box(css(".template")))
   expect (cut.width / pixels_per_mm).is_near(50.0, 1.0)
   expect (cut.height / pixels_per_mm).is_near(25.0, 1.0)
-  expect (cut.x + cut.width / 2.0).is_near(sheet.x + sheet.width / 2.0, 1.0)
-  expect (cut.y + cut.height / 2.0).is_near(sheet.y + sheet.height / 2.0, 1.0)
+
+  // The whole picture is in the middle of the sheet, and the card's middle is 30 cells to the right
+  // of that and 20 above it.
+  expect (cut.x + cut.width / 2.0).is_near(sheet.x + sheet.width / 2.0 + 37.5 * pixels_per_mm, 1.0)
+  expect (cut.y + cut.height / 2.0).is_near(
+    sheet.y + sheet.height / 2.0 - 25.0 * pixels_per_mm,
+    1.0,
+  )
 }
 
 test "a card that's larger than a sheet is spread over several" {
