@@ -1,5 +1,5 @@
 import test_tabs { BoundingBox, BrowserTab, css }
-import ../helpers { open_sample, pixels_per_mm }
+import ../helpers { drop_upright_picture, open_cleared, open_sample, paint, pixels_per_mm }
 
 with test_tabs
 
@@ -28,4 +28,36 @@ test "each of the sample's sheets shows its card and the picture's dashed edge w
     expect dashes.width.is_near(150.0, 0.1) and dashes.height.is_near(100.0, 0.1)
     expect is_whole(dashes) and is_whole(measure(tab, sheet, ".cut")[0])
   }
+}
+
+// Whether the first sheet is gray this far in from the left dashes and down from the top ones. The
+// browser says what's under the pointer, so it doesn't matter how the outline got there.
+fn is_gray(tab: BrowserTab, across: F64, down: F64) -> Bool {
+  dashes = measure(tab, 0, "rect")[0]
+  tab.point_at(css(".template"), dashes.x + across - F64(bleed), dashes.y + down - F64(bleed))
+  tab.count(css(".cut:hover")) == 1
+}
+
+test "a printed outline lies the same way round as the painting" {
+  tab = open_cleared()
+  tab.click("Lasso")
+  paint(tab, "Dodge −1", [(20.0, 20.0), (80.0, 20.0), (20.0, 60.0)])
+  tab.set_printing(true)
+  (cut, dashes) = (measure(tab, 0, ".cut")[0], measure(tab, 0, "rect")[0])
+  expect (cut.x - dashes.x).is_near(25.0, 0.5) and (cut.y - dashes.y).is_near(25.0, 0.5)
+  expect is_gray(tab, 35.0, 60.0) and not is_gray(tab, 90.0, 60.0)
+  expect is_gray(tab, 28.0, 28.0) and is_gray(tab, 85.0, 28.0)
+}
+
+test "the dashes have an upright picture's shape, and follow the card's scale" {
+  tab = open_sample()
+  drop_upright_picture(tab)
+  tab.type("Card height", "70")
+  paint(tab, "Dodge −1", [(20.0, 100.0)])
+  tab.set_printing(true)
+
+  // A cell is 0.625 mm on this card, and the dab starts 14 cells in and 94 down.
+  (cut, dashes) = (measure(tab, 0, ".cut")[0], measure(tab, 0, "rect")[0])
+  expect dashes.width.is_near(50.0, 0.1) and dashes.height.is_near(75.0, 0.1)
+  expect (cut.x - dashes.x).is_near(8.75, 0.2) and (cut.y - dashes.y).is_near(58.75, 0.2)
 }
