@@ -1,5 +1,5 @@
 import test_tabs { BoundingBox, BrowserTab, css }
-import ../helpers { drop_upright_picture, open_cleared, open_sample, paint, pixels_per_mm }
+import ../helpers { drop_upright_picture, enter, open_cleared, open_sample, paint, pixels_per_mm }
 
 with test_tabs
 
@@ -60,4 +60,47 @@ test "the dashes have an upright picture's shape, and follow the card's scale" {
   (cut, dashes) = (measure(tab, 0, ".cut")[0], measure(tab, 0, "rect")[0])
   expect dashes.width.is_near(50.0, 0.1) and dashes.height.is_near(75.0, 0.1)
   expect (cut.x - dashes.x).is_near(8.75, 0.2) and (cut.y - dashes.y).is_near(58.75, 0.2)
+}
+
+// Where a sheet's outline starts, as measured from the cross in one of its corners.
+fn outline_from_cross(tab: BrowserTab, sheet: Int, is_right: Bool, is_low: Bool) -> (F64, F64) {
+  [cross] = measure(tab, sheet, "> path")
+      .filter(it => is_whole(it) and (it.x > 90.0) == is_right and (it.y > 102.0) == is_low)
+    else panic("a sheet has one whole cross in each corner")
+  cut = measure(tab, sheet, ".cut")[0]
+  (cut.x - cross.x - cross.width / 2.0, cut.y - cross.y - cross.height / 2.0)
+}
+
+fn coincide(a: (F64, F64), b: (F64, F64)) -> Bool {
+  a.0.is_near(b.0, 0.5) and a.1.is_near(b.1, 0.5)
+}
+
+test "sheets that are joined at their crosses give the true outline" {
+  tab = open_cleared()
+  paint(tab, "Burn +1", [(60.0, 40.0)])
+  tab.type("Card height", "0")
+  enter(tab, "Long side of the print in mm", "300")
+  tab.set_printing(true)
+  expect tab.texts(css(".cutting-sheet h3")) == List<Text>.filled(4, "Card A 330 × 230 mm")
+  for sheet in 0..4 {
+    cut = measure(tab, sheet, ".cut")[0]
+    expect cut.width.is_near(330.0, 0.5) and cut.height.is_near(230.0, 0.5)
+  }
+
+  // Neighbors share two crosses.
+  for is_second in [false, true] {
+    for (left, right) in [(0, 1), (2, 3)] {
+      expect coincide(
+        outline_from_cross(tab, left, true, is_second),
+        outline_from_cross(tab, right, false, is_second),
+      )
+    }
+
+    for (upper, lower) in [(0, 2), (1, 3)] {
+      expect coincide(
+        outline_from_cross(tab, upper, is_second, true),
+        outline_from_cross(tab, lower, is_second, false),
+      )
+    }
+  }
 }
