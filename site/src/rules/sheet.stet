@@ -59,7 +59,8 @@ fn purpose_of(plan: Plan, position: Int) -> Text {
   "Dodge at {signed_text(plan.steps[position - 1].level)}"
 }
 
-// Shows how a cell's exposure adds up, as in "Base 6.0 s + A 6.0 s = 12.0 s".
+// Shows how a cell's exposure adds up, as in "Base 6.0 s + A 6.0 s = 12.0 s". One step needs no
+// total.
 pub fn sum_text(plan: Plan, cell: Int) -> Text {
   var terms = List<Text>()
   for position, step in plan.steps {
@@ -68,5 +69,6 @@ pub fn sum_text(plan: Plan, cell: Int) -> Text {
     }
   }
 
+  if terms is [only] { return only }
   "{terms.join(" + ")} = {plan.timer.time_text(plan.exposures[cell])}"
 }

@@ -25,6 +25,6 @@ test "each of eight cards has its own letter, and says what it's for" {
 test "a cell's sum has just the steps that reach it, as the timer shows them" {
   levels: List<Level> = [-12, 0, 12]
   plan = Plan(levels, Ladder { levels }, Timer { base: 70, tick: :half })
-  expect sum_text(plan, 0) == "Base 3.5 s = 3.5 s"
+  expect sum_text(plan, 0) == "Base 3.5 s"
   expect sum_text(plan, 2) == "Base 3.5 s + A 3.5 s + B 7.0 s = 14.0 s"
 }

@@ -37,8 +37,7 @@ test "the eraser takes paint off, and the meter reads the very cell that's point
   tab.type("Brush size", "3")
   wait_for_print(tab)
   paint(tab, "Erase to 0", [(5.5, 0.5)])
-  (burned, erased) =
-    ("Painted +1: Base 12.0 s + A 12.0 s = 24.0 s", "Unpainted: Base 12.0 s = 12.0 s")
+  (burned, erased) = ("Painted +1: Base 12.0 s + A 12.0 s = 24.0 s", "Unpainted: Base 12.0 s")
   for (x, reading) in [(3.5, burned), (4.5, erased), (6.5, erased), (7.5, burned)] {
     point(tab, x, 0.5)
     expect tab.texts(css(".meter")) == [reading]
