@@ -55,6 +55,7 @@ These are **checked at run time**: that a typed base time is from 1 to 600 secon
 - A cell is at risk if its printed level is further than the tolerance from its painted one. It's also at risk at exactly the tolerance, where the timer's rounding can tip it, unless it's printed at 0, +1, +2 or +3. The levels are chosen without the timer. So another choice may hatch less at one particular base time, above all one that's short or falls between ticks.
 - A level that's halfway between two printed ones takes the lighter.
 - The cards depend on the painting, the number of cards and the tolerance, so a new base time never means cutting new ones. A step that rounds to no ticks keeps its letter, and the sheet says to skip it.
+- A level's label goes beside an area that it would otherwise cover more than half of, inside the picture, on the side that best avoids small areas and other labels. Labels are larger on paper and on a phone, so more of them move there.
 - A card's description accounts for every piece. Pieces that meet only at a corner are separate, and a hole is none. One piece that reaches the picture's edge is held by hand, and every other piece is on a wire.
 - A picture is 120 cells along its long side, and its short side is trimmed to a whole number of cells. Exposures and misses are worked out with sharp masks, and soft edges show only in the preview. So an area that's narrower than the soft edge prints weaker than its sum, and isn't hatched for that.
 - The preview assumes a typical paper of normal grade. It ignores reciprocity failure and a lamp's warming up.

@@ -4,7 +4,7 @@ import ./painting { Painting }
 import ./stops { Level }
 
 // `room` is the number of steps from `heart` to the nearest cell outside the area.
-pub data Area { level: Level, heart: Point, room: Int }
+pub data Area { level: Level, cells: List<Int>, heart: Point, room: Int }
 
 pub fn areas_of(painting: Painting) -> List<Area> {
   depths = depths_of(painting)
@@ -14,7 +14,7 @@ pub fn areas_of(painting: Painting) -> List<Area> {
     if is_seen[first] { continue }
     cells = flood(painting, first, edit is_seen)
     heart = deepest(cells, depths, painting.grid)
-    areas.push(Area { level, heart: painting.grid.center_of(heart), room: depths[heart] })
+    areas.push(Area { level, cells, heart: painting.grid.center_of(heart), room: depths[heart] })
   }
 
   areas

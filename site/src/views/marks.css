@@ -9,5 +9,5 @@
 .missed { fill-rule: evenodd; stroke: var(--miss); stroke-width: .3; }
 
 @media print, (max-width: 40rem) {
-  .tag { transform: scale(1.6); transform-box: fill-box; transform-origin: center; }
+  .tag { transform: translate(var(--across), var(--down)) scale(var(--enlargement)); transform-box: fill-box; transform-origin: center; }
 }

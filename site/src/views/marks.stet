@@ -1,12 +1,11 @@
 // The grease-pencil marks on the map. They're drawn inside an <svg> that's measured in cells.
-import ../rules/areas { areas_of }
+import ../rules/labels { Label, enlargement, label_height, label_width, labels_of }
 import ../rules/outline { Outline }
 import ../rules/stops { Level, signed_text }
 import ../state/job
 
 // An outline runs this many cells past the picture, so that no line shows along its edge.
 const overrun = 3
-const room_for_a_label = 2
 
 data Patch { key level: Level, path: Text }
 
@@ -15,19 +14,35 @@ live patches = job.level_uses.filter(it => it.level != 0).map(it => {
   Patch { level: it.level, path: Outline(job.grid, cells, overrun).path() }
 })
 
-live labeled =
-  areas_of(job.painting).filter(area => area.level != 0 and area.room >= room_for_a_label)
+live labeled = labels_of(job.painting)
 
 pub view Marks() {
   for patch in @patches {
     <path class="patch" class.dodge={patch.level < 0} d={patch.path}/>
   }
-  for i, area in @labeled key i {
-    <g class="tag" class.dodge={area.level < 0}>
-      <rect x={area.heart.x - 3.6} y={area.heart.y - 1.9} width="7.2" height="3.8" rx="1.9"/>
-      <text class="level" x={area.heart.x} y={area.heart.y}>{signed_text(area.level)}</text>
-    </g>
-  }
+  for i, label in @labeled key i { <Tag label={label}/> }
+}
+
+// The style sheet decides when it's enlarged, and then moves it to its other place.
+view Tag(label: Label) {
+  (x, y) = (label.center.x, label.center.y)
+
+  <g
+    class="tag"
+    class.dodge={label.level < 0}
+    style.--enlargement={enlargement}
+    style.--across="{label.enlarged_center.x - x}px"
+    style.--down="{label.enlarged_center.y - y}px"
+  >
+    <rect
+      x={x - label_width / 2.0}
+      y={y - label_height / 2.0}
+      width={label_width}
+      height={label_height}
+      rx={label_height / 2.0}
+    />
+    <text class="level" x={x} y={y}>{signed_text(label.level)}</text>
+  </g>
 }
 
 live missed_path = Outline(job.grid, job.verdicts.map(it => it is not :on_target), overrun).path()

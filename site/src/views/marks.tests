@@ -1,4 +1,4 @@
-import test_tabs { css }
+import test_tabs { BrowserTab, css }
 import ../helpers { gray_at, open_cleared, open_row, open_sample, paint, point, wait_for_print }
 import ../rules/outline { encloses }
 
@@ -11,6 +11,29 @@ test "the map outlines and labels what was painted" {
   expect tab.attribute(css("#surface .level"), "x") == "30.5"
   path = tab.attribute(css("#surface .patch"), "d") else ""
   expect encloses(path, 35.5, 20.5) and not encloses(path, 37.5, 20.5)
+}
+
+// How far it is from the map's one area to its label, in cells. It's negative if they overlap.
+fn gap_to_label(tab: BrowserTab, map: Str) -> F64 {
+  (area, tag) = (tab.bounding_box(css("{map} .patch")), tab.bounding_box(css("{map} .tag")))
+  across = max(area.x - tag.x - tag.width, tag.x - area.x - area.width)
+  down = max(area.y - tag.y - tag.height, tag.y - area.y - area.height)
+  max(across, down) / tab.bounding_box(css(map)).width * 120.0
+}
+
+test "a face's label is beside it, on the screen, on a phone and on paper" {
+  tab = open_cleared()
+  tab.type("Brush size", "4")
+  paint(tab, "Dodge −1", [(77.0, 35.0)])
+  expect tab.texts(css("#surface .level")) == ["−1"] and 0.0 < gap_to_label(tab, "#surface") < 1.0
+  expect tab.texts(css(".meter")) == ["Painted −1: Base 6.0 s"]
+  point(tab, 20.0, 20.0)
+  expect tab.texts(css(".meter")) == ["Unpainted: Base 6.0 s + A 6.0 s = 12.0 s"]
+  tab.resize(360, 740)
+  expect 0.0 < gap_to_label(tab, "#surface") < 1.0
+  tab.resize(1280, 800)
+  tab.set_printing(true)
+  expect 0.0 < gap_to_label(tab, ".work-print") < 1.0
 }
 
 test "the print can be seen without its marks, or as it was before" {

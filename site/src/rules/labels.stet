@@ -1,0 +1,132 @@
+// Where each area's level is written on the map. Everything here is measured in cells.
+import ./areas { Area, areas_of }
+import ./grid { Grid, Point, corners_of }
+import ./painting { Painting }
+import ./stops { Level }
+
+pub const label_width = 7.2
+pub const label_height = 3.8
+
+// The map is smaller on paper and on a phone, so its labels are enlarged by this much there.
+pub const enlargement = 1.6
+
+const room_for_a_label = 2
+
+// The space between an area and a label that's beside it.
+const gap = 0.4
+
+pub data Label { level: Level, center: Point, enlarged_center: Point }
+
+pub fn labels_of(painting: Painting) -> List<Label> {
+  areas = areas_of(painting).filter(area => area.level != 0)
+  (usual, enlarged) = (centers_for(areas, painting, 1.0), centers_for(areas, painting, enlargement))
+  levels = areas.filter(area => has_label(area)).map(area => area.level)
+  List.filled_by(levels.size, i => Label {
+    level: levels[i],
+    center: usual[i],
+    enlarged_center: enlarged[i],
+  })
+}
+
+fn has_label(area: Area) -> Bool { area.room >= room_for_a_label }
+
+// A label is at its area's heart, unless it would mostly cover the area from there.
+fn centers_for(areas: [Area], painting: Painting, scale: F64) -> List<Point> {
+  grid = painting.grid
+
+  // A label that moves keeps off the small areas and the other labels, if it can.
+  var is_taken = List.filled(grid.cell_count(), false)
+  for area in areas {
+    cover = Cover { center: area.heart, scale }
+    if cover.hides(area, grid) {
+      for cell in area.cells { is_taken[cell] = true }
+    } else if has_label(area) {
+      for cell in cover.cells(grid) { is_taken[cell] = true }
+    }
+  }
+
+  var centers = List<Point>()
+  for area in areas {
+    if not has_label(area) { continue }
+    var cover = Cover { center: area.heart, scale }
+    if cover.hides(area, grid) {
+      cover = best_side(area, painting, scale, is_taken)
+      for cell in cover.cells(grid) { is_taken[cell] = true }
+    }
+
+    centers.push(cover.center)
+  }
+
+  centers
+}
+
+fn best_side(area: Area, painting: Painting, scale: F64, is_taken: [Bool]) -> Cover {
+  grid = painting.grid
+  (least, most) = corners_of(area.cells.map(cell => grid.center_of(cell)))
+  middle = least.toward(most, 0.5)
+  (across, down) = (0.5 + gap + scale * label_width / 2.0, 0.5 + gap + scale * label_height / 2.0)
+  sides = [
+    Point { ..middle, y: least.y - down },
+    Point { ..middle, y: most.y + down },
+    Point { ..middle, x: most.x + across },
+    Point { ..middle, x: least.x - across },
+  ]
+
+  sides.map(center => Cover { center, scale }.moved_inside(grid)).min_by(cover => {
+    cells = cover.cells(grid)
+    (
+      area.cells.count(cell => cover.share_of(cell, grid) > 0.0),
+      cells.count(cell => is_taken[cell]),
+      cells.count(cell => painting.levels[cell] != 0),
+    )
+  }) else panic("an area has sides")
+}
+
+// The box that a label covers.
+data Cover { center: Point, scale: F64 }
+
+fn Cover.reach(self) -> (F64, F64) { (@scale * label_width / 2.0, @scale * label_height / 2.0) }
+
+// How much of the cell it covers, from 0 to 1.
+fn Cover.share_of(self, cell: Int, grid: Grid) -> F64 {
+  ((across, down), point) = (@reach(), grid.center_of(cell))
+  (across + 0.5 - (point.x - @center.x).abs()).clamp(0.0, 1.0)
+    * (down + 0.5 - (point.y - @center.y).abs()).clamp(0.0, 1.0)
+}
+
+fn Cover.hides(self, area: Area, grid: Grid) -> Bool {
+  area.cells.sum(cell => @share_of(cell, grid)) > F64(area.cells.size) / 2.0
+}
+
+// The cells that it touches.
+fn Cover.cells(self, grid: Grid) -> List<Int> {
+  (across, down) = @reach()
+  (left, right) = span(@center.x, across, grid.columns)
+  (top, bottom) = span(@center.y, down, grid.rows)
+  var cells = List<Int>()
+  for row in top..bottom {
+    for column in left..right { cells.push(row * grid.columns + column) }
+  }
+
+  cells
+}
+
+fn span(place: F64, reach: F64, length: Int) -> (Int, Int) {
+  ((place - reach).to_int_clamped(0, length), (place + reach).ceil().to_int_clamped(0, length))
+}
+
+fn Cover.moved_inside(self, grid: Grid) -> Cover {
+  (across, down) = @reach()
+  center = Point {
+    x: inside(@center.x, across, grid.columns),
+    y: inside(@center.y, down, grid.rows),
+  }
+
+  Cover { center, scale: @scale }
+}
+
+// On a picture that's thinner than the label, the middle is the best there is.
+fn inside(place: F64, reach: F64, length: Int) -> F64 {
+  margin = min(reach, F64(length) / 2.0)
+  place.clamp(margin, F64(length) - margin)
+}
