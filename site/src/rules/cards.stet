@@ -78,5 +78,5 @@ pub fn Card.describe(self, enlarger: Enlarger) -> Text {
   }
 
   if @pieces == 1 { return size }
-  "{size}, {@pieces} pieces, {(@pieces - 1).with_noun("on a wire", "on wires")}"
+  "{size}, {@pieces.with_commas()} pieces, {(@pieces - 1).with_noun("on a wire", "on wires")}"
 }

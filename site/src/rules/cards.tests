@@ -77,6 +77,11 @@ test "a description accounts for every piece of any card" (columns: Side, rows: 
   expect holding_of(grid, covered) == holding_by_hand(grid, covered)
 }
 
+test "the most pieces that a card can have are all counted" {
+  checkers = List.filled_by(120 * 120, cell => (cell + cell / 120) % 2 == 0)
+  expect holding_of(Grid { columns: 120, rows: 120 }, checkers) == ", 7,200 pieces, 7,199 on wires"
+}
+
 fn holding_for(rows: [Str]) -> Text {
   holding_of(
     Grid { columns: rows[0].size, rows: rows.size },
