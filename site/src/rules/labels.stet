@@ -60,6 +60,8 @@ fn centers_for(areas: [Area], painting: Painting, scale: F64) -> List<Point> {
   centers
 }
 
+// The picture's edge can push a label back over its own area, which is the worst. One that's on
+// other paint could be read as that paint's, so unpainted ground settles a tie.
 fn best_side(area: Area, painting: Painting, scale: F64, is_taken: [Bool]) -> Cover {
   grid = painting.grid
   (least, most) = corners_of(area.cells.map(cell => grid.center_of(cell)))

@@ -50,7 +50,7 @@ fn is_confirmed(start: Start) -> Bool {
 
   await dialog.confirm(
     "Replace your painting?",
-    detail: "{outcome} Undo can bring it back, but not after a reload.",
+    detail: "{outcome} Undo can bring your painting back, but not after a reload.",
     accept: "Replace",
     decline: "Keep",
     is_destructive: true,
