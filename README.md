@@ -2,15 +2,10 @@
 
 Paint lighter and darker areas over a picture, in stops. The page turns them into a base exposure and a few timed steps, each with a card to cut, and prints the cards' outlines and a timer sheet. It has no server, and your picture stays in your browser. It's written in Stet, whose pages are experimental, and has been tried only in Chromium, and not in a real darkroom.
 
-    stet run --watch    # serves it at http://127.0.0.1:8080, with Node 22.15 or later
-    stet test --scripts # the page tests and the script need Chromium
+    stet run --watch     # serves it at http://127.0.0.1:8080, with Node 22.15 or later
+    stet test --scripts  # the page tests and the script need Chromium
     stet prove
-    stet release        # writes the site to site/dist
-
-## Open questions for the owner
-
-1. **Should an area that's narrower than the soft edge be marked?** The brief defines an exposure as a sum of steps, so it isn't. With the usual settings, the smallest dab of −2 prints about half a stop lighter, while the page says that every area is within ¼ stop. The alternative is a second mark that follows the card's height.
-2. **May a new base time change the cards?** It never does, so cut cards stay good. The price is that a choice made for one base time could sometimes hatch less.
+    stet release         # writes the site to site/dist
 
 ## Using it
 
@@ -35,29 +30,33 @@ These are **proved**, for every painting and every setting:
 - **"Fix it with N cards" leaves no miss,** and no smaller increase would. A longer base time is asked for only if the timer is to blame: some level misses with a card of its own, or eight cards print every level nearer than the tolerance and rounding spoils that. It's never asked for once the base time is 36 ticks or more. If there are misses, fewer values are asked for only when there are more than nine, and no choice of eight cards could print them all nearer than the tolerance.
 - **The timer sheet has a row for each step,** whose time and running total read back as exactly the plan's. It says to skip just the steps that have no ticks. Each step after the first has one card, and the cells that are given to be traced for it are just those that the step covers.
 - Each stop exactly doubles the ratio. What's painted darker never gets less light than what's painted lighter. Paint changes just the cells that it's given. The grid has all of a picture's long side, and all but less than a cell of the other, unless that's thinner than a cell.
+- **Sample, Clear and a new picture replace the painting only after the page has found none of your own paint, or you've answered yes.** Telling your own paint from none or the sample's is only tested, and so is that Keep and Escape change nothing.
 
-The proofs stop at the functions in site/src/rules, and at the values that those return. Counting the painted levels and choosing among them are also proved never to panic, but that the other functions don't is left to the tests. These are **only tested**:
+Apart from that last rule, the proofs stop at the functions in site/src/rules, and at the values that those return. Counting the painted levels and choosing among them are also proved never to panic, but that the other functions don't is left to the tests. These are **only tested**:
 
 - That the page hands those functions the current painting and settings, and shows what they return. That includes the hatching, the printed sheets and every message.
 - The wording of the steps' names and purposes, of a miss, and of a cell's sum.
 - That nothing is hatched when another choice of levels would be clear at every base time. That's tried with two cards.
 - The ratios between whole stops, which are each compared with a power of two, and are right to a millionth. The proofs take them as given.
-- Tracing the outlines, which keep every cell's center on its own side, and their margins, wires and size on paper. One test follows the written times and the outlines as a printer would, on generated paintings.
-- Scaling a picture to its grid, which cells a tool covers, the soft edges, the rehearsal, saving and Undo.
+- Tracing the outlines, which keep every cell's center on its own side, and their margins and size on paper. One test follows the written times and the outlines as a printer would, on generated paintings.
+- That a card's description accounts for every piece, which is compared with a count of generated cards' cells.
+- That a printed outline is the right way round, that the dashes are the picture's edge, that sheets join at their crosses, and that nothing on paper needs the browser to print backgrounds.
+- Scaling a picture to its grid, which cells a tool covers, where labels go, the soft edges, the rehearsal, saving and Undo.
 
 These are **checked at run time**: that a typed base time is from 1 to 600 seconds, in whole tenths, and a print length from 100 to 600 mm, and that what's read back from the browser's storage is in range and of the right size.
 
-## Where the brief was silent
+## Other rules and limits
 
 - The *base time* is what an unpainted area gets. The *base exposure* is the first step, which has no card, so it's shorter if anything is dodged.
 - Zeros at the end of a base time's decimals don't matter, so 8.50 is 8.5. 8.25 is refused.
 - When there are more values than cards, unpainted areas always keep the base time. Of the choices that are left, the best has the fewest cells *at risk*, then the fewest that are the tolerance or more from their painted level, then the least squared error in stops, and then the fewest cards.
 - A cell is at risk if its printed level is further than the tolerance from its painted one. It's also at risk at exactly the tolerance, where the timer's rounding can tip it, unless it's printed at 0, +1, +2 or +3. The levels are chosen without the timer. So another choice may hatch less at one particular base time, above all one that's short or falls between ticks.
 - A level that's halfway between two printed ones takes the lighter.
-- The cards depend on the painting, the number of cards and the tolerance, so a new base time never means cutting new ones. A step that rounds to no ticks keeps its letter, and the sheet says to skip it.
+- The cards depend on the painting, the number of cards and the tolerance, so a new base time never changes them, even where other cards would hatch less. A step that rounds to no ticks keeps its letter, and the sheet says to skip it.
 - A level's label goes beside an area that it would otherwise cover more than half of, inside the picture, on the side that best avoids small areas and other labels. Labels are larger on paper and on a phone, so more of them move there.
 - A card's description accounts for every piece. Pieces that meet only at a corner are separate, and a hole is none. One piece that reaches the picture's edge is held by hand, and every other piece is on a wire.
-- A picture is 120 cells along its long side, and its short side is trimmed to a whole number of cells. Exposures and misses are worked out with sharp masks, and soft edges show only in the preview. So an area that's narrower than the soft edge prints weaker than its sum, and isn't hatched for that.
+- A picture is 120 cells along its long side, and its short side is trimmed to a whole number of cells.
+- **An area that's narrower than the soft edge prints weaker than its sum, and isn't marked for that.** Exposures and misses are worked out with sharp masks, and soft edges show only in the preview. With the usual settings, the smallest dab of −2 prints about half a stop lighter, while the page says that every area is within ¼ stop.
 - The preview assumes a typical paper of normal grade. It ignores reciprocity failure and a lamp's warming up.
 - Two tabs share one print, and a change in one clears the other's Undo.
 
