@@ -12,10 +12,10 @@ Paint lighter and darker areas over a picture, in stops. The page turns them int
 1. Drop in a picture of the straight print, or use the sample. Enter the base time from your test strip.
 2. Pick a change from −2 to +3 stops, and paint it with the brush, the lasso or the wand. New paint replaces old. Point at any spot to see its exposure added up.
 3. Say how many cards you'll cut. If there are more values than cards, close ones share a card, and any that miss the tolerance are hatched on the map.
-4. Raise the cards to soften their edges. **Rehearse** plays the steps in real time.
-5. Print at 100%. Each outline is scaled for the card's height, and a large one is spread over several sheets. If a card and the picture's dashed edge fit on one sheet together, both are shown whole.
+4. Raise the cards to soften their edges. The slider sets the usual height, and under "Cards to cut" each card can have its own. An area that the soft edges wash out is hatched too, and **Lower the cards** puts that right. **Rehearse** plays the steps in real time.
+5. Print at 100%. Each outline is scaled for its card's height, and a large one is spread over several sheets. If a card and the picture's dashed edge fit on one sheet together, both are shown whole.
 
-Help lists the keys. Pressing the pointer on the print drops a stroke that the keys haven't finished, and a second finger is ignored. The current picture, its painting and the settings outlast a reload or a browser's crash, but Undo's history doesn't.
+Help lists the keys. Pressing the pointer on the print drops a stroke that the keys haven't finished, and a second finger is ignored. The current picture, its painting, the cards' own heights and the settings outlast a reload or a browser's crash, but Undo's history doesn't.
 
 Only one print is kept. So Sample, Clear and another picture ask before they replace a painting that has paint on it, unless that's the sample just as it comes. **Keep** or Escape changes nothing, and **Replace** can be undone. A file that isn't a picture is refused without asking.
 
@@ -56,7 +56,14 @@ These are **checked at run time**: that a typed base time is from 1 to 600 secon
 - A level's label goes beside an area that it would otherwise cover more than half of, inside the picture, on the side that best avoids small areas and other labels. Labels are larger on paper and on a phone, so more of them move there.
 - A card's description accounts for every piece. Pieces that meet only at a corner are separate, and a hole is none. One piece that reaches the picture's edge is held by hand, and every other piece is on a wire.
 - A picture is 120 cells along its long side, and its short side is trimmed to a whole number of cells.
-- **An area that's narrower than the soft edge prints weaker than its sum, and isn't marked for that.** Exposures and misses are worked out with sharp masks, and soft edges show only in the preview. With the usual settings, the smallest dab of −2 prints about half a stop lighter, while the page says that every area is within ¼ stop.
+- A card's *own height* is from 0 to 70%, in fives. Its size, margin, cutting sheets and soft edge follow its height, and its row and its sheets say "40% up" or "on the paper". Heights never change a time, or which cells a step covers.
+- An own height belongs to the card's purpose, such as "Burn to +1", and not to its letter, even while its step is skipped. It's remembered while no card has that purpose.
+- Own heights are part of the print, and each change is one step of Undo. Sample, Clear and a new picture drop them, so Clear can be pressed while any is remembered, even with no paint. They aren't paint, so they alone raise no question.
+- A cell's *soft light* is the base exposure plus each card's time, softened at that card's height. The preview shows it, and the meter adds it where it differs from the cell's sum, to a tenth of a second.
+- An *area* is a patch of cells of one level, painted or not, joined side to side. It's *too narrow* if its sum is on target, but none of its cells has soft light within the tolerance of its painted target. It's then hatched whole, and its level is listed after the misses, with the soft light of the best cell in that level's worst area, both measured in stops.
+- **An area of fewer than four cells is a speck, and is never too narrow,** however little of its change it gets.
+- A *miss* is a sum that's off target. "Fix it with N cards" and the other advice concern only those, so an area may be too narrow after the fix.
+- "Lower the cards" raises no card, and leaves no area too narrow. Putting any one lowered card back higher, up to its old height, would make some area too narrow. The lowered cards get own heights, in one step of Undo, and the others are untouched.
 - The preview assumes a typical paper of normal grade. It ignores reciprocity failure and a lamp's warming up.
 - Two tabs share one print, and a change in one clears the other's Undo.
 
