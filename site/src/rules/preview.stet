@@ -9,44 +9,13 @@ const contrast = 1.5
 // The light on each cell, where 1 is what the base time gives.
 pub data Light { grid: Grid, amounts: List<F64> }
 
-pub fn Light.new(grid: Grid, exposures: [Size], timer: Timer) -> Light {
-  Light { grid, amounts: exposures.map(ticks => F64(ticks * timer.tick.tenths) / F64(timer.base)) }
+pub fn Light.new(grid: Grid, soft_light: [Int], timer: Timer) -> Light {
+  base = F64(timer.ideal(0))
+  Light { grid, amounts: soft_light.map(light => F64(light) / base) }
 }
 
 pub fn Light.even(grid: Grid) -> Light {
   Light { grid, amounts: List.filled(grid.cell_count(), 1.0) }
-}
-
-// Averages the light over a disc, since the lens is one. Light adds up, so softening the sum of the
-// steps is the same as softening each card's shadow.
-pub fn Light.softened(self, radius: F64) -> Light {
-  reach = radius.floor().to_int_clamped()
-  var totals = List.filled(@amounts.size, 0.0)
-  sums = List.filled_by(@grid.rows, row => @running_sums(row, reach))
-  var disc_size = 0
-  for down in -reach..=reach {
-    half = (radius * radius - F64(down * down)).sqrt().floor().to_int_clamped()
-    disc_size += 2 * half + 1
-    for row in 0..@grid.rows {
-      source = sums[(row + down).clamp(0, @grid.rows - 1)]
-      for column in 0..@grid.columns {
-        middle = column + reach
-        totals[row * @grid.columns + column] += source[middle + half + 1] - source[middle - half]
-      }
-    }
-  }
-
-  Light { grid: @grid, amounts: totals.map(total => total / F64(disc_size)) }
-}
-
-// The sums of a row's first 0, 1, 2… cells, once it's been extended by `reach` at each end.
-fn Light.running_sums(self, row: Int, reach: Int) -> List<F64> {
-  var sums: List<F64> = [0.0]
-  for column in -reach..@grid.columns + reach {
-    sums.push(sums[sums.size - 1] + @amounts[@grid.nearest_cell(column, row)])
-  }
-
-  sums
 }
 
 // Returns four bytes for each pixel of the print: red, green, blue and alpha.

@@ -1,5 +1,5 @@
 // Where a plan has got to once the lamp has been on for some ticks.
-import ./plan { Plan }
+import ./plan { Plan, Step }
 
 pub data Progress { step: Int, ticks_left: Int }
 
@@ -16,7 +16,10 @@ pub fn progress_at(plan: Plan, elapsed: Int) -> Progress? {
   none
 }
 
-// A cell is lit from the start until it's covered, and is never uncovered again.
-pub fn exposures_at(plan: Plan, elapsed: Size) -> List<Size> {
-  plan.exposures.map(ticks => min(ticks, elapsed))
+// The plan's steps, each with just the ticks that it has had so far.
+pub fn steps_at(plan: Plan, elapsed: Size) -> List<Step> {
+  List.filled_by(plan.steps.size, position => {
+    step = plan.steps[position]
+    Step { ..step, ticks: (elapsed - start_of(plan, position)).clamp(0, step.ticks) }
+  })
 }

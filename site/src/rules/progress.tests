@@ -12,7 +12,9 @@ test "running the steps tick by tick gives the same exposures" {
     }
 
     seen.push((progress.step, progress.ticks_left))
-    expect exposures_at(plan, seen.size) == given
+    for cell, ticks in given {
+      expect steps_at(plan, seen.size).filter(it => it.uncovered[cell]).sum(it => it.ticks) == ticks
+    }
   }
 
   expect seen == [(0, 1), (1, 1), (3, 2), (3, 1)]

@@ -1,8 +1,8 @@
 // A plan in words, as it's pinned up beside the enlarger.
 import fields
 import ./plan { Plan, ticks_in }
-import ./stops { signed_text }
-import ./timer { tenths_in }
+import ./stops { signed_text, unit_ratio }
+import ./timer { tenths_in, tenths_text }
 
 const skip_it = "Too short, so skip it"
 
@@ -71,4 +71,11 @@ pub fn sum_text(plan: Plan, cell: Int) -> Text {
 
   if terms is [only] { return only }
   "{terms.join(" + ")} = {plan.timer.time_text(plan.exposures[cell])}"
+}
+
+// What to add to a cell's sum, if its soft light is different to a tenth of a second.
+pub fn soft_text(plan: Plan, cell: Int, soft_light: Int) -> Text {
+  tenths = (soft_light + unit_ratio / 2) / unit_ratio
+  if tenths == plan.exposures[cell] * plan.timer.tick.tenths { return "" }
+  ", about {tenths_text(tenths)} s with soft edges"
 }

@@ -28,3 +28,9 @@ test "a cell's sum has just the steps that reach it, as the timer shows them" {
   expect sum_text(plan, 0) == "Base 3.5 s"
   expect sum_text(plan, 2) == "Base 3.5 s + A 3.5 s + B 7.0 s = 14.0 s"
 }
+
+test "soft light is given to a tenth of a second on any timer, unless that's the sum" {
+  plan = Plan([0], Ladder { levels: [0] }, Timer { base: 60, tick: :second })
+  expect [594, 596, 600, 604, 606].map(it => soft_text(plan, 0, it * unit_ratio / 10))
+    == [", about 5.9 s with soft edges", "", "", "", ", about 6.1 s with soft edges"]
+}

@@ -8,6 +8,7 @@ import ../rules/misses { misses_of }
 import ../rules/painting { Painting }
 import ../rules/picture { Picture }
 import ../rules/plan { Plan }
+import ../rules/shadows { shadows_of, soft_light }
 import ../rules/stops { Level }
 import ../rules/tools { Gesture }
 import ../rules/work { Source, Work }
@@ -53,6 +54,11 @@ pub live ladder = fit(@level_uses, setup.cards, setup.tolerance)
 pub live plan = Plan(@painting.levels, @ladder, setup.timer)
 pub live verdicts = @plan.verdicts(@painting.levels, setup.tolerance)
 pub live misses = misses_of(@painting.levels, @plan, @verdicts)
+
+// The enlarger as it's set for each step.
+pub live enlargers = @plan.steps.map(_ => setup.enlarger)
+pub live shadows = shadows_of(@plan, @grid, @enlargers)
+pub live light = soft_light(@plan.steps, @shadows, @plan.timer)
 pub live card_margin = margin_for(setup.enlarger)
 pub live cards = cards_of(@plan, @grid, @card_margin)
 

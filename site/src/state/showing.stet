@@ -1,6 +1,7 @@
 // What the easel is showing.
 import ../rules/preview { Light }
-import ../rules/progress { exposures_at }
+import ../rules/progress { steps_at }
+import ../rules/shadows { soft_light }
 import ./job
 import ./rehearsal
 import ./setup
@@ -16,12 +17,12 @@ pub var look = Look.map
 
 pub live light = match @look {
   :straight => Light.even(job.grid)
-  :map | :print => soft_light(job.plan.exposures)
-  :rehearsal => soft_light(exposures_at(job.plan, rehearsal.elapsed))
+  :map | :print => Light(job.grid, job.light, setup.timer)
+  :rehearsal => Light(job.grid, light_so_far(), setup.timer)
 }
 
-fn soft_light(exposures: [Size]) -> Light {
-  Light(job.grid, exposures, job.plan.timer).softened(setup.enlarger.blur_radius())
+fn light_so_far() -> List<Int> {
+  soft_light(steps_at(job.plan, rehearsal.elapsed), job.shadows, setup.timer)
 }
 
 pub fn show(chosen: Look) {

@@ -138,7 +138,8 @@ test "whatever keys came before, a mouse or a first finger paints its own dab, a
 test "the keys can read the cell next to the middle one" {
   tab = open_row([0, 0, 0, 0, 0, 12, 0, 0])
   tab.press_in(css("#surface"), "right")
-  expect tab.texts(css(".meter")) == ["Painted +1: Base 12.0 s + A 12.0 s = 24.0 s"]
+  expect tab.texts(css(".meter"))
+    == ["Painted +1: Base 12.0 s + A 12.0 s = 24.0 s, about 14.9 s with soft edges"]
 }
 
 test "the keys can read every cell, just as the pointer does" {

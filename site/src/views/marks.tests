@@ -26,7 +26,7 @@ test "a face's label is beside it, on the screen, on a phone and on paper" {
   tab.type("Brush size", "4")
   paint(tab, "Dodge −1", [(77.0, 35.0)])
   expect tab.texts(css("#surface .level")) == ["−1"] and 0.0 < gap_to_label(tab, "#surface") < 1.0
-  expect tab.texts(css(".meter")) == ["Painted −1: Base 6.0 s"]
+  expect tab.texts(css(".meter")) == ["Painted −1: Base 6.0 s, about 8.6 s with soft edges"]
   point(tab, 20.0, 20.0)
   expect tab.texts(css(".meter")) == ["Unpainted: Base 6.0 s + A 6.0 s = 12.0 s"]
   tab.resize(360, 740)
@@ -60,7 +60,10 @@ test "the eraser takes paint off, and the meter reads the very cell that's point
   tab.type("Brush size", "3")
   wait_for_print(tab)
   paint(tab, "Erase to 0", [(5.5, 0.5)])
-  (burned, erased) = ("Painted +1: Base 12.0 s + A 12.0 s = 24.0 s", "Unpainted: Base 12.0 s")
+
+  // Of the 21 cells in the disc, 13 are lit on one side of the card's edge, and 8 on the other.
+  burned = "Painted +1: Base 12.0 s + A 12.0 s = 24.0 s, about 19.4 s with soft edges"
+  erased = "Unpainted: Base 12.0 s, about 16.6 s with soft edges"
   for (x, reading) in [(3.5, burned), (4.5, erased), (6.5, erased), (7.5, burned)] {
     point(tab, x, 0.5)
     expect tab.texts(css(".meter")) == [reading]

@@ -1,5 +1,5 @@
 // The line under the print, which adds up the exposure under the pointer, or else gives a hint.
-import ../rules/sheet { sum_text }
+import ../rules/sheet { soft_text, sum_text }
 import ../rules/stops { signed_text }
 import ../rules/tools { Tool }
 import ../state/hand
@@ -19,7 +19,7 @@ pub view Meter() {
       <b>
         if level == 0 { "Unpainted: " } else { "Painted {signed_text(level)}: " }
       </b>
-      {sum_text(job.plan, cell)}
+      "{sum_text(job.plan, cell)}{soft_text(job.plan, cell, job.light[cell])}"
     } else {
       {hint_for(hand.tool)}
     }
