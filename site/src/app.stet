@@ -26,8 +26,8 @@ claim before job.replace_work(_) {
   Work.has_own_paint returned false or dialog.confirm returned true
 }
 
-// Only a stroke can make a new change to the work in any other way.
-claim never uses job.change except [job.replace_work, job.end_stroke]
+// Only a stroke or a card's height can make a new change to the work in any other way.
+claim never uses job.change except [job.replace_work, job.end_stroke, job.change_heights]
 
 view Page() {
   <div class="dark" on.keydown={commands.hear(event)}>

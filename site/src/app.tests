@@ -1,5 +1,5 @@
 import test_tabs { BrowserTab, TabStorageArea, css, open_blank_tab }
-import ./helpers { enter, gray_at, open_cleared, open_sample, point, sheet, times }
+import ./helpers { enter, gray_at, open_cleared, open_sample, point, rack, sheet, times }
 
 with test_tabs
 
@@ -91,17 +91,17 @@ test "zeros at the end of a base time's decimals never matter, in any language" 
 test "a print length that can't be used changes nothing, and says what would do" {
   tab = open_sample()
   tab.type("Card height", "0")
-  before = tab.texts(css(".rack li"))
+  before = rack(tab)
   for mistake in ["50", "99", "601"] {
     enter(tab, "Long side of the print in mm", mistake)
-    expect tab.texts(css(".rack li")) == before
+    expect rack(tab) == before
     expect complaints(tab) == ["Enter a length from 100 to 600 mm."]
   }
 
   // Card C spans the picture's 120 cells, and a margin of 6 on each side.
   for (limit, width) in [("100", 110), ("600", 660)] {
     enter(tab, "Long side of the print in mm", limit)
-    expect tab.texts(css(".rack li"))[2].starts_with("Card C {width} × ") and complaints(tab) == []
+    expect rack(tab)[2].starts_with("Card C {width} × ") and complaints(tab) == []
   }
 }
 

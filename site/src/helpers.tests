@@ -48,6 +48,20 @@ pub fn open_rows(rows: Int, levels: [Int]) -> BrowserTab {
   tab
 }
 
+// The title and the description of each card in the rack.
+pub fn rack(tab: BrowserTab) -> List<Text> {
+  (titles, descriptions) = (tab.texts(css(".rack h3")), tab.texts(css(".rack li p")))
+  List.filled_by(titles.size, i => "{titles[i]} {descriptions[i]}")
+}
+
+// What's chosen as each card's height.
+pub fn own_heights(tab: BrowserTab) -> List<Text> {
+  tab.texts(css(".rack h3")).map(title => {
+    chosen = tab.value("Height of {title}")
+    if chosen == "" { "Usual" } else { "{chosen}%" }
+  })
+}
+
 // The outline of each card in the rack.
 pub fn paths(tab: BrowserTab) -> List<Text> {
   List.filled_by(
@@ -66,6 +80,11 @@ pub fn paint(tab: BrowserTab, swatch: Str, path: [(F64, F64)]) {
   }
 
   tab.pointer_up()
+}
+
+pub fn dab(tab: BrowserTab, swatch: Str, size: Int, x: F64, y: F64) {
+  tab.type("Brush size", "{size}")
+  paint(tab, swatch, [(x, y)])
 }
 
 // Makes a BMP file in which every row has these grays.

@@ -30,15 +30,16 @@ spec fn is_cut_for(card: Card, step: Step, grid: Grid, margin: Int) -> Bool {
   }
 }
 
-pub fn cards_of(plan: Plan, grid: Grid, margin: Int) -> List<Card> {
+// `margins` has one for each step.
+pub fn cards_of(plan: Plan, grid: Grid, margins: [Int]) -> List<Card> {
   claim result.size == plan.steps.size - 1
   claim every i, card in result {
-    card.step == i + 1 and is_cut_for(card, plan.steps[i + 1], grid, margin)
+    card.step == i + 1 and is_cut_for(card, plan.steps[i + 1], grid, margins[i + 1])
   }
 
   var cards = List<Card>()
   for step in 1..plan.steps.size {
-    outline = Outline(grid, plan.steps[step].uncovered.map(it => not it), margin)
+    outline = Outline(grid, plan.steps[step].uncovered.map(it => not it), margins[step])
     (top_left, bottom_right) = corners_of(outline.loops.flat_map(points => points))
     pieces = outline.loops.count(points => is_piece(points))
     is_held = not (is_within(top_left, grid) and is_within(bottom_right, grid))

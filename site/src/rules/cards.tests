@@ -12,7 +12,7 @@ import ./timer { Timer }
 fn card_for(spot: Level) -> Card {
   painted: List<Level> = List.filled_by(25, cell => if cell == 12 { spot } else { 0 })
   plan = Plan(painted, Ladder { levels: [min(spot, 0), max(spot, 0)] }, Timer {})
-  cards_of(plan, Grid { columns: 5, rows: 5 }, 6)[0]
+  cards_of(plan, Grid { columns: 5, rows: 5 }, [6, 6])[0]
 }
 
 test "a dodged spot is a piece on a wire, and a burned one is a hole in a larger card" {
@@ -29,7 +29,7 @@ test "a dodge that reaches any edge of the picture needs no wire" {
   for grid in [Grid { columns: 9, rows: 3 }, Grid { columns: 3, rows: 9 }] {
     for spot in 0..27 {
       painted: List<Level> = List.filled_by(27, cell => if cell == spot { -12 } else { 0 })
-      card = cards_of(Plan(painted, Ladder { levels: [-12, 0] }, Timer {}), grid, 6)[0]
+      card = cards_of(Plan(painted, Ladder { levels: [-12, 0] }, Timer {}), grid, [6, 6])[0]
       is_inside =
         0 < spot % grid.columns < grid.columns - 1 and 0 < spot / grid.columns < grid.rows - 1
       expect card.pieces == 1 and card.is_held == not is_inside
@@ -40,7 +40,7 @@ test "a dodge that reaches any edge of the picture needs no wire" {
 // What the description of the card that covers these cells says after its size.
 fn holding_of(grid: Grid, covered: [Bool]) -> Text {
   painted: List<Level> = covered.map(is_covered => if is_covered { -12 } else { 0 })
-  card = cards_of(Plan(painted, Ladder { levels: [-12, 0] }, Timer {}), grid, 6)[0]
+  card = cards_of(Plan(painted, Ladder { levels: [-12, 0] }, Timer {}), grid, [6, 6])[0]
   card.describe(Enlarger {}).cut_text(" mm").1 else panic("a description has a size")
 }
 
@@ -121,7 +121,7 @@ test "following the sheet and the outlines gives each cell its target, unless it
   grid = Grid { columns: 4, rows: 3 }
   wanted = Painting { grid, levels: levels.map(it => it) }.level_uses()
   plan = Plan(levels, fit(wanted, count, tolerance), timer)
-  cards = cards_of(plan, grid, 2)
+  cards = cards_of(plan, grid, [2; 9])
   misses = misses_of(levels, plan, plan.verdicts(levels, tolerance))
   expect cards.size <= count
   for cell, level in levels {

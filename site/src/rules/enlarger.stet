@@ -34,6 +34,10 @@ pub Enlarger is Json
 pub Lens is Json
 pub Aperture is Json
 
+pub fn Enlarger.with_card_at(self, card_height: CardHeight) -> Enlarger {
+  Enlarger { ..self, card_height }
+}
+
 // A cell's width on the print, in millimeters.
 pub fn Enlarger.cell_on_print(self) -> F64 { F64(@print_length) / F64(long_side) }
 

@@ -78,6 +78,17 @@ fn Step.added_to(self, exposures: [Size]) -> List<Size> {
   )
 }
 
+// A card burns to a level above zero, or dodges at one below it.
+pub type Purpose = Level
+
+// The timer has no part in this, so a step that's skipped keeps its purpose.
+pub fn Plan.purpose_of(self, position: Int) -> Purpose {
+  require 1 <= position < @steps.size
+
+  level = @steps[position].level
+  if level > 0 { level } else { @steps[position - 1].level }
+}
+
 pub fn Plan.verdicts(self, painted: [Level], tolerance: Tolerance) -> List<Verdict> {
   require painted.size == @exposures.size
   claim result.size == painted.size

@@ -55,8 +55,8 @@ fn purpose_of(plan: Plan, position: Int) -> Text {
   step = plan.steps[position]
   if step.ticks == 0 { return skip_it }
   if position == 0 { return "No card" }
-  if step.level > 0 { return "Burn to {signed_text(step.level)}" }
-  "Dodge at {signed_text(plan.steps[position - 1].level)}"
+  purpose = plan.purpose_of(position)
+  if purpose > 0 { "Burn to {signed_text(purpose)}" } else { "Dodge at {signed_text(purpose)}" }
 }
 
 // Shows how a cell's exposure adds up, as in "Base 6.0 s + A 6.0 s = 12.0 s". One step needs no

@@ -4,10 +4,11 @@ import extra/undo { History }
 import ../rules/cards { cards_of, margin_for }
 import ../rules/fitting { fit }
 import ../rules/grid { Point }
+import ../rules/heights { OwnHeight, OwnHeights }
 import ../rules/misses { misses_of }
 import ../rules/painting { Painting }
 import ../rules/picture { Picture }
-import ../rules/plan { Plan }
+import ../rules/plan { Plan, Purpose }
 import ../rules/shadows { shadows_of, soft_light }
 import ../rules/stops { Level }
 import ../rules/tools { Gesture }
@@ -35,6 +36,7 @@ live saved =
 pub live work = @saved.value
 pub live source = @work.source
 pub live painting = @work.painting
+pub live own_heights = @work.heights
 pub live grid = @painting.grid
 
 // This is none until the current source has been decoded.
@@ -55,12 +57,14 @@ pub live plan = Plan(@painting.levels, @ladder, setup.timer)
 pub live verdicts = @plan.verdicts(@painting.levels, setup.tolerance)
 pub live misses = misses_of(@painting.levels, @plan, @verdicts)
 
-// The enlarger as it's set for each step.
-pub live enlargers = @plan.steps.map(_ => setup.enlarger)
+// Each of these has an item for each step.
+pub live heights = @own_heights.for_steps(@plan, setup.enlarger.card_height)
+pub live enlargers = @heights.map(height => setup.enlarger.with_card_at(height))
+pub live margins = @enlargers.map(enlarger => margin_for(enlarger))
 pub live shadows = shadows_of(@plan, @grid, @enlargers)
+
+pub live cards = cards_of(@plan, @grid, @margins)
 pub live light = soft_light(@plan.steps, @shadows, @plan.timer)
-pub live card_margin = margin_for(setup.enlarger)
-pub live cards = cards_of(@plan, @grid, @card_margin)
 
 task decode_picture {
   restart on @source, @grid
@@ -85,13 +89,27 @@ pub fn extend_stroke(point: Point) {
 
 pub fn end_stroke() {
   level = @stroke?.level else return
-  change(Work { source: @source, painting: @painting.painted(@wet_cells else return, level) })
+  change(Work { ..@work, painting: @painting.painted(@wet_cells else return, level) })
 }
 
 pub fn cancel_stroke() { @stroke = none }
 
+pub fn set_height(purpose: Purpose, height: OwnHeight?) {
+  var chosen = copy @own_heights
+  chosen.set(purpose, height)
+  change_heights(chosen)
+}
+
+fn change_heights(take chosen: OwnHeights) {
+  claim before change(changed) {
+    changed.source == old @work.source and changed.painting == old @work.painting
+  }
+
+  change(Work { ..@work, heights: chosen })
+}
+
 pub fn clear() {
-  replace_work(Work { source: @source, painting: Painting.blank(@grid) })
+  replace_work(Work { source: @source, painting: Painting.blank(@grid), heights: OwnHeights {} })
 }
 
 // Unlike a stroke, this takes away all of the paint, so app.stet says when it may be called.

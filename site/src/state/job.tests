@@ -1,6 +1,6 @@
 import test_tabs { becomes_true, css, open_blank_tab, role }
 import ../helpers {
-  drop_upright_picture, enter, gray_at, open_cleared, open_sample, paint, times, wait_for_upright,
+  drop_upright_picture, enter, gray_at, open_cleared, open_sample, own_heights, paint, times, wait_for_upright,
 }
 
 with test_tabs
@@ -32,7 +32,7 @@ test "what an earlier version saved is opened, and can be changed without losing
   tab.store(:local, "work", "\{\"source\":\"sample\",\"painting\":{cells}}")
   tab.store(:local, "settings", `{"timer":{"base":70}}`)
   tab.visit("/")
-  expect times(tab) == ["7.0 s", "7.0 s"]
+  expect times(tab) == ["7.0 s", "7.0 s"] and own_heights(tab) == ["Usual"]
   tab.type("Timer counts in", "1 s")
   tab.click("Clear the painting")
   tab.click("Replace")
@@ -52,6 +52,14 @@ test "two tabs paint on one print, and neither can undo the other's work" {
   expect times(first) == ["6.0 s", "6.0 s"] and first.is_disabled("Undo")
   paint(first, "Burn +1", [(90.0, 20.0)])
   expect times(second) == ["6.0 s", "6.0 s", "12.0 s"] and second.is_disabled("Undo")
+}
+
+test "two tabs share own heights, and neither drops or undoes the other's" {
+  set_time_limit(120s)
+  (first, second) = (open_sample(), open_sample())
+  first.type("Height of Card A", "20%")
+  second.type("Height of Card D", "60%")
+  expect own_heights(first) == ["20%", "Usual", "Usual", "60%"] and first.is_disabled("Undo")
 }
 
 test "painting goes on when nothing can be saved, and the page says so" {

@@ -1,7 +1,7 @@
 // Pictures of the cards to cut.
+import ../rules/heights { choices }
 import ../rules/sheet { step_title }
 import ../state/job
-import ../state/setup
 
 pub view CardRack() {
   if job.cards.is_empty() {
@@ -16,15 +16,32 @@ pub view CardRack() {
       <li>
         <CardPicture step={card.step}/>
         <h3>{step_title(card.step)}</h3>
-        <p class="muted">{card.describe(setup.enlarger)}</p>
+        <p class="muted">{card.describe(job.enlargers[card.step])}</p>
+        <HeightField step={card.step}/>
       </li>
     }
   </ul>
 }
 
+view HeightField(step: Int) {
+  purpose = job.plan.purpose_of(step)
+
+  <label>
+    "Height"
+    <select
+      aria-label="Height of {step_title(step)}"
+      value={job.own_heights.get(purpose)}
+      on.change={job.set_height(purpose, value)}
+    >
+      <option value="">"Usual"</option>
+      for height in choices { <option value="{height}">"{height}%"</option> }
+    </select>
+  </label>
+}
+
 // A step's card over the lit picture. The base exposure has only the light.
 pub view CardPicture(step: Int) {
-  margin = job.card_margin + 1
+  margin = job.margins[step] + 1
   (width, height) = (job.grid.columns + 2 * margin, job.grid.rows + 2 * margin)
 
   <svg class="card-picture" viewBox="{-margin} {-margin} {width} {height}" aria-hidden="true">

@@ -1,5 +1,8 @@
 import test_tabs { css }
-import ../helpers { enter, gray_at, open_cleared, open_sample, paint, paths }
+import ../helpers {
+  dab, drop_upright_picture, enter, gray_at, open_cleared, open_sample, own_heights, paint, paths,
+  rack, times, wait_for_print,
+}
 import ../rules/outline { encloses }
 
 with test_tabs
@@ -24,13 +27,13 @@ test "raising a card makes it smaller, and its edge softer" {
   enter(tab, "Long side of the print in mm", "240")
   tab.type("Card height", "0")
   paint(tab, "Dodge −2", [(20.0, 66.0)])
-  expect tab.texts(css(".rack li")) == ["Card A 24 × 24 mm, 1 piece on a wire"]
+  expect rack(tab) == ["Card A 24 × 24 mm, 1 piece on a wire"]
   expect gray_at(tab, 27.0, 66.0) == beside
 
   tab.type("Card height", "50")
   tab.type("Lens", "105 mm")
   tab.type("Aperture", "f/8")
-  expect tab.texts(css(".rack li")) == ["Card A 12 × 12 mm, 1 piece on a wire"]
+  expect rack(tab) == ["Card A 12 × 12 mm, 1 piece on a wire"]
   expect tab.has_text(css(".card-height"), "cut at 50% size, and their edges soften over 13.1 mm.")
   expect gray_at(tab, 27.0, 66.0) > beside + 10
 }
@@ -44,7 +47,7 @@ test "a softer edge gives a card a wider margin, and a new print length keeps th
   enter(tab, "Long side of the print in mm", "240")
 
   // Light leaks 18.75 mm, or under 10 cells, so the margin is 12 cells of 1 mm each.
-  expect tab.texts(css(".rack li")) == ["Card A 144 × 104 mm"]
+  expect rack(tab) == ["Card A 144 × 104 mm"]
 }
 
 test "a card that falls into pieces says how many, and how many are on wires" {
@@ -58,9 +61,114 @@ test "a card that falls into pieces says how many, and how many are on wires" {
   ]
   tab.click("Clear the painting")
   for place in [(1.0, 40.0), (119.0, 40.0), (60.0, 1.0)] { paint(tab, "Dodge −1", [place]) }
-  expect tab.texts(css(".rack li")) == ["Card A 165 × 65 mm, 3 pieces, 2 on wires"]
+  expect rack(tab) == ["Card A 165 × 65 mm, 3 pieces, 2 on wires"]
   paint(tab, "Dodge −1", [(60.0, 40.0)])
-  expect tab.texts(css(".rack li")) == ["Card A 165 × 65 mm, 4 pieces, 3 on wires"]
+  expect rack(tab) == ["Card A 165 × 65 mm, 4 pieces, 3 on wires"]
   tab.set_printing(true)
   expect tab.texts(css(".cutting-sheet h3")) == ["Card A 165 × 65 mm, 4 pieces, 3 on wires"]
+}
+
+test "each card is cut for its own height, whatever the usual one, and a reload changes nothing" {
+  set_time_limit(120s)
+  tab = open_sample()
+  tab.type("Height of Card A", "20%")
+  tab.type("Height of Card D", "60%")
+  expect rack(tab) == [
+    "Card A 13 × 56 mm, 1 piece on a wire",
+    "Card B 94 × 42 mm, 2 pieces on wires",
+    "Card C 165 × 65 mm",
+    "Card D 113 × 63 mm",
+  ]
+  expect times(tab) == ["7.6 s", "1.9 s", "2.5 s", "7.0 s", "14.9 s"]
+
+  tab.type("Card height", "0")
+  for _ in 0..2 {
+    expect own_heights(tab) == ["20%", "Usual", "Usual", "60%"]
+    expect rack(tab) == [
+      "Card A 13 × 56 mm, 1 piece on a wire",
+      "Card B 156 × 70 mm, 2 pieces on wires",
+      "Card C 275 × 108 mm",
+      "Card D 113 × 63 mm",
+    ]
+    tab.reload()
+  }
+}
+
+test "a card's own height softens its edge in the preview, and no other card's" {
+  tab = open_cleared()
+  tab.type("Card height", "0")
+  dab(tab, "Dodge −2", 12, 20.0, 66.0)
+  dab(tab, "Burn +2", 12, 100.0, 66.0)
+  (by_dodge, by_burn) = (gray_at(tab, 28.0, 66.0), gray_at(tab, 108.0, 66.0))
+  tab.type("Height of Card A", "70%")
+  expect gray_at(tab, 28.0, 66.0) > by_dodge + 10 and gray_at(tab, 108.0, 66.0) == by_burn
+  tab.type("Height of Card A", "Usual")
+  tab.type("Height of Card B", "70%")
+  expect gray_at(tab, 28.0, 66.0) == by_dodge and gray_at(tab, 108.0, 66.0) < by_burn - 10
+}
+
+test "an own height is remembered while no card has its purpose, and Sample drops it without asking" {
+  tab = open_sample()
+  tab.type("Height of Card A", "20%")
+  tab.type("Cut no more than", "2 cards")
+  expect own_heights(tab) == ["Usual", "Usual"]
+  tab.type("Cut no more than", "4 cards")
+  expect own_heights(tab) == ["20%", "Usual", "Usual", "Usual"]
+  tab.click("Sample")
+  expect not tab.is_visible(css("dialog"))
+  expect own_heights(tab) == ["Usual", "Usual", "Usual", "Usual"]
+  tab.click("Undo")
+  expect own_heights(tab) == ["20%", "Usual", "Usual", "Usual"]
+}
+
+test "a step that's skipped keeps its own height, and can be given one" {
+  tab = open_sample()
+  tab.type("Height of Card A", "20%")
+  enter(tab, "Base time in seconds", "1")
+  tab.type("Timer counts in", "1 s")
+  tab.type("Height of Card B", "0%")
+  expect times(tab)[1..3] == ["0 s", "0 s"] and own_heights(tab) == ["20%", "0%", "Usual", "Usual"]
+  enter(tab, "Base time in seconds", "12")
+  expect own_heights(tab) == ["20%", "0%", "Usual", "Usual"]
+}
+
+test "each change of an own height is one step to undo, by the keys too" {
+  tab = open_sample()
+  picks = ["Usual", "0%", "40%", "70%", "Usual"]
+  for choice in picks[1..] { tab.type("Height of Card C", choice) }
+  for choice in reverse picks[..4] {
+    tab.press_in("Height of Card C", "ctrl+z")
+    expect own_heights(tab) == ["Usual", "Usual", choice, "Usual"]
+  }
+
+  expect tab.is_disabled("Undo")
+  tab.click("Redo")
+  expect own_heights(tab)[2] == "0%"
+}
+
+test "Clear and a new picture drop own heights without asking, and Undo brings them back" {
+  set_time_limit(120s)
+  tab = open_sample()
+  tab.type("Height of Card A", "20%")
+  if each(true, false) { tab.click("Clear the painting") } else { drop_upright_picture(tab) }
+  dab(tab, "Dodge −⅔", 12, 40.0, 40.0)
+  expect own_heights(tab) == ["Usual"]
+  for _ in 0..2 { tab.click("Undo") }
+  wait_for_print(tab)
+  expect own_heights(tab) == ["20%", "Usual", "Usual", "Usual"]
+}
+
+test "an own height outlasts the eraser, and Clear can then still drop it" {
+  set_time_limit(120s)
+  tab = open_cleared()
+  dab(tab, "Burn +1", 12, 40.0, 40.0)
+  tab.type("Height of Card A", "60%")
+  dab(tab, "Erase to 0", 20, 40.0, 40.0)
+  dab(tab, "Burn +1", 12, 80.0, 40.0)
+  expect own_heights(tab) == ["60%"]
+  tab.click("Undo")
+  tab.click("Clear the painting")
+  expect tab.is_disabled("Clear the painting")
+  dab(tab, "Burn +1", 12, 80.0, 40.0)
+  expect own_heights(tab) == ["Usual"]
 }

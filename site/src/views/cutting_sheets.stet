@@ -3,21 +3,22 @@ import ../rules/cards { Card }
 import ../rules/sheet { step_title }
 import ../rules/tiles { Tile, bleed, shown_height, shown_width, tile_height, tile_width, tiles_for }
 import ../state/job
-import ../state/setup
 import ./card_rack { CardPicture }
 
 const width = shown_width
 const height = shown_height
 
 pub view CuttingSheets(card: Card) {
-  live tiles = tiles_for(card, job.grid, setup.enlarger)
+  live tiles = tiles_for(card, job.grid, job.enlargers[card.step])
 
   for i, tile in @tiles key i {
     <section class="cutting-sheet">
       <header>
         <CardPicture step={card.step}/>
         <div>
-          <h3>{step_title(card.step)} " " <small>{card.describe(setup.enlarger)}</small></h3>
+          <h3>
+            {step_title(card.step)} " " <small>{card.describe(job.enlargers[card.step])}</small>
+          </h3>
           <p>"Keep the gray, and hold it face up. Dashes mark the picture's edge."</p>
           if @tiles.size > 1 {
             <p class="tile">
@@ -40,7 +41,7 @@ view Template(card: Card, tile: Tile) {
     viewBox="{-bleed} {-bleed} {width} {height}"
     aria-hidden="true"
   >
-    <g transform="translate({-tile.left} {-tile.top}) scale({setup.enlarger.cell_on_card()})">
+    <g transform="translate({-tile.left} {-tile.top}) scale({job.enlargers[card.step].cell_on_card()})">
       <path class="cut" d={card.path}/>
       <rect width={job.grid.columns} height={job.grid.rows}/>
     </g>

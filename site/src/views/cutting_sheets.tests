@@ -30,6 +30,20 @@ test "each of the sample's sheets shows its card and the picture's dashed edge w
   }
 }
 
+test "a card with its own height has its sheet drawn to its own scale" {
+  tab = open_sample()
+  tab.type("Height of Card A", "20%")
+  tab.type("Height of Card D", "60%")
+  tab.set_printing(true)
+  expect tab.texts(css(".cutting-sheet h3")).last() == "Card D 113 × 63 mm"
+  expect tab.count(css(".cutting-sheet")) == 4
+  for sheet, (dashes, cut) in [(200.0, 13.0), (150.0, 94.0), (150.0, 165.0), (100.0, 113.0)] {
+    expect measure(tab, sheet, "rect")[0].width.is_near(dashes, 0.1)
+    expect measure(tab, sheet, ".cut")[0].width.is_near(cut, 0.6)
+    expect is_whole(measure(tab, sheet, ".cut")[0])
+  }
+}
+
 // Whether the first sheet is gray this far in from the left dashes and down from the top ones. The
 // browser says what's under the pointer, so it doesn't matter how the outline got there.
 fn is_gray(tab: BrowserTab, across: F64, down: F64) -> Bool {

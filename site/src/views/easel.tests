@@ -1,7 +1,7 @@
 import random
 import test_tabs { BrowserTab, css }
 import ../helpers {
-  gray_at, open_cleared, open_row, open_rows, paint, paths, point, sheet, times, wait_for_print,
+  gray_at, open_cleared, open_row, open_rows, paint, paths, point, rack, sheet, times, wait_for_print,
 }
 import ../rules/outline { encloses }
 
@@ -93,7 +93,7 @@ test "pressing the pointer drops the keys' unfinished stroke, and starts its own
   point(tab, 20.0, 40.0)
   tab.pointer_down()
   tab.pointer_up()
-  expect tab.texts(css(".rack li")) == ["Card A 65 × 15 mm, 2 pieces on wires"]
+  expect rack(tab) == ["Card A 65 × 15 mm, 2 pieces on wires"]
   point(tab, 75.5, 40.5)
   expect tab.texts(css(".meter b")) == ["Unpainted:"]
   tab.click("Undo")

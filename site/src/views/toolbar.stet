@@ -40,7 +40,7 @@ pub view Toolbar() {
       <IconButton
         label="Clear the painting"
         icon={icons.trash_2}
-        disabled={job.painting.is_blank()}
+        disabled={job.painting.is_blank() and job.own_heights.is_empty()}
         on.click={opening.clear()}
       />
     </div>

@@ -20,6 +20,23 @@ test "a rehearsal counts down in real time, and the print builds up under each c
   expect gray_at(tab, 45.0, 62.0) == meadow and gray_at(tab, 50.0, 2.0) > sky + 40
 }
 
+test "a rehearsal softens each card at its own height" {
+  tab = open_sample()
+  tab.type("Card height", "0")
+  tab.click("Rehearse")
+  tab.type("Time so far", "339")
+  sharp = gray_at(tab, 60.0, 10.0)
+  tab.type("Height of Card D", "60%")
+  expect gray_at(tab, 60.0, 10.0) > sharp + 5
+
+  // At 60%, the soft edge is 21.4 mm wide, or 10.3 cells.
+  for (ticks, deviation) in [("130", 0.0), ("200", 2.57)] {
+    tab.type("Time so far", ticks)
+    drawn = tab.attribute(css("#penumbra > *"), "stdDeviation") else ""
+    expect (drawn.to_float() else -1.0).is_near(deviation, 0.01)
+  }
+}
+
 test "a rehearsal stops at the end, and can be played again" {
   tab = open_sample()
   tab.click("Rehearse")
