@@ -10,10 +10,10 @@ test "the sample opens with its sky burned in, and a timer sheet" {
   // Twelve seconds at −⅔, −⅓, 0, +⅔ and +1½ stops is 7.56, 9.52, 12, 19.05 and 33.94.
   expect sheet(tab) == [
     "Base exposure No card 7.6 s 7.6 s",
-    "Card A Dodge at −⅔ 1.9 s 9.5 s",
-    "Card B Dodge at −⅓ 2.5 s 12.0 s",
-    "Card C Burn to +⅔ 7.0 s 19.0 s",
-    "Card D Burn to +1½ 14.9 s 33.9 s",
+    "Card A Dodge at −⅔, 40% up 1.9 s 9.5 s",
+    "Card B Dodge at −⅓, 40% up 2.5 s 12.0 s",
+    "Card C Burn to +⅔, 40% up 7.0 s 19.0 s",
+    "Card D Burn to +1½, 40% up 14.9 s 33.9 s",
   ]
 }
 

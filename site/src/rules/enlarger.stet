@@ -56,6 +56,9 @@ pub fn Enlarger.soft_edge(self) -> F64 {
 // Half of that band, in cells.
 pub fn Enlarger.blur_radius(self) -> F64 { @soft_edge() / 2.0 / @cell_on_print() }
 
+pub fn height_text(height: CardHeight) -> Text { if height == 0 { "on the paper" } else { "{height}% up" } }
+
+// This is only true if every card is at this height.
 pub fn Enlarger.describe_height(self) -> Text {
   if @card_height == 0 {
     return "Lay the cards on the paper. They're cut full size, and leave sharp edges."
@@ -63,4 +66,14 @@ pub fn Enlarger.describe_height(self) -> Text {
 
   holding = "Hold the cards {@card_height}% of the way up to the lens."
   "{holding} They're cut at {@card_percent()}% size, and their edges soften over {@soft_edge().to_fixed(1)} mm."
+}
+
+// This speaks for no card that's at another height.
+pub fn Enlarger.describe_usual_height(self) -> Text {
+  if @card_height == 0 {
+    return "The usual height is on the paper. A card there is cut full size, and leaves a sharp edge."
+  }
+
+  usual = "The usual height is {@card_height}% of the way up to the lens."
+  "{usual} A card there is cut at {@card_percent()}% size, and its edge softens over {@soft_edge().to_fixed(1)} mm."
 }

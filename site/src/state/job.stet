@@ -63,6 +63,7 @@ pub live enlargers = @heights.map(height => setup.enlarger.with_card_at(height))
 pub live margins = @enlargers.map(enlarger => margin_for(enlarger))
 pub live shadows = shadows_of(@plan, @grid, @enlargers)
 
+pub live is_all_usual = @heights[1..].all(height => height == setup.enlarger.card_height)
 pub live cards = cards_of(@plan, @grid, @margins)
 pub live light = soft_light(@plan.steps, @shadows, @plan.timer)
 

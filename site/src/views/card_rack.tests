@@ -1,7 +1,7 @@
 import test_tabs { css }
 import ../helpers {
   dab, drop_upright_picture, enter, gray_at, open_cleared, open_sample, own_heights, paint, paths,
-  rack, times, wait_for_print,
+  rack, sheet, times, wait_for_print,
 }
 import ../rules/outline { encloses }
 
@@ -127,6 +127,7 @@ test "a step that's skipped keeps its own height, and can be given one" {
   enter(tab, "Base time in seconds", "1")
   tab.type("Timer counts in", "1 s")
   tab.type("Height of Card B", "0%")
+  expect sheet(tab)[1] == "Card A Too short, so skip it, 20% up 0 s 1 s"
   expect times(tab)[1..3] == ["0 s", "0 s"] and own_heights(tab) == ["20%", "0%", "Usual", "Usual"]
   enter(tab, "Base time in seconds", "12")
   expect own_heights(tab) == ["20%", "0%", "Usual", "Usual"]

@@ -4,6 +4,7 @@ header > :global(svg.card-picture) { height: 22mm; }
 h3 { margin: 0; font-size: 16pt; }
 small { color: inherit; font-size: 10pt; font-weight: 400; }
 p { margin: 0; font-size: 9pt; }
+.height { margin-bottom: 2mm; font-size: 12pt; font-weight: 600; text-align: center; }
 .ruler { width: 30mm; border: .3mm solid #000; border-top: 0; font-size: 6.5pt; text-align: center; }
 
 /* A line that runs along the very edge still shows its whole width. */

@@ -1,5 +1,6 @@
 // A card's outline at its true size, on as many sheets as it takes.
 import ../rules/cards { Card }
+import ../rules/enlarger { height_text }
 import ../rules/sheet { step_title }
 import ../rules/tiles { Tile, bleed, shown_height, shown_width, tile_height, tile_width, tiles_for }
 import ../state/job
@@ -26,7 +27,10 @@ pub view CuttingSheets(card: Card) {
             </p>
           }
         </div>
-        <p class="ruler">"This must measure 30 mm"</p>
+        <div>
+          <p class="height">{height_text(job.heights[card.step])}</p>
+          <p class="ruler">"This must measure 30 mm"</p>
+        </div>
       </header>
       <Template card={card} tile={tile}/>
     </section>

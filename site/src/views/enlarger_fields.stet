@@ -1,5 +1,6 @@
 // The settings that decide a card's size, and how soft its shadow is.
 import ../rules/enlarger { Aperture, Enlarger, Lens, PrintLength }
+import ../state/job
 import ../state/setup
 
 pub view CardHeight() {
@@ -16,7 +17,7 @@ pub view CardHeight() {
       value={now.card_height}
       on.input={setup.set_enlarger(Enlarger { ..setup.enlarger, card_height: value })}
     />
-    <small>{now.describe_height()}</small>
+    <small>{if job.is_all_usual { now.describe_height() } else { now.describe_usual_height() }}</small>
   </label>
 }
 

@@ -18,7 +18,11 @@ pub view Printout() {
         "{setup.enlarger.lens.millimeters} mm lens at {setup.enlarger.aperture.label}"
       </p>
       <TimerSheet/>
-      if not job.cards.is_empty() { <p>{setup.enlarger.describe_height()}</p> }
+      if not job.is_all_usual {
+        <p>"Each card's row gives its height, as a share of the way up to the lens."</p>
+      } else if not job.cards.is_empty() {
+        <p>{setup.enlarger.describe_height()}</p>
+      }
       <div class="foot">
         <WorkPrint/>
         <div>

@@ -1,4 +1,4 @@
-import test_tabs { css }
+import test_tabs { BrowserTab, css }
 import ../helpers { enter, open_cleared, open_sample, paint, paths, pixels_per_mm }
 
 with test_tabs
@@ -92,4 +92,48 @@ test "the sheets of a large card each show their own part of it" {
     expect ((cuts[i].x - sheets[i].x) / pixels_per_mm).is_near(left, 0.5)
     expect ((cuts[i].y - sheets[i].y) / pixels_per_mm).is_near(top, 0.5)
   }
+}
+
+test "a card's row and each of its sheets say its height" {
+  tab = open_sample()
+  tab.type("Height of Card A", "20%")
+  tab.type("Height of Card D", "60%")
+  expect tab.texts(css(".panel .height")) == ["20% up", "40% up", "40% up", "60% up"]
+  tab.type("Card height", "0")
+  flat = "on the paper"
+  expect tab.texts(css(".panel .height")) == ["20% up", flat, flat, "60% up"]
+  tab.set_printing(true)
+  expect tab.texts(css(".front .height")) == ["20% up", flat, flat, "60% up"]
+
+  // Card C takes two sheets.
+  expect tab.texts(css(".cutting-sheet .height")) == ["20% up", flat, flat, flat, "60% up"]
+}
+
+// The sentences about height that are under the slider, and on paper.
+fn advice(tab: BrowserTab) -> List<Text> {
+  on_screen = tab.texts(css(".card-height small"))
+  tab.set_printing(true)
+  on_paper = tab.texts(css(".front > p:not(.setup)"))
+  tab.set_printing(false)
+  on_screen + on_paper
+}
+
+test "no sentence gives a card a height that it doesn't have" {
+  set_time_limit(120s)
+  tab = open_sample()
+  by_row = "Each card's row gives its height, as a share of the way up to the lens."
+  tab.type("Height of Card A", "0%")
+  expect advice(tab) == [
+    "The usual height is 40% of the way up to the lens. A card there is cut at 60% size, and its edge softens over 9.5 mm.",
+    by_row,
+  ]
+
+  tab.type("Card height", "0")
+  all_flat = "Lay the cards on the paper. They're cut full size, and leave sharp edges."
+  expect advice(tab) == [all_flat, all_flat]
+  tab.type("Height of Card D", "5%")
+  expect advice(tab) == [
+    "The usual height is on the paper. A card there is cut full size, and leaves a sharp edge.",
+    by_row,
+  ]
 }

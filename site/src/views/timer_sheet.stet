@@ -1,6 +1,7 @@
 // The steps, and the timer that they're set on.
 import browser
 import extra/data_table
+import ../rules/enlarger { height_text }
 import ../rules/entry { without_spare_zeros }
 import ../rules/sheet { SheetRow, sheet_rows }
 import ../rules/timer { Tick, Timer }
@@ -73,6 +74,13 @@ pub view TimerSheet() {
 view StepName(row: SheetRow) {
   <div class="step">
     <CardPicture step={row.step}/>
-    <span>{row.title} " " <small>{row.purpose}</small></span>
+    <span>
+      {row.title}
+      " "
+      <small>
+        {row.purpose}
+        if row.step > 0 { ", " <span class="height">{height_text(job.heights[row.step])}</span> }
+      </small>
+    </span>
   </div>
 }
