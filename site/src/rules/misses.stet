@@ -4,8 +4,8 @@ import ./ladder { Ladder }
 import ./painting { LevelUses, Painting }
 import ./plan { Plan }
 import ./settings { Settings }
-import ./stops { Level, Tolerance, signed_text, unit_ratio }
-import ./timer { Timer, Verdict, fine_timer_decides_only_ties }
+import ./stops { Level, Tolerance, signed_text }
+import ./timer { Timer, Verdict, fine_timer_decides_only_ties, seconds_text }
 
 // Cells that are painted alike get the same exposure, so they hit or miss together.
 pub data Miss { key level: Level, verdict: Verdict, ticks: Int }
@@ -49,8 +49,8 @@ pub fn misses_of(painted: [Level], plan: Plan, verdicts: [Verdict]) -> List<Miss
   misses.sorted_by(miss => miss.level)
 }
 
-// The page says "Every area is within…" when there are no misses.
-pub proof fn all_clear_is_true(painted: [Level], plan: Plan, tolerance: Tolerance) {
+// There are no misses just when every sum is on target.
+pub proof fn no_misses_is_true(painted: [Level], plan: Plan, tolerance: Tolerance) {
   require painted.size == plan.exposures.size
   claim if plan.verdicts(painted, tolerance) returns verdicts
       and misses_of(painted, plan, verdicts) returns misses {
@@ -61,11 +61,8 @@ pub proof fn all_clear_is_true(painted: [Level], plan: Plan, tolerance: Toleranc
 
 pub fn Miss.describe(self, timer: Timer) -> Text {
   fault = if @verdict is :too_dark { "dark" } else { "light" }
-  seconds = F64(timer.ideal(@level)) / F64(unit_ratio) / 10.0
-
-  // Under a second, a miss can be smaller than a tenth.
-  wanted = seconds.to_fixed(if seconds < 1.0 { 2 } else { 1 })
-  "{signed_text(@level)} is too {fault}: it gets {timer.time_text(@ticks)} and needs {wanted} s."
+  wanted = seconds_text(timer.ideal(@level))
+  "{signed_text(@level)} is too {fault}: it gets {timer.time_text(@ticks)} and needs {wanted}."
 }
 
 pub type Remedy = more_cards(CardCount) | longer_base_time | fewer_levels

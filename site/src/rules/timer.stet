@@ -117,3 +117,9 @@ pub fn Timer.time_text(self, ticks: Int) -> Text {
 }
 
 pub fn tenths_text(tenths: Int) -> Text { "{tenths / 10}.{tenths % 10}" }
+
+// Writes a time that's in the units of `ideal`. Under a second, a miss can be smaller than a tenth.
+pub fn seconds_text(time: Int) -> Text {
+  seconds = F64(time) / F64(unit_ratio) / 10.0
+  "{seconds.to_fixed(if seconds < 1.0 { 2 } else { 1 })} s"
+}

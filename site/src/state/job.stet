@@ -1,11 +1,13 @@
 // The print that's being worked on, and the plan that follows from it.
 import storage
 import extra/undo { History }
+import ../rules/areas { areas_of }
 import ../rules/cards { cards_of, margin_for }
 import ../rules/fitting { fit }
 import ../rules/grid { Point }
 import ../rules/heights { OwnHeight, OwnHeights }
 import ../rules/misses { misses_of }
+import ../rules/narrow { narrow_areas_of, narrow_levels_of }
 import ../rules/painting { Painting }
 import ../rules/picture { Picture }
 import ../rules/plan { Plan, Purpose }
@@ -66,6 +68,10 @@ pub live shadows = shadows_of(@plan, @grid, @enlargers)
 pub live is_all_usual = @heights[1..].all(height => height == setup.enlarger.card_height)
 pub live cards = cards_of(@plan, @grid, @margins)
 pub live light = soft_light(@plan.steps, @shadows, @plan.timer)
+pub live areas = areas_of(@painting)
+pub live narrow_areas = narrow_areas_of(@areas, @plan, @light, setup.tolerance)
+pub live narrow_levels = narrow_levels_of(@narrow_areas, @light, @plan.timer)
+pub live is_all_clear = narrow.is_all_clear(@misses, @narrow_levels)
 
 task decode_picture {
   restart on @source, @grid

@@ -29,17 +29,18 @@ pub view AccuracyFields() {
   </div>
 }
 
-// `children` is drawn under the list of misses, if there are any.
+// `children` is drawn under the list of what's hatched, if anything is.
 pub view Accuracy(children: view()) {
   tolerance = "{unsigned_text(setup.tolerance)} stop"
 
-  <div class="accuracy" class.missed={not job.misses.is_empty()} role="status">
-    if job.misses.is_empty() {
+  <div class="accuracy" class.missed={not job.is_all_clear} role="status">
+    if job.is_all_clear {
       <p><Icon name={icons.check}/>"Every area is within {tolerance} of its target."</p>
     } else {
       <p><HatchingKey/>"Hatched areas miss by more than {tolerance}."</p>
       <ul>
         for miss in job.misses { <li>{miss.describe(setup.timer)}</li> }
+        for narrow in job.narrow_levels { <li>{narrow.describe(setup.timer)}</li> }
       </ul>
       children()
     }
@@ -54,6 +55,8 @@ view HatchingKey() {
 }
 
 pub view Remedy() {
+  if job.misses.is_empty() { return }
+
   <div class="remedy">
     match remedy_for(job.level_uses, setup.settings) {
       :more_cards(count) => <button class="small" on.click={setup.set_cards(count)}>

@@ -1,5 +1,5 @@
 import test_tabs { BrowserTab, css }
-import ../helpers { enter, open_row, open_sample, times }
+import ../helpers { dab, enter, open_cleared, open_row, open_sample, point, times }
 import ../rules/outline { encloses }
 
 with test_tabs
@@ -87,4 +87,94 @@ test "many values that the cards could print ask for a longer base time, and tha
   expect tab.has_text(css(".remedy"), "use a longer base time")
   enter(tab, "Base time in seconds", "36")
   expect tab.is_visible("Every area is within ¼ stop of its target.")
+}
+
+const all_clear = "Every area is within ¼ stop of its target."
+
+fn faults(tab: BrowserTab) -> List<Text> { tab.texts(css(".panel .accuracy li")) }
+
+fn is_hatched(tab: BrowserTab, x: F64, y: F64) -> Bool {
+  [on_screen, on_paper] = ["#surface", ".work-print"].map(
+    it => tab.attribute(css("{it} .missed"), "d") else ""
+  ) else panic("there are two drawings")
+  expect on_screen == on_paper
+  encloses(on_screen, x, y)
+}
+
+fn reading_at(tab: BrowserTab, x: F64, y: F64) -> Text {
+  point(tab, x, y)
+  tab.texts(css(".meter"))[0]
+}
+
+test "a face that the soft edge washes out is hatched whole and listed, with no advice on the sums" {
+  set_time_limit(120s)
+  tab = open_cleared()
+  dab(tab, "Dodge −1", 4, 77.0, 35.0)
+  expect [74.5, 75.5, 76.5, 77.5, 78.5, 79.5].map(x => is_hatched(tab, x, 35.5))
+    == [false, true, true, true, true, false]
+  expect faults(tab) == ["−1 is too narrow: it gets 8.6 s and needs 6.0 s."]
+  expect tab.is_visible("Hatched areas miss by more than ¼ stop.") and not tab.is_visible(all_clear)
+  expect tab.texts(css(".remedy")) == []
+  expect reading_at(tab, 77.5, 35.5) == "Painted −1: Base 6.0 s, about 8.6 s with soft edges"
+  expect reading_at(tab, 20.0, 20.0) == "Unpainted: Base 6.0 s + A 6.0 s = 12.0 s"
+
+  enter(tab, "Base time in seconds", "20")
+  expect faults(tab) == ["−1 is too narrow: it gets 14.3 s and needs 10.0 s."]
+  tab.set_printing(true)
+  expect tab.texts(css(".printout .accuracy")) == [
+    "Hatched areas miss by more than ¼ stop. −1 is too narrow: it gets 14.3 s and needs 10.0 s.",
+  ]
+  tab.set_printing(false)
+  tab.type("Aperture", "f/11")
+  expect tab.is_visible(all_clear) and tab.count(css(".missed")) == 0
+}
+
+fn open_three_dabs() -> BrowserTab {
+  tab = open_cleared()
+  for (size, x, y) in [(12, 20.0, 40.0), (4, 77.0, 35.0), (3, 40.0, 60.0)] {
+    dab(tab, "Dodge −1", size, x, y)
+  }
+
+  tab
+}
+
+test "only a level's narrow areas are hatched, and its one line is about the worst" {
+  set_time_limit(120s)
+  tab = open_three_dabs()
+  expect is_hatched(tab, 77.5, 35.5)
+    and is_hatched(tab, 40.5, 60.5)
+    and not is_hatched(tab, 20.5, 40.5)
+  expect faults(tab) == ["−1 is too narrow: it gets 10.9 s and needs 6.0 s."]
+}
+
+test "a hole that's erased from a burn can be too narrow, and a speck can't" {
+  set_time_limit(120s)
+  tab = open_cleared()
+  dab(tab, "Burn +1", 40, 60.0, 40.0)
+  dab(tab, "Erase to 0", 4, 60.0, 40.0)
+  expect is_hatched(tab, 60.5, 40.5) and not is_hatched(tab, 5.5, 5.5)
+  expect faults(tab) == ["0 is too narrow: it gets 17.1 s and needs 12.0 s."]
+
+  tab.click("Clear the painting")
+  tab.click("Replace")
+  dab(tab, "Dodge −1", 3, 60.0, 40.0)
+  expect faults(tab).size == 1
+  dab(tab, "Erase to 0", 3, 61.0, 40.0)
+  expect times(tab) == ["6.0 s", "6.0 s"]
+    and tab.is_visible(all_clear)
+    and tab.count(css(".missed")) == 0
+}
+
+test "narrow levels are listed after the misses, even if they're lighter" {
+  tab = open_row(List.filled_by(44, x => if x == 3 { 6 } else if 20 <= x < 24 { -12 } else { 0 }))
+  tab.type("Cut no more than", "1 card")
+  tab.type("Card height", "60")
+
+  // The disc has 89 cells, and at most 42 of them are in the dodge's four columns.
+  expect faults(tab) == [
+    "+½ is too light: it gets 12.0 s and needs 17.0 s.",
+    "−1 is too narrow: it gets 9.2 s and needs 6.0 s.",
+  ]
+  expect is_hatched(tab, 3.5, 0.5) and is_hatched(tab, 21.5, 0.5) and not is_hatched(tab, 10.5, 0.5)
+  expect tab.is_visible("Fix it with 2 cards")
 }

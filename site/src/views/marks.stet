@@ -1,5 +1,6 @@
 // The grease-pencil marks on the map. They're drawn inside an <svg> that's measured in cells.
 import ../rules/labels { Label, enlargement, label_height, label_width, labels_of }
+import ../rules/narrow { hatched_cells }
 import ../rules/outline { Outline }
 import ../rules/stops { Level, signed_text }
 import ../state/job
@@ -45,11 +46,12 @@ view Tag(label: Label) {
   </g>
 }
 
-live missed_path = Outline(job.grid, job.verdicts.map(it => it is not :on_target), overrun).path()
+live hatched = hatched_cells(job.verdicts, job.narrow_areas)
+live missed_path = Outline(job.grid, @hatched, overrun).path()
 
 // `id` names the pattern, so each drawing needs its own.
 pub view Hatching(id: Literal) {
-  if job.misses.is_empty() { return }
+  if job.is_all_clear { return }
 
   <pattern
     id={id}

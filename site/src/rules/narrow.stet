@@ -1,0 +1,129 @@
+// The areas whose sums are right, but which the cards' soft edges wash out. Throughout, `light` is
+// each cell's soft light.
+import ./areas { Area }
+import ./fitting { most_cards }
+import ./misses { Miss, misses_of }
+import ./plan { Plan }
+import ./stops { Level, Tolerance, darkest, lightest, ratio, signed_text }
+import ./timer { Timer, Verdict, seconds_text }
+
+// Anything smaller is a speck.
+const fewest_cells = 4
+
+// Each card's part of the soft light is rounded down, which mustn't tip a tie. This makes up for
+// that, and is a ten-millionth of a second.
+const hair = most_cards
+
+spec fn is_within(light: Int, target: Level, timer: Timer, tolerance: Tolerance) -> Bool {
+  timer.base * ratio(target - tolerance) - 8 <= light <= timer.base * ratio(target + tolerance)
+}
+
+// Its sum is on target, but none of its cells has soft light within the tolerance.
+pub spec fn is_too_narrow(area: Area, plan: Plan, light: [Int], tolerance: Tolerance) -> Bool {
+  area.cells.size >= 4 and every cell in area.cells {
+    plan.exposures.get(cell) is some(ticks)
+      and plan.timer.hits(ticks, area.level, tolerance)
+      and light.get(cell) is some(soft)
+      and not is_within(soft, area.level, plan.timer, tolerance)
+  }
+}
+
+pub fn is_washed_out(area: Area, plan: Plan, light: [Int], tolerance: Tolerance) -> Bool {
+  claim result == is_too_narrow(area, plan, light, tolerance)
+
+  if area.cells.size < fewest_cells { return false }
+  (least, most) =
+    (plan.timer.ideal(area.level - tolerance) - hair, plan.timer.ideal(area.level + tolerance))
+  area.cells.all(
+    cell => not (least <= light[cell] <= most)
+      and plan.timer.judge(plan.exposures[cell], area.level, tolerance) is :on_target
+  )
+}
+
+pub fn narrow_areas_of(
+  areas: [Area],
+  plan: Plan,
+  light: [Int],
+  tolerance: Tolerance,
+) -> List<Area> {
+  claim every area in result {
+    areas.has(area) and is_too_narrow(area, plan, light, tolerance)
+  }
+
+  claim every area in areas {
+    if is_too_narrow(area, plan, light, tolerance) { result.has(area) }
+  }
+
+  areas.filter(area => is_washed_out(area, plan, light, tolerance))
+}
+
+// `light` is that of the best cell in the level's worst area.
+pub data NarrowLevel { key level: Level, light: Int }
+
+pub fn narrow_levels_of(narrow: [Area], light: [Int], timer: Timer) -> List<NarrowLevel> {
+  // Each level that has such an area is listed once, lightest first.
+  claim every area in narrow {
+    any it in result { it.level == area.level }
+  }
+
+  claim every it in result {
+    any area in narrow { it.level == area.level }
+  }
+
+  claim every i in 1..result.size { result[i - 1].level < result[i].level }
+
+  var levels = List<NarrowLevel>()
+  for level in lightest..=darkest {
+    target = timer.ideal(level)
+    bests = narrow.filter(area => area.level == level).map(area => best_in(area, light, target))
+    if bests.max_by(best => stops_between(best, target)) is some(worst) {
+      levels.push(NarrowLevel { level, light: worst })
+    }
+  }
+
+  levels
+}
+
+fn best_in(area: Area, light: [Int], target: Int) -> Int {
+  area.cells.map(cell => light[cell]).min_by(soft => stops_between(soft, target))
+    else panic("an area has a cell")
+}
+
+fn stops_between(light: Int, target: Int) -> F64 { (F64(light) / F64(target)).log2().abs() }
+
+pub fn NarrowLevel.describe(self, timer: Timer) -> Text {
+  (given, wanted) = (seconds_text(@light), seconds_text(timer.ideal(@level)))
+  "{signed_text(@level)} is too narrow: it gets {given} and needs {wanted}."
+}
+
+// Whether the page says "Every area is within…".
+pub fn is_all_clear(misses: [Miss], narrow: [NarrowLevel]) -> Bool {
+  misses.is_empty() and narrow.is_empty()
+}
+
+pub proof fn all_clear_is_true(
+  painted: [Level],
+  areas: [Area],
+  plan: Plan,
+  light: [Int],
+  tolerance: Tolerance,
+) {
+  require painted.size == plan.exposures.size
+  claim if plan.verdicts(painted, tolerance) returns verdicts
+      and misses_of(painted, plan, verdicts) returns misses
+      and narrow_areas_of(areas, plan, light, tolerance) returns narrow
+      and narrow_levels_of(narrow, light, plan.timer) returns levels {
+    is_all_clear(misses, levels)
+      == ((every cell, level in painted { plan.timer.hits(plan.exposures[cell], level, tolerance) })
+        and (every area in areas { not is_too_narrow(area, plan, light, tolerance) }))
+  }
+}
+
+pub fn hatched_cells(verdicts: [Verdict], narrow: [Area]) -> List<Bool> {
+  var cells = verdicts.map(verdict => verdict is not :on_target)
+  for area in narrow {
+    for cell in area.cells { cells[cell] = true }
+  }
+
+  cells
+}
