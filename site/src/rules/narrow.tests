@@ -10,9 +10,9 @@ import ./stops { unit_ratio }
 import ./timer { Tick }
 
 // A few blocks of paint on a small picture, with settings to print them by.
-pub data Scene { painting: Painting, plan: Plan, tolerance: Tolerance, enlargers: List<Enlarger> }
+pub data Trial { painting: Painting, plan: Plan, tolerance: Tolerance, enlargers: List<Enlarger> }
 
-pub fn scene_for(seed: u32) -> Scene {
+pub fn trial_for(seed: u32) -> Trial {
   var rng = random.new(seed)
   grid = Grid { columns: 6 + rng.below(9), rows: 1 + rng.below(9) }
   var painting = Painting.blank(grid)
@@ -31,7 +31,7 @@ pub fn scene_for(seed: u32) -> Scene {
   plan = Plan(painting.levels, fit(painting.level_uses(), 1 + rng.below(8), tolerance), timer)
   var enlargers: List<Enlarger> = [Enlarger { card_height: 0 }]
   for _ in 1..plan.steps.size { enlargers.push(Enlarger { card_height: 5 * rng.below(13) }) }
-  Scene { painting, plan, tolerance, enlargers }
+  Trial { painting, plan, tolerance, enlargers }
 }
 
 // Names each cell's area for its first cell, by spreading the least name until nothing changes.
@@ -55,7 +55,7 @@ fn names_by_hand(painting: Painting) -> List<Int> {
 test "the narrow areas and their lines are those that a plain reading of the rules gives" (
   seed: u32,
 ) {
-  Scene { painting, plan, tolerance, enlargers } = scene_for(seed)
+  Trial { painting, plan, tolerance, enlargers } = trial_for(seed)
   (grid, timer) = (painting.grid, plan.timer)
   light = soft_light(plan.steps, shadows_of(plan, grid, enlargers), timer)
   narrow = narrow_areas_of(areas_of(painting), plan, light, tolerance)

@@ -6,6 +6,7 @@ import ../rules/cards { cards_of, margin_for }
 import ../rules/fitting { fit }
 import ../rules/grid { Point }
 import ../rules/heights { OwnHeight, OwnHeights }
+import ../rules/lowering { Scene }
 import ../rules/misses { misses_of }
 import ../rules/narrow { narrow_areas_of, narrow_levels_of }
 import ../rules/painting { Painting }
@@ -105,6 +106,11 @@ pub fn set_height(purpose: Purpose, height: OwnHeight?) {
   var chosen = copy @own_heights
   chosen.set(purpose, height)
   change_heights(chosen)
+}
+
+pub fn lower_cards() {
+  scene = Scene { plan: @plan, grid: @grid, areas: @areas, enlarger: setup.enlarger, tolerance: setup.tolerance }
+  change_heights(scene.lower_cards(@own_heights))
 }
 
 fn change_heights(take chosen: OwnHeights) {

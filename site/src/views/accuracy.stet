@@ -55,8 +55,15 @@ view HatchingKey() {
 }
 
 pub view Remedy() {
-  if job.misses.is_empty() { return }
+  if not job.misses.is_empty() { <RemedyForMisses/> }
+  if not job.narrow_levels.is_empty() {
+    <div class="remedy">
+      <button class="small" on.click={job.lower_cards()}>"Lower the cards"</button>
+    </div>
+  }
+}
 
+view RemedyForMisses() {
   <div class="remedy">
     match remedy_for(job.level_uses, setup.settings) {
       :more_cards(count) => <button class="small" on.click={setup.set_cards(count)}>

@@ -1,5 +1,7 @@
 import test_tabs { BrowserTab, css }
-import ../helpers { dab, enter, open_cleared, open_row, open_sample, point, times }
+import ../helpers {
+  dab, enter, open_cleared, open_row, open_sample, own_heights, point, sheet, times,
+}
 import ../rules/outline { encloses }
 
 with test_tabs
@@ -114,7 +116,7 @@ test "a face that the soft edge washes out is hatched whole and listed, with no 
     == [false, true, true, true, true, false]
   expect faults(tab) == ["−1 is too narrow: it gets 8.6 s and needs 6.0 s."]
   expect tab.is_visible("Hatched areas miss by more than ¼ stop.") and not tab.is_visible(all_clear)
-  expect tab.texts(css(".remedy")) == []
+  expect tab.texts(css(".remedy")) == ["Lower the cards"]
   expect reading_at(tab, 77.5, 35.5) == "Painted −1: Base 6.0 s, about 8.6 s with soft edges"
   expect reading_at(tab, 20.0, 20.0) == "Unpainted: Base 6.0 s + A 6.0 s = 12.0 s"
 
@@ -145,6 +147,8 @@ test "only a level's narrow areas are hatched, and its one line is about the wor
     and is_hatched(tab, 40.5, 60.5)
     and not is_hatched(tab, 20.5, 40.5)
   expect faults(tab) == ["−1 is too narrow: it gets 10.9 s and needs 6.0 s."]
+  tab.click("Lower the cards")
+  expect own_heights(tab) == ["20%"] and tab.is_visible(all_clear)
 }
 
 test "a hole that's erased from a burn can be too narrow, and a speck can't" {
@@ -176,5 +180,46 @@ test "narrow levels are listed after the misses, even if they're lighter" {
     "−1 is too narrow: it gets 9.2 s and needs 6.0 s.",
   ]
   expect is_hatched(tab, 3.5, 0.5) and is_hatched(tab, 21.5, 0.5) and not is_hatched(tab, 10.5, 0.5)
-  expect tab.is_visible("Fix it with 2 cards")
+  expect tab.texts(css(".remedy")) == ["Fix it with 2 cards", "Lower the cards"]
+  tab.click("Lower the cards")
+  expect faults(tab).size == 1 and tab.texts(css(".remedy")) == ["Fix it with 2 cards"]
+}
+
+test "lowering moves only the card that's to blame, and is one step to undo" {
+  set_time_limit(120s)
+  tab = open_cleared()
+  dab(tab, "Burn +1", 30, 30.0, 20.0)
+  tab.type("Height of Card A", "60%")
+  dab(tab, "Dodge −1", 4, 77.0, 35.0)
+  expect sheet(tab)[1..]
+    == ["Card A Dodge at −1, 40% up 6.0 s 12.0 s", "Card B Burn to +1, 60% up 12.0 s 24.0 s"]
+  expect is_hatched(tab, 77.5, 35.5)
+
+  tab.click("Lower the cards")
+  expect own_heights(tab) == ["35%", "60%"]
+  expect tab.is_visible(all_clear) and not tab.is_visible("Lower the cards")
+  expect reading_at(tab, 77.5, 35.5).ends_with("about 6.7 s with soft edges")
+  expect reading_at(tab, 44.5, 20.5).ends_with("= 24.0 s, about 18.3 s with soft edges")
+  tab.press("ctrl+z")
+  expect own_heights(tab) == ["Usual", "60%"] and is_hatched(tab, 77.5, 35.5)
+}
+
+test "an area that misses isn't too narrow as well, until its sum has been fixed" {
+  set_time_limit(120s)
+  tab = open_sample()
+  tab.type("Card height", "65")
+  tab.type("Cut no more than", "2 cards")
+  expect faults(tab) == [
+    "−⅔ is too dark: it gets 12.0 s and needs 7.6 s.",
+    "−⅓ is too dark: it gets 12.0 s and needs 9.5 s.",
+  ]
+  expect tab.texts(css(".remedy")) == ["Fix it with 3 cards"]
+
+  tab.click("Fix it with 3 cards")
+  expect hatched(tab) == ["suit"]
+    and faults(tab) == ["−⅔ is too narrow: it gets 9.4 s and needs 7.6 s."]
+  expect times(tab) == ["8.5 s", "3.5 s", "7.0 s", "14.9 s"]
+  tab.click("Lower the cards")
+  expect own_heights(tab) == ["55%", "Usual", "Usual"] and hatched(tab) == []
+  expect times(tab) == ["8.5 s", "3.5 s", "7.0 s", "14.9 s"]
 }

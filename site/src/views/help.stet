@@ -16,7 +16,7 @@ pub view Help() {
       </li>
       <li>
         <b>"Look for hatching."</b>
-        " If there are more values than cards, close ones share a card, and some may miss."
+        " If there are more values than cards, close ones share a card, and some may miss. A small area can also be too narrow for a high card's soft edge, and needs a lower card."
       </li>
       <li><b>"Print at 100%,"</b> " paste the outlines on black card, and cut them out."</li>
       <li>
