@@ -56,7 +56,9 @@ pub fn Enlarger.soft_edge(self) -> F64 {
 // Half of that band, in cells.
 pub fn Enlarger.blur_radius(self) -> F64 { @soft_edge() / 2.0 / @cell_on_print() }
 
-pub fn height_text(height: CardHeight) -> Text { if height == 0 { "on the paper" } else { "{height}% up" } }
+pub fn height_text(height: CardHeight) -> Text {
+  if height == 0 { "on the paper" } else { "{height}% up" }
+}
 
 // This is only true if every card is at this height.
 pub fn Enlarger.describe_height(self) -> Text {

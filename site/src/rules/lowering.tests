@@ -7,7 +7,7 @@ import ./shadows { shadows_of }
 // It's worked out afresh, as the page does.
 fn has_narrow_area(scene: Scene, own: OwnHeights) -> Bool {
   heights = own.for_steps(scene.plan, scene.enlarger.card_height)
-  shadows = shadows_of(scene.plan, scene.grid, heights.map(it => scene.enlarger.with_card_at(it)))
+  shadows = shadows_of(scene.plan, scene.grid, scene.enlarger, heights)
   light = soft_light(scene.plan.steps, shadows, scene.plan.timer)
   not narrow_areas_of(scene.areas, scene.plan, light, scene.tolerance).is_empty()
 }

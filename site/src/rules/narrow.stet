@@ -46,13 +46,7 @@ pub fn narrow_areas_of(
   light: [Int],
   tolerance: Tolerance,
 ) -> List<Area> {
-  claim every area in result {
-    areas.has(area) and is_too_narrow(area, plan, light, tolerance)
-  }
-
-  claim every area in areas {
-    if is_too_narrow(area, plan, light, tolerance) { result.has(area) }
-  }
+  claim identical(result, areas.filter(area => is_too_narrow(area, plan, light, tolerance)))
 
   areas.filter(area => is_washed_out(area, plan, light, tolerance))
 }
@@ -73,7 +67,15 @@ pub fn narrow_levels_of(narrow: [Area], light: [Int], timer: Timer) -> List<Narr
   claim every i in 1..result.size { result[i - 1].level < result[i].level }
 
   var levels = List<NarrowLevel>()
-  for level in lightest..=darkest {
+  for level in lightest..darkest + 1 {
+    invariant every area in narrow {
+      area.level >= level or any it in levels { it.level == area.level }
+    }
+
+    invariant every it in levels {
+      it.level < level and any area in narrow { it.level == area.level }
+    }
+
     target = timer.ideal(level)
     bests = narrow.filter(area => area.level == level).map(area => best_in(area, light, target))
     if bests.max_by(best => stops_between(best, target)) is some(worst) {

@@ -57,7 +57,8 @@ test "the narrow areas and their lines are those that a plain reading of the rul
 ) {
   Trial { painting, plan, tolerance, enlargers } = trial_for(seed)
   (grid, timer) = (painting.grid, plan.timer)
-  light = soft_light(plan.steps, shadows_of(plan, grid, enlargers), timer)
+  heights = enlargers.map(it => it.card_height)
+  light = soft_light(plan.steps, shadows_of(plan, grid, Enlarger {}, heights), timer)
   narrow = narrow_areas_of(areas_of(painting), plan, light, tolerance)
   verdicts = plan.verdicts(painting.levels, tolerance)
   hatched = hatched_cells(verdicts, narrow)

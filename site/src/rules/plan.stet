@@ -21,6 +21,9 @@ pub type Plan {
   // Each cell's exposure is the exact sum of the steps that leave it uncovered.
   claim every cell in 0..@exposures.size { @exposures[cell] == light_on(cell, @steps) }
   claim every step in @steps { step.uncovered.size == @exposures.size }
+  claim every later in 0..@steps.size {
+    every earlier in 0..later { @steps[earlier].level < @steps[later].level }
+  }
   // The first step has no card, and each card covers all that the one before it did.
   claim not @steps.is_empty() and every is_lit in @steps[0].uncovered { is_lit }
   claim every later in 1..@steps.size {

@@ -1,22 +1,40 @@
 // The light that gets past cards whose edges are soft. It never feeds back into a time or a mask.
-import ./enlarger { Enlarger }
+import ./enlarger { CardHeight, Enlarger }
 import ./grid { Grid }
-import ./plan { Plan, Step }
+import ./plan { Plan, Step, light_on }
 import ./stops { unit_ratio }
 import ./timer { Timer }
 
 // During a step, each cell sees this many parts of the lens, out of `whole`.
 pub data Shadow { seen: List<Int>, whole: Int }
 
+pub spec fn is_sharp(shadow: Shadow, step: Step) -> Bool {
+  shadow.whole == 1
+    and shadow.seen.size == step.uncovered.size
+    and every cell, is_lit in step.uncovered {
+      shadow.seen[cell] == if is_lit { 1 } else { 0 }
+    }
+}
+
 pub fn shadow_of(step: Step, grid: Grid, enlarger: Enlarger) -> Shadow {
+  claim if enlarger.card_height == 0 { is_sharp(result, step) }
+
   sharp = step.uncovered.map(is_lit => if is_lit { 1 } else { 0 })
   if enlarger.card_height == 0 { return Shadow { seen: sharp, whole: 1 } }
   softened(sharp, grid, enlarger.blur_radius())
 }
 
-// `enlargers` has the enlarger as it's set for each step.
-pub fn shadows_of(plan: Plan, grid: Grid, enlargers: [Enlarger]) -> List<Shadow> {
-  List.filled_by(plan.steps.size, step => shadow_of(plan.steps[step], grid, enlargers[step]))
+// `heights` has one for each step.
+pub fn shadows_of(
+  plan: Plan,
+  grid: Grid,
+  enlarger: Enlarger,
+  heights: [CardHeight],
+) -> List<Shadow> {
+  List.filled_by(
+    plan.steps.size,
+    step => shadow_of(plan.steps[step], grid, enlarger.with_card_at(heights[step])),
+  )
 }
 
 // Adds up the cells in a disc around each one, since the lens is a disc.
@@ -53,10 +71,23 @@ fn running_sums(sharp: [Int], grid: Grid, row: Int, reach: Int) -> List<Int> {
 // Each cell's soft light, in the units of Timer.ideal. Those are whole numbers, so that a cell with
 // no edge near it gets exactly its sum.
 pub fn soft_light(steps: [Step], shadows: [Shadow], timer: Timer) -> List<Int> {
+  spec are_sharp = every position, step in steps {
+    shadows.get(position) is some(shadow) and is_sharp(shadow, step)
+  }
+
+  claim if are_sharp {
+    every cell, soft in result { soft == timer.length(light_on(cell, steps)) }
+  }
+
   var light = List.filled(steps[0].uncovered.size, 0)
   for position, step in steps {
+    invariant if are_sharp {
+      every cell, so_far in light { so_far == timer.length(light_on(cell, steps[..position])) }
+    }
+
     (time, shadow) = (step.ticks * timer.tick.tenths * unit_ratio, shadows[position])
-    for cell in 0..light.size { light[cell] += time * shadow.seen[cell] / shadow.whole }
+    light =
+      List.filled_by(light.size, cell => light[cell] + time * shadow.seen[cell] / shadow.whole)
   }
 
   light

@@ -1,4 +1,3 @@
-import ./enlarger { CardHeight }
 import ./fitting { CardCount, fit }
 import ./painting { Painting }
 import ./stops { Level }
@@ -53,7 +52,7 @@ test "soft light is the base exposure, and each card's time softened at its own 
   wanted = Painting { grid: small, levels: levels.map(it => it) }.level_uses()
   plan = Plan(levels, fit(wanted, count, 3), timer)
   enlargers = heights.map(card_height => Enlarger { card_height })
-  for cell, light in soft_light(plan.steps, shadows_of(plan, small, enlargers), timer) {
+  for cell, light in soft_light(plan.steps, shadows_of(plan, small, Enlarger {}, heights), timer) {
     expect (F64(light) / 80_000_000.0).is_near(soft_seconds(cell, plan, small, enlargers), 0.000001)
   }
 }

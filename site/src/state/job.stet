@@ -64,7 +64,7 @@ pub live misses = misses_of(@painting.levels, @plan, @verdicts)
 pub live heights = @own_heights.for_steps(@plan, setup.enlarger.card_height)
 pub live enlargers = @heights.map(height => setup.enlarger.with_card_at(height))
 pub live margins = @enlargers.map(enlarger => margin_for(enlarger))
-pub live shadows = shadows_of(@plan, @grid, @enlargers)
+pub live shadows = shadows_of(@plan, @grid, setup.enlarger, @heights)
 
 pub live is_all_usual = @heights[1..].all(height => height == setup.enlarger.card_height)
 pub live cards = cards_of(@plan, @grid, @margins)
@@ -109,7 +109,14 @@ pub fn set_height(purpose: Purpose, height: OwnHeight?) {
 }
 
 pub fn lower_cards() {
-  scene = Scene { plan: @plan, grid: @grid, areas: @areas, enlarger: setup.enlarger, tolerance: setup.tolerance }
+  scene = Scene {
+    plan: @plan,
+    grid: @grid,
+    areas: @areas,
+    enlarger: setup.enlarger,
+    tolerance: setup.tolerance,
+  }
+
   change_heights(scene.lower_cards(@own_heights))
 }
 

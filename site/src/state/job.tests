@@ -1,6 +1,7 @@
 import test_tabs { becomes_true, css, open_blank_tab, role }
 import ../helpers {
-  drop_upright_picture, enter, gray_at, open_cleared, open_sample, own_heights, paint, times, wait_for_upright,
+  drop_upright_picture, enter, gray_at, open_cleared, open_sample, own_heights, paint, times,
+  wait_for_upright,
 }
 
 with test_tabs

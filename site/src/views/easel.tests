@@ -1,7 +1,8 @@
 import random
 import test_tabs { BrowserTab, css }
 import ../helpers {
-  gray_at, open_cleared, open_row, open_rows, paint, paths, point, rack, sheet, times, wait_for_print,
+  gray_at, open_cleared, open_row, open_rows, paint, paths, point, rack, sheet, times,
+  wait_for_print,
 }
 import ../rules/outline { encloses }
 

@@ -17,7 +17,9 @@ pub view CardHeight() {
       value={now.card_height}
       on.input={setup.set_enlarger(Enlarger { ..setup.enlarger, card_height: value })}
     />
-    <small>{if job.is_all_usual { now.describe_height() } else { now.describe_usual_height() }}</small>
+    <small>
+      {if job.is_all_usual { now.describe_height() } else { now.describe_usual_height() }}
+    </small>
   </label>
 }
 

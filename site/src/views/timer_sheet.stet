@@ -79,7 +79,9 @@ view StepName(row: SheetRow) {
       " "
       <small>
         {row.purpose}
-        if row.step > 0 { ", " <span class="height">{height_text(job.heights[row.step])}</span> }
+        if row.step > 0 {
+          ", " <span class="height">{height_text(job.heights[row.step])}</span>
+        }
       </small>
     </span>
   </div>
