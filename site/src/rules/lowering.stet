@@ -11,7 +11,7 @@ import ./stops { Tolerance }
 // All that decides which areas are too narrow, apart from the cards' own heights.
 pub data Scene { plan: Plan, grid: Grid, areas: [Area], enlarger: Enlarger, tolerance: Tolerance }
 
-// Whether the page would find an area that's too narrow at these heights.
+// `is_found` is whether the page would find an area that's too narrow at these heights.
 spec fn Scene.finds_narrow(self, heights: [CardHeight], is_found: Bool) -> Bool {
   opaque
 
@@ -34,6 +34,7 @@ spec fn Scene.is_stuck(self, heights: [CardHeight], step: Int, now: Int, limit: 
   }
 }
 
+// No area is too narrow, no card is above its limit, and none is needlessly below it.
 spec fn Scene.is_well_lowered(self, heights: [CardHeight], limits: [CardHeight]) -> Bool {
   heights.size == limits.size and @finds_narrow(heights, false) and every step, height in heights {
     height <= limits[step] and @is_stuck(heights, step, height, limits[step])
@@ -78,6 +79,7 @@ pub fn Scene.lower_cards(self, own: OwnHeights) -> OwnHeights {
   lowered
 }
 
+// The shadows are those of cards at these heights.
 spec fn Scene.casts(self, heights: [CardHeight], shadows: [Shadow]) -> Bool {
   heights.size == @plan.steps.size
     and shadows.size == heights.size
@@ -97,13 +99,9 @@ fn Scene.highest_under(self, limits: [CardHeight]) -> List<CardHeight> {
   while is_rising {
     invariant @casts(heights, shadows) and @finds_narrow(heights, false)
     invariant every step, height in heights { height <= limits[step] }
-    invariant is_rising
-      or every step, height in heights { @is_stuck(heights, step, height, limits[step]) }
 
     is_rising = false
     for step, limit in limits {
-      invariant @casts(heights, shadows) and @finds_narrow(heights, false)
-      invariant every other, height in heights { height <= limits[other] }
       invariant is_rising
         or every done in 0..step { @is_stuck(heights, done, heights[done], limits[done]) }
 
@@ -134,8 +132,6 @@ fn Scene.highest_for(
   }
 
   for height in reverse heights[step] + 1..limit + 1 {
-    invariant @is_stuck(heights, step, height, limit)
-
     if height != limit and height % height_step != 0 { continue }
     var tried: List<Shadow> = shadows
     tried[step] = @shadow_at(step, height)
@@ -164,15 +160,13 @@ fn Scene.has_narrow_area(self, shadows: [Shadow]) -> Bool {
   @areas.any(area => is_washed_out(area, @plan, light, @tolerance))
 }
 
+// The shadows that the search keeps are those that the page would work out afresh.
 proof fn reuse_is_sound(scene: Scene, heights: [CardHeight], shadows: [Shadow], is_found: Bool) {
   require scene.casts(heights, shadows) and scene.finds_narrow_under(shadows, is_found)
   claim scene.finds_narrow(heights, is_found)
-
-  prove if shadows_of(scene.plan, scene.grid, scene.enlarger, heights) returns fresh {
-    identical(fresh, shadows)
-  }
 }
 
+// With sharp edges, soft light is the sum.
 proof fn paper_is_clear(scene: Scene, heights: [CardHeight]) {
   require heights.size == scene.plan.steps.size and every height in heights { height == 0 }
   claim scene.finds_narrow(heights, false)

@@ -21,6 +21,7 @@ pub type Plan {
   // Each cell's exposure is the exact sum of the steps that leave it uncovered.
   claim every cell in 0..@exposures.size { @exposures[cell] == light_on(cell, @steps) }
   claim every step in @steps { step.uncovered.size == @exposures.size }
+  // The levels rise, so no two cards have the same purpose.
   claim every later in 0..@steps.size {
     every earlier in 0..later { @steps[earlier].level < @steps[later].level }
   }

@@ -71,6 +71,7 @@ fn running_sums(sharp: [Int], grid: Grid, row: Int, reach: Int) -> List<Int> {
 // Each cell's soft light, in the units of Timer.ideal. Those are whole numbers, so that a cell with
 // no edge near it gets exactly its sum.
 pub fn soft_light(steps: [Step], shadows: [Shadow], timer: Timer) -> List<Int> {
+  // With every card on the paper, soft light is just the sum.
   spec are_sharp = every position, step in steps {
     shadows.get(position) is some(shadow) and is_sharp(shadow, step)
   }
