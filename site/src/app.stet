@@ -55,8 +55,8 @@ view Darkroom() {
         <TimerFields/>
         <AccuracyFields/>
         <TimerSheet/>
-        <Accuracy><Remedy/></Accuracy>
         <CardHeight/>
+        <Accuracy><Remedy/></Accuracy>
       </aside>
       <section class="stack" aria-label="Cards to cut">
         <hgroup>

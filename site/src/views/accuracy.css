@@ -2,7 +2,7 @@
 .missed { background: var(--destructive-soft); }
 p { display: flex; align-items: center; gap: .5rem; margin: 0; font-weight: 500; }
 ul { margin: 0; padding: 0; list-style: none; }
-li { margin: 0; }
+li { margin: 0; text-wrap: pretty; }
 ul, .remedy { margin-left: 1.5rem; }
 
 .hatching {

@@ -223,3 +223,10 @@ test "an area that misses isn't too narrow as well, until its sum has been fixed
   expect own_heights(tab) == ["55%", "Usual", "Usual"] and hatched(tab) == []
   expect times(tab) == ["8.5 s", "3.5 s", "7.0 s", "14.9 s"]
 }
+
+test "the slider stays under the pointer as narrow areas are listed" {
+  tab = open_sample()
+  before = tab.bounding_box("Card height").y
+  tab.type("Card height", "70")
+  expect not faults(tab).is_empty() and tab.bounding_box("Card height").y == before
+}
