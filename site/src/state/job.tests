@@ -84,6 +84,18 @@ test "a saved painting of the wrong size gives way to the sample" {
   expect times(tab).size == 5
 }
 
+test "saved own heights are read by purpose, and one that can't be chosen gives way to the sample" {
+  tab = open_cleared()
+  cells = `{"grid":{"columns":3,"rows":1},"levels":[-12,0,12]}`
+  unread: List<Text> = List.filled(4, "Usual")
+  for (height, shown) in [(70, ["Usual", "70%"]), (75, unread), (42, unread)] {
+    own = "\{\"by_purpose\":[[12,{height}],[6,10]]}"
+    tab.store(:unsent, "work", "\{\"source\":\"sample\",\"painting\":{cells},\"heights\":{own}}")
+    tab.reload()
+    expect own_heights(tab) == shown
+  }
+}
+
 test "a saved base time that's out of range gives way to the usual one" {
   tab = open_cleared()
   for (tenths, time) in [(6000, "600.0 s"), (6001, "12.0 s")] {

@@ -1,4 +1,4 @@
-import test_tabs { css }
+import test_tabs { BrowserTab, css }
 import ../helpers {
   dab, drop_upright_picture, enter, gray_at, open_cleared, open_sample, own_heights, paint, paths,
   rack, sheet, times, wait_for_print,
@@ -92,6 +92,29 @@ test "each card is cut for its own height, whatever the usual one, and a reload 
     ]
     tab.reload()
   }
+}
+
+// Which cells each card covers, of every seventh one.
+fn covered(tab: BrowserTab) -> List<List<Bool>> {
+  paths(tab).map(
+    path => List.filled_by(
+      120 * 80 / 7,
+      i => encloses(path, F64(i * 7 % 120) + 0.5, F64(i * 7 / 120) + 0.5),
+    )
+  )
+}
+
+test "heights never change a time, or which cells a card covers" {
+  set_time_limit(120s)
+  tab = open_sample()
+  (steps, cells) = (times(tab), covered(tab))
+  for (letter, height) in [("A", "70%"), ("B", "70%"), ("C", "0%"), ("D", "5%")] {
+    tab.type("Height of Card {letter}", height)
+  }
+
+  expect times(tab) == steps and covered(tab) == cells
+  tab.click("Lower the cards")
+  expect times(tab) == steps and covered(tab) == cells
 }
 
 test "a card's own height softens its edge in the preview, and no other card's" {
