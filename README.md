@@ -57,6 +57,9 @@ These are **checked at run time**: that a typed base time is from 1 to 600 secon
 - A cell is at risk if its printed level is further than the tolerance from its painted one. It's also at risk at exactly the tolerance, where the timer's rounding can tip it, unless it's printed at 0, +1, +2 or +3. The levels are chosen without the timer. So another choice may miss less at one particular base time, above all one that's short or falls between ticks.
 - A level that's halfway between two printed ones takes the lighter.
 - The cards depend on the painting, the number of cards and the tolerance, so a new base time never changes them, even where other cards would miss less. A step that rounds to no ticks keeps its letter, and the sheet says to skip it.
+- A step that's longer than "Timer goes up to" is shared among the fewest *runs* that the timer can manage, as in "2 × 42.0 s". It keeps its one row, and only "Set timer" shows the runs. The limit is a setting, and never changes a step's whole time, a card, its height or what's hatched.
+- **Runs always add up to exactly their step.** So where its ticks don't divide evenly, some runs are one tick longer, and those come first: 60.1 s at a limit of 60 s is "1 × 30.1 s + 1 × 30.0 s".
+- A run is a whole number of ticks too, so a timer that goes up to 99.9 s is set to no more than 99.5 s if it counts in halves, or 99 s if it counts in seconds.
 - A level's label goes beside an area that it would otherwise cover more than half of, inside the picture, on the side that best avoids small areas and other labels. Labels are larger on paper and on a phone, so more of them move there.
 - A card's description accounts for every piece. Pieces that meet only at a corner are separate, and a hole is none. One piece that reaches the picture's edge is held by hand, and every other piece is on a wire.
 - A picture is 120 cells along its long side, and its short side is trimmed to a whole number of cells.
