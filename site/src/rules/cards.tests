@@ -5,6 +5,7 @@ import ./ladder { Ladder }
 import ./misses { misses_of }
 import ./outline { encloses }
 import ./painting { Painting }
+import ./runs { Limit }
 import ./sheet { sheet_rows }
 import ./stops { Level, Tolerance }
 import ./timer { Timer }
@@ -99,14 +100,22 @@ test "pieces that meet at a corner are separate, a hole is none, and an island i
 }
 
 // Does as the printer would: sets each time that's written on the sheet, and holds up its outline.
-fn seconds_on(center: Point, plan: Plan, cards: [Card]) -> F64 {
+fn seconds_on(center: Point, plan: Plan, limit: Limit, cards: [Card]) -> F64 {
   var total = 0.0
-  for row in sheet_rows(plan) {
+  for row in sheet_rows(plan, limit) {
     if cards.any(card => card.step == row.step and encloses(card.path, center.x, center.y)) {
       continue
     }
 
-    total += row.time.replace(" s", "").to_float() else panic("a time is a number")
+    for time in row.times {
+      numbers = time.replace(" s", "")
+        .split_text(" × ")
+        .list()
+        .map(it => it.to_float() else panic("a time is a number"))
+      (count, seconds) = if numbers is [once] { (1.0, once) } else { (numbers[0], numbers[1]) }
+      if limit.tenths is some(longest) { expect seconds <= F64(longest) / 10.0 }
+      total += count * seconds
+    }
   }
 
   total
@@ -117,6 +126,7 @@ test "following the sheet and the outlines gives each cell its target, unless it
   count: CardCount,
   tolerance: Tolerance,
   timer: Timer,
+  limit: Limit,
 ) {
   grid = Grid { columns: 4, rows: 3 }
   wanted = Painting { grid, levels: levels.map(it => it) }.level_uses()
@@ -125,7 +135,7 @@ test "following the sheet and the outlines gives each cell its target, unless it
   misses = misses_of(levels, plan, plan.verdicts(levels, tolerance))
   expect cards.size <= count
   for cell, level in levels {
-    given = seconds_on(Point { x: F64(cell % 4) + 0.5, y: F64(cell / 4) + 0.5 }, plan, cards)
+    given = seconds_on(Point { x: F64(cell % 4) + 0.5, y: F64(cell / 4) + 0.5 }, plan, limit, cards)
     expect given.is_near(F64(plan.exposures[cell] * timer.tick.tenths) / 10.0, 0.000001)
 
     // The ratios are only kept to a millionth, so that near the tolerance either verdict is right.

@@ -3,6 +3,7 @@ import browser
 import extra/data_table
 import ../rules/enlarger { height_text }
 import ../rules/entry { without_spare_zeros }
+import ../rules/runs { Limit }
 import ../rules/sheet { SheetRow, sheet_rows }
 import ../rules/timer { Tick, Timer }
 import ../state/job
@@ -24,22 +25,22 @@ pub view TimerFields() {
 
   base: Seconds = Seconds.units(setup.timer.base)
 
+  // A field only shows the sentence on its type if it's read through a form.
+  // allow(form-timing): the form has just one field.
+  <form
+    on.change={form.submit()}
+    on.submit={
+      drop_spare_zeros()
+      set_base(form)
+      form.reset()
+    }
+  >
+    <label>
+      "Base time in seconds"
+      <input name="base" inputmode="decimal" value={base} on.mount={@base_field = element}/>
+    </label>
+  </form>
   <div class="pair">
-    // A field only shows the sentence on its type if it's read through a form.
-    // allow(form-timing): the form has just one field.
-    <form
-      on.change={form.submit()}
-      on.submit={
-        drop_spare_zeros()
-        set_base(form)
-        form.reset()
-      }
-    >
-      <label>
-        "Base time in seconds"
-        <input name="base" inputmode="decimal" value={base} on.mount={@base_field = element}/>
-      </label>
-    </form>
     <label>
       "Timer counts in"
       <select
@@ -49,26 +50,43 @@ pub view TimerFields() {
         for tick in Tick.all { <option value={tick.name}>{tick.label}</option> }
       </select>
     </label>
+    <label>
+      "Timer goes up to"
+      <select value={setup.limit} on.change={setup.set_limit(value)}>
+        for limit in Limit.all { <option value={limit.name}>{limit.label}</option> }
+      </select>
+    </label>
   </div>
 }
 
 pub view TimerSheet() {
   live columns = [
     data_table.column("title", "Step", sortable: false),
-    data_table.column("time", "Set timer", sortable: false, numeric: true),
+    data_table.column("times", "Set timer", sortable: false, numeric: true),
     data_table.column("total", "Total", sortable: false, numeric: true),
   ]
-  live table = data_table.table(sheet_rows(job.plan), row => row.title, @columns)
+  live table = data_table.table(sheet_rows(job.plan, setup.limit), row => row.title, @columns)
 
   <data_table.Table table={@table} label="Timer sheet" cards={false} class="timer-sheet">
     view cell(row, field) {
       match field {
         "title" => <StepName row={row}/>
-        "time" => <strong class="time">{row.time}</strong>
+        "times" => <Times times={row.times}/>
         else => <span class="muted">{row.total}</span>
       }
     }
   </data_table.Table>
+}
+
+view Times(times: [Text]) {
+  <strong class="time">
+    for i, time in times key i {
+      if i > 0 { " " }
+      <span>
+        {if i > 0 { "+ {time}" } else { time }}
+      </span>
+    }
+  </strong>
 }
 
 view StepName(row: SheetRow) {

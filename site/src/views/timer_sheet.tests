@@ -1,0 +1,135 @@
+import test_tabs { BrowserTab, css, role }
+import ../helpers {
+  dab, drop_upright_picture, enter, open_cleared, open_sample, own_heights, paths, point, rack,
+  sheet, times,
+}
+
+with test_tabs
+
+const limit_field = "Timer goes up to"
+
+fn totals(tab: BrowserTab) -> List<Text> { tab.texts(css(".panel .timer-sheet td:last-child")) }
+
+// The cards, their heights, and what's hatched and listed.
+fn cutting(tab: BrowserTab) -> List<Text> {
+  var hatching = tab.texts(css(".panel .accuracy"))
+  if tab.count(css("#surface .missed")) > 0 {
+    hatching.push(tab.attribute(css("#surface .missed"), "d") else panic("hatching has a path"))
+  }
+
+  rack(tab) + paths(tab) + own_heights(tab) + tab.texts(css(".panel .height")) + hatching
+}
+
+fn open_burn() -> BrowserTab {
+  tab = open_cleared()
+  dab(tab, "Burn +3", 30, 60.0, 40.0)
+  tab
+}
+
+test "only the steps that are longer than the limit are shared, on the page and on paper" {
+  tab = open_sample()
+  before = cutting(tab)
+  expect tab.value(limit_field) == "unlimited"
+  tab.type(limit_field, "30 s")
+  expect times(tab) == ["7.6 s", "1.9 s", "2.5 s", "7.0 s", "14.9 s"]
+  enter(tab, "Base time in seconds", "48")
+  expect times(tab) == ["2 × 15.1 s", "7.9 s", "9.9 s", "28.2 s", "2 × 29.8 s"]
+  expect totals(tab) == ["30.2 s", "38.1 s", "48.0 s", "76.2 s", "135.8 s"]
+  expect cutting(tab) == before and tab.is_visible("Every area is within ¼ stop of its target.")
+  on_screen = sheet(tab)
+  tab.set_printing(true)
+  expect tab.texts(css(".printout tbody tr")) == on_screen
+}
+
+test "each limit shares a long burn in its own way, and the total and the meter stay whole" {
+  tab = open_burn()
+  for (limit, time) in [
+    ("99.9 s", "84.0 s"), ("60 s", "2 × 42.0 s"), ("30 s", "3 × 28.0 s"), ("No limit", "84.0 s"),
+  ] {
+    tab.type(limit_field, limit)
+    expect times(tab) == ["12.0 s", time] and totals(tab) == ["12.0 s", "96.0 s"]
+    point(tab, 60.5, 40.5)
+    expect tab.texts(css(".meter")) == ["Painted +3: Base 12.0 s + A 84.0 s = 96.0 s"]
+  }
+}
+
+test "the base exposure is shared too, and its runs add up to exactly its time" {
+  tab = open_cleared()
+  tab.type(limit_field, "60 s")
+  for (base, time) in [
+    ("60", "60.0 s"), ("60.2", "2 × 30.1 s"), ("120", "2 × 60.0 s"), ("120.3", "3 × 40.1 s"),
+    ("60.1", "1 × 30.1 s + 1 × 30.0 s"), ("120.2", "2 × 40.1 s + 1 × 40.0 s"),
+  ] {
+    enter(tab, "Base time in seconds", base)
+    expect times(tab) == [time]
+  }
+}
+
+test "on a coarse timer the runs are whole ticks, and the swatches and the rehearsal aren't shared" {
+  tab = open_burn()
+  enter(tab, "Base time in seconds", "24")
+  tab.type("Timer counts in", "1 s")
+  tab.type(limit_field, "60 s")
+  expect times(tab) == ["24 s", "3 × 56 s"] and totals(tab) == ["24 s", "192 s"]
+  expect tab.texts(css(".strip small")).last() == "192 s"
+  tab.click("Rehearse")
+  tab.type("Time so far", "24")
+  expect tab.texts(role(:timer)) == ["Card A 168 s"]
+  tab.type("Time so far", "192")
+  expect tab.texts(role(:timer)) == ["Finished in 192 s"]
+}
+
+test "no limit changes a card, its height or what's hatched" {
+  set_time_limit(120s)
+  tab = open_sample()
+  enter(tab, "Base time in seconds", "333.3")
+  tab.type("Cut no more than", "2 cards")
+  tab.type("Height of Card B", "65%")
+  (before, whole_times) = (cutting(tab), times(tab))
+  expect tab.count(css("#surface .missed")) == 1
+  for limit in ["30 s", "60 s", "99.9 s"] {
+    tab.type(limit_field, limit)
+    expect times(tab) != whole_times and cutting(tab) == before
+  }
+}
+
+test "the limit outlasts a reload, and Sample, Undo, Clear and a new picture leave it alone" {
+  set_time_limit(120s)
+  tab = open_burn()
+  tab.type(limit_field, "30 s")
+  tab.reload()
+  expect times(tab) == ["12.0 s", "3 × 28.0 s"]
+  tab.click("Sample")
+  tab.click("Replace")
+  expect times(tab).size == 5 and tab.value(limit_field) == "s30"
+  tab.click("Undo")
+  expect times(tab) == ["12.0 s", "3 × 28.0 s"]
+
+  // Choosing a limit is no step of Undo.
+  tab.click("Clear the painting")
+  tab.click("Replace")
+  expect tab.value(limit_field) == "s30"
+  tab.type(limit_field, "60 s")
+  drop_upright_picture(tab)
+  expect tab.value(limit_field) == "s60"
+  tab.click("Undo")
+  tab.click("Undo")
+  expect times(tab) == ["12.0 s", "2 × 42.0 s"]
+}
+
+test "settings that were saved before there was a limit open with none, and are kept" {
+  tab = open_cleared()
+  tab.store(each(:local, :unsent), "settings", `{"timer":{"base":900,"tick":"second"},"cards":2}`)
+  tab.reload()
+  expect times(tab) == ["90 s"] and tab.value(limit_field) == "unlimited"
+  tab.type(limit_field, "60 s")
+  expect times(tab) == ["2 × 45 s"] and tab.value("Cut no more than") == "2"
+}
+
+test "two tabs share the limit, and neither loses the other's setting" {
+  set_time_limit(120s)
+  (first, second) = (open_cleared(), open_sample())
+  first.type(limit_field, "30 s")
+  enter(second, "Base time in seconds", "50")
+  expect times(first) == ["2 × 25.0 s"] and times(second) == ["2 × 25.0 s"]
+}
