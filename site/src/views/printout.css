@@ -8,7 +8,7 @@
 .front { --burn: #000; --dodge: #000; --miss: #000; --tag: #fff; --primary-text: #000; --muted-foreground: #000; display: grid; gap: 3mm; }
 h2 { margin: 0; font: 20pt var(--font-heading); overflow-wrap: anywhere; }
 .front :global(td) { font-size: 12pt; }
-.front :global(.time) { font-size: 22pt; }
+.front :global(.time) { font-size: 22pt; line-height: .9; }
 .front :global(.accuracy) { padding: 0; background: none; }
 
 .foot { display: grid; grid-template-columns: auto 1fr; gap: 6mm; align-items: start; break-inside: avoid; }

@@ -90,7 +90,7 @@ view Times(times: [Text]) {
 }
 
 view StepName(row: SheetRow) {
-  <div class="step">
+  <div class="step" class.beside-runs={setup.limit is not :unlimited}>
     <CardPicture step={row.step}/>
     <span>
       {row.title}

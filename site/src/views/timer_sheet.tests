@@ -133,3 +133,56 @@ test "two tabs share the limit, and neither loses the other's setting" {
   enter(second, "Base time in seconds", "50")
   expect times(first) == ["2 × 25.0 s"] and times(second) == ["2 × 25.0 s"]
 }
+
+// Checks that the sheet fits across `frame`, and that what's in each row keeps to its own column.
+fn expect_legible(tab: BrowserTab, frame: Str) {
+  expect not tab.overflows_horizontally(css("{frame} .timer-sheet"))
+  outer = tab.bounding_box(css(frame))
+  table = tab.bounding_box(css("{frame} .timer-sheet table"))
+  expect outer.x <= table.x and table.x + table.width <= outer.x + outer.width + 0.5
+  for column, parts in [".step > *, .height", ".time > span", "span"] {
+    cells = "{frame} .timer-sheet td:nth-child({column + 1})"
+    cell = tab.bounding_boxes(css(cells))[0]
+    boxes = tab.bounding_boxes(css("{cells} :is({parts})"))
+    expect not boxes.is_empty()
+    for box in boxes {
+      expect cell.x <= box.x and box.x + box.width <= cell.x + cell.width
+    }
+  }
+}
+
+test "the longest steps are whole on a desk, on a phone and on paper" {
+  set_time_limit(120s)
+  tab = open_burn()
+  tab.type(limit_field, "30 s")
+  enter(tab, "Base time in seconds", "600")
+  expect times(tab) == ["20 × 30.0 s", "140 × 30.0 s"] and totals(tab) == ["600.0 s", "4800.0 s"]
+  tab.resize(390, 800)
+  expect_legible(tab, ".panel:has(.timer-sheet)")
+
+  // No row is wider than one with three digits after its plus, and a card on the paper.
+  enter(tab, "Base time in seconds", "598.2")
+  tab.type("Card height", "0")
+  expect times(tab) == ["2 × 30.0 s + 18 × 29.9 s", "14 × 30.0 s + 126 × 29.9 s"]
+  for width in [360, 390, 1280] {
+    tab.resize(width, 800)
+    expect_legible(tab, ".panel:has(.timer-sheet)")
+    expect not tab.overflows_horizontally(css("html"))
+  }
+
+  tab.set_printing(true)
+  expect_legible(tab, ".printout")
+}
+
+test "the rows keep their size while the slider under them is dragged" {
+  set_time_limit(120s)
+  tab = open_sample()
+  enter(tab, "Base time in seconds", "48")
+  for limit in ["No limit", "30 s", "99.9 s"] {
+    tab.type(limit_field, limit)
+    tab.type("Card height", "5")
+    before = tab.bounding_box(css(".panel .timer-sheet")).height
+    tab.type("Card height", "0")
+    expect tab.bounding_box(css(".panel .timer-sheet")).height.is_near(before, 0.1)
+  }
+}
