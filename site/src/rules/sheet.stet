@@ -1,7 +1,7 @@
 // A plan in words, as it's pinned up beside the enlarger.
 import fields
 import ./plan { Plan, ticks_in }
-import ./runs { Limit, share }
+import ./runs { Limit, Runs, share }
 import ./stops { signed_text, unit_ratio }
 import ./timer { Timer, tenths_in, tenths_text }
 
@@ -72,7 +72,15 @@ fn times_for(ticks: Size, timer: Timer, limit: Limit) -> List<Text> {
 
   shared = share(ticks, timer.tick, limit)
   if shared is [only] and only.count == 1 { return [timer.time_text(ticks)] }
-  shared.map(runs => "{runs.count} × {timer.time_text(runs.ticks)}")
+  var times = List<Text>()
+  for runs in shared { times.push(runs_text(runs, timer)) }
+  times
+}
+
+fn runs_text(runs: Runs, timer: Timer) -> Text {
+  claim runs_in(result) == some((Int(runs.count), runs.ticks * timer.tick.tenths))
+
+  "{runs.count} × {timer.time_text(runs.ticks)}"
 }
 
 pub fn step_title(position: Int) -> Text {
