@@ -9,7 +9,7 @@ Paint lighter and darker areas over a picture, in stops. The page turns them int
 
 ## Using it
 
-1. Drop in a picture of the straight print, or use the sample. Enter the base time from your test strip.
+1. Drop in a picture of the straight print, or use the sample. Enter the base time from your test strip, and say what your timer counts in and goes up to. Where the sheet then says "2 × 42.0 s", keep the card in place and run the timer twice.
 2. Pick a change from −2 to +3 stops, and paint it with the brush, the lasso or the wand. New paint replaces old. Point at any spot to see its exposure added up.
 3. Say how many cards you'll cut. If there are more values than cards, close ones share a card, and any that miss the tolerance are hatched on the map.
 4. Raise the cards to soften their edges. The slider sets the usual height, and under "Cards to cut" each card can have its own. An area that the soft edges wash out is hatched too, and **Lower the cards** puts that right. **Rehearse** plays the steps in real time.
@@ -31,13 +31,15 @@ These are **proved**, for every painting and every setting:
 - **Every area is called within the tolerance exactly when no sum misses and no area is too narrow.** Each level that has a narrow area is listed once, lightest first. This takes the areas and their soft light as given, and working those out is only tested.
 - **"Lower the cards" leaves no area too narrow, raises no card, and lowers none needlessly:** putting any one back higher, at any height that can be chosen up to its old one, would make some area too narrow. Only the lowered cards' own heights change. This takes the areas and the softening as given too.
 - **Heights never change a time, or which cells a step covers.** The plan isn't given them, and a card is traced from its step's cells whatever its margin. Each card has its purpose's own height, or else the usual one, and changing those leaves the picture and the paint alone.
-- **The timer sheet has a row for each step,** whose time and running total read back as exactly the plan's. It says to skip just the steps that have no ticks. Each step after the first has one card, and the cells that are given to be traced for it are just those that the step covers.
+- **The timer sheet has a row for each step,** whose runs add up to exactly the plan's time, and whose running total reads back as exactly the plan's. It says to skip just the steps that have no ticks. Each step after the first has one card, and the cells that are given to be traced for it are just those that the step covers.
+- **"Set timer" never asks for a run that's longer than the limit.** A step that's no longer than it is written as one plain time. A longer one has the fewest runs that the timer can manage, which differ by a tick at most, and are each 15 s or more.
 - Each stop exactly doubles the ratio. What's painted darker never gets less light than what's painted lighter. Paint changes just the cells that it's given. The grid has all of a picture's long side, and all but less than a cell of the other, unless that's thinner than a cell.
 - **Sample, Clear and a new picture replace the painting only after the page has found none of your own paint, or you've answered yes.** Telling your own paint from none or the sample's is only tested, and so is that Keep and Escape change nothing.
 
 Apart from that last rule, and that a height leaves the paint alone, the proofs stop at the functions in site/src/rules, and at the values that those return. Counting the painted levels and choosing among them are also proved never to panic, but that the other functions don't is left to the tests. These are **only tested**:
 
 - That the page hands those functions the current painting and settings, and shows what they return. That includes the hatching, the printed sheets and every message.
+- That the limit changes no card, height or hatching, which are worked out without it. That each limit is as long as its label says, and that a step's runs fit their row on paper and on a phone 360 pixels wide.
 - The wording of the steps' names and purposes, of a miss, of a narrow area, of a card's height, and of a cell's sum.
 - Soft light, finding the areas, which cells are hatched, and the time that's given for a narrow level. Each is compared with a slow, plain version on generated paintings.
 - That no sum misses when another choice of levels would be clear at every base time. That's tried with two cards.
@@ -60,6 +62,7 @@ These are **checked at run time**: that a typed base time is from 1 to 600 secon
 - A step that's longer than "Timer goes up to" is shared among the fewest *runs* that the timer can manage, as in "2 × 42.0 s". It keeps its one row, and only "Set timer" shows the runs. The limit is a setting, and never changes a step's whole time, a card, its height or what's hatched.
 - **Runs always add up to exactly their step.** So where its ticks don't divide evenly, some runs are one tick longer, and those come first: 60.1 s at a limit of 60 s is "1 × 30.1 s + 1 × 30.0 s".
 - A run is a whole number of ticks too, so a timer that goes up to 99.9 s is set to no more than 99.5 s if it counts in halves, or 99 s if it counts in seconds.
+- While a limit is chosen, the sheet on screen makes room for runs: a card's height has a line to itself, and a step's words go under its picture if they don't fit beside it.
 - A level's label goes beside an area that it would otherwise cover more than half of, inside the picture, on the side that best avoids small areas and other labels. Labels are larger on paper and on a phone, so more of them move there.
 - A card's description accounts for every piece. Pieces that meet only at a corner are separate, and a hole is none. One piece that reaches the picture's edge is held by hand, and every other piece is on a wire.
 - A picture is 120 cells along its long side, and its short side is trimmed to a whole number of cells.
