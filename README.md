@@ -21,27 +21,45 @@ Only one print is kept. So Sample, Clear and another picture ask before they rep
 
 ## The rules that it keeps
 
-These are **proved**, for every painting and every setting:
+The rules below are **proved** for every painting and every setting. The proofs cover what the page works out, and not what it then shows or prints. A cell's *exposure* here is its sum, as if the cards' edges were sharp. A *level* is a change in stops, and a *tick* is what the timer counts in.
+
+The times:
 
 - **Each cell's exposure is the exact sum of the steps that leave it uncovered,** and each step is a whole number of ticks. The first step has no card, and each card covers all that the last one did.
-- **Changing the base time keeps the ratios, up to rounding.** An unpainted cell gets the base time, to within half a tick. With enough cards, every cell gets that time multiplied by its painted ratio, to within half a tick, however many steps it takes. With fewer, it gets the ratio of the nearest level that's printed. The timer has no part in which cells a step uncovers.
-- **The plan keeps to the number of cards, and no other choice of levels is better,** by the order that's given below. If the base time is a whole number of ticks, and 36 or more, only a cell that's at risk can miss. Some cell stops at each step, so no card is blank or the same as the last.
-- **A cell counts as a miss exactly when it's further than the tolerance from its painted target,** whether a shared card or a coarse timer put it there. The list of misses is empty exactly when no cell misses, and otherwise has each level that does, once.
-- **"Fix it with N cards" leaves no miss,** and no smaller increase would. A longer base time is asked for only if the timer is to blame: some level misses with a card of its own, or eight cards print every level nearer than the tolerance and rounding spoils that. It's never asked for once the base time is 36 ticks or more. If there are misses, fewer values are asked for only when there are more than nine, and no choice of eight cards could print them all nearer than the tolerance.
-- **Every area is called within the tolerance exactly when no sum misses and no area is too narrow.** Each level that has a narrow area is listed once, lightest first. This takes the areas and their soft light as given, and working those out is only tested.
-- **"Lower the cards" leaves no area too narrow, raises no card, and lowers none needlessly:** putting any one back higher, at any height that can be chosen up to its old one, would make some area too narrow. Only the lowered cards' own heights change. This takes the areas and the softening as given too.
-- **Heights never change a time, or which cells a step covers.** The plan isn't given them, and a card is traced from its step's cells whatever its margin. Each card has its purpose's own height, or else the usual one, and changing those leaves the picture and the paint alone.
-- **The timer sheet has a row for each step,** whose runs add up to exactly the plan's time, and whose running total reads back as exactly the plan's. It says to skip just the steps that have no ticks. Each step after the first has one card, and the cells that are given to be traced for it are just those that the step covers.
-- **"Set timer" never asks for a run that's longer than the limit.** A step that's no longer than it is written as one plain time. A longer one has the fewest runs that the timer can manage, which differ by a tick at most, and are each 15 s or more.
-- Each stop exactly doubles the ratio. What's painted darker never gets less light than what's painted lighter. Paint changes just the cells that it's given. The grid has all of a picture's long side, and all but less than a cell of the other, unless that's thinner than a cell.
+- **Changing the base time keeps the ratios, to within half a tick.** An unpainted cell gets the base time. With enough cards, every other cell gets that time multiplied by its painted ratio. With fewer, it gets the ratio of the nearest level that's printed.
+- **Each stop exactly doubles the ratio,** and what's painted darker never gets a shorter exposure than what's painted lighter.
+- **The timer sheet has a row for each step, with exactly its time and its running total.** A step's runs add up to its time, and the sheet says to skip just the steps that have no ticks.
+- **"Set timer" never asks for a run that's longer than the limit.** A step that fits is written as one plain time. A longer one has the fewest runs that the timer can manage, which differ by a tick at most, and are each 15 s or more.
+
+The cards:
+
+- **There are never more cards than you allow,** and none is blank or the same as the last. Each step after the first has one, traced from just the cells that the step covers. The tracing itself is only tested.
+- **No other choice of levels is better,** by the order under "Other rules and limits". That order ignores the timer, so another choice may miss less at your base time. But if the base time is 36 or more whole ticks, only the cells that the order counts as *at risk* can miss.
+- **Heights never change a time, and neither heights nor the timer change which cells a step covers.** That's proved once the levels have been chosen. That the page chooses them without those settings is only tested.
+- **Each card is at its own height, or else the usual one.** Changing an own height leaves the picture and the paint alone.
+
+The warnings:
+
+- **A cell is a *miss* exactly when its exposure is further than the tolerance from what was painted,** whether a shared card or a coarse timer put it there. Each level that misses is listed once, and no other is.
+- **"Fix it with N cards" leaves no miss,** and no smaller increase would. An area may still be too narrow.
+- **A longer base time is asked for only when the timer's rounding is to blame.** Either a level would miss even with a card of its own, or rounding alone would spoil the best eight cards. It's never asked for once the base time is 36 ticks or more.
+- **Fewer values are asked for only when there are more than nine,** counting unpainted as one, and no eight cards could print them all nearer than the tolerance.
+- **The page says that every area is within the tolerance exactly when no cell misses and no area is too narrow.** That doesn't mean that every cell prints within it. One cell that's on target under the soft edges clears its whole area, and an area of fewer than four cells is never too narrow. Each level that has a narrow area is listed once, lightest first.
+- **"Lower the cards" leaves no area too narrow, raises no card, and lowers none needlessly.** Putting any one card back higher, at any height that can be chosen up to its old one, would make some area too narrow. Only the lowered cards' own heights change.
+
+The painting:
+
 - **Sample, Clear and a new picture replace the painting only after the page has found none of your own paint, or you've answered yes.** Telling your own paint from none or the sample's is only tested, and so is that Keep and Escape change nothing.
+- **A stroke changes only the cells that its tool picked.**
+- **The cells span all of a picture's long side,** and leave off less than one cell of its short side, unless the picture is thinner than a cell.
 
-Apart from that last rule, and that a height leaves the paint alone, the proofs stop at the functions in site/src/rules, and at the values that those return. Counting the painted levels and choosing among them are also proved never to panic, but that the other functions don't is left to the tests. These are **only tested**:
+These are **only tested**:
 
-- That the page hands those functions the current painting and settings, and shows what they return. That includes the hatching, the printed sheets and every message.
-- That the limit changes no card, height or hatching, which are worked out without it. That each limit is as long as its label says, and that a step's runs fit their row on paper and on a phone 360 pixels wide.
+- That the page works from the current painting and settings, and shows what it has worked out. That includes the hatching, the printed sheets and every message.
+- That it never panics. That's proved only of counting the painted levels and choosing among them.
+- That the limit changes no card, height or hatching, which are worked out without it. That each limit is as long as its label says, and that while one is chosen, a step's runs fit their row on paper and on a phone 360 pixels wide.
 - The wording of the steps' names and purposes, of a miss, of a narrow area, of a card's height, and of a cell's sum.
-- Soft light, finding the areas, which cells are hatched, and the time that's given for a narrow level. Each is compared with a slow, plain version on generated paintings.
+- Soft light, finding the areas, which cells are hatched, and the time that's given for a narrow level. Each is compared with a slow, plain version on generated paintings. The proofs about narrow areas and "Lower the cards" take the soft light and the areas as given.
 - That no sum misses when another choice of levels would be clear at every base time. That's tried with two cards.
 - The ratios between whole stops, which are each compared with a power of two, and are right to a millionth. The proofs take them as given.
 - Tracing the outlines, which keep every cell's center on its own side, and their margins and size on paper. One test follows the written times and the outlines as a printer would, on generated paintings.
