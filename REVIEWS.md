@@ -25,3 +25,35 @@ The worst come first. Each starts from a fresh page, and places are in cells fro
 4. **A shared card can lose its own height without a word.** Clear, allow 1 card, dab +⅔ at (20, 40) with size 30, and give Card A 10%. Dab +1 at (80, 40). The card is now "Burn to +⅚", which is another purpose, so it goes back to 40% up.
 5. **The keys for the views can change a setting.** While "Cut no more than" has the focus, as it does after a choice, press 3, which Help lists for "After". The view stays, the sample is replanned for 3 cards, and Undo doesn't take that back. The same key sets "Timer goes up to" to 30 s, or a card's height to 30%. That's how a browser's lists work, but the page teaches those keys.
 6. **With "No limit", a phone cuts off the totals.** At 390 pixels wide, set the sample's card height to 0. Each total is cut through its last digit until the sheet is scrolled sideways, and at 360 pixels the column is out of sight. "Set timer" is whole at both.
+
+## 2027-01-09, at ee10cce
+
+**One bug was found,** in the map's labels. No time or card was wrong. Each case starts from a fresh page, and places are in cells from the sample's top left.
+
+### The bug
+
+**A burn along the picture's side has its label cut off, so that "+1½" reads as "-1½".**
+
+- **Input:** Clear, pick +1½, and with the usual size 12 brush draw down the left edge, from (0.2, 1) to (0.2, 79). Print, and look at the map on the front page.
+- **The right answer:** the label reads "+1½", whole. That's what was painted, and burning in an edge is everyday work. The printed map has no color, so only the sign tells a burn from a dodge.
+- **What the page did:** the picture's edge cuts off all of the plus but its right arm. The label reads "-1½", which is a dodge, three stops from what was painted.
+- **With a size 8 brush,** the same stroke reads "-1½" on a desktop's screen too, and "1½", with no sign, on paper and on a phone. +2½ down the right edge, at x = 119.8, loses its denominator on paper and on a phone.
+
+The timer sheet and the meter give the right level for these strokes.
+
+### What was tried
+
+All of it was on the released site, in Chromium, and the aim was to cover what the last review didn't.
+
+- The proved rules, on 392 random paintings. The chosen levels were as good as a separate search's best, in each plan that skipped no step. "Fix it with N cards" was pressed 127 times, and always left no miss, where fewer cards left one. "Lower the cards" was pressed 221 times, and each of 1,780 tries at putting a card back higher made an area too narrow.
+- 700 random actions during a rehearsal, such as seeking, changing the tick, and Undo across pictures of different shapes. Its clock and slider always agreed with the sheet, and nothing panicked.
+- Sixty lassos that could cross themselves or leave the picture, against a separate model. Also a second finger, a canceled touch, a right click during a stroke, and one stroke of 2,400 moves, which never lagged.
+- Printing with Help or the question open, during a rehearsal, with the browser's font at up to 32 pixels, and for a 600 mm print. The scale never changed, and no page was added or lost. A valid entry that's typed but not entered is taken when Print is tapped.
+- Dropping a picture while Help or the question is open, and opening and reloading a second tab, which leaves the first one's Undo alone.
+- Labels at the picture's edges, and on areas that are side by side.
+
+### For the owner to decide
+
+1. **A replaced painting can be lost without a reload.** The question says "Undo can bring your painting back, but not after a reload." But dab anywhere, press Sample and Replace, and then dab once in a second tab: Undo is off, and the painting is gone. README.md gives that rule, though the page doesn't. Neither says that Undo keeps only 200 steps, so 200 dabs after Replace lose it too.
+2. **On paper, the labels of a graded burn cover each other.** Clear, and with size 20 draw from top to bottom with +⅓ at x = 40, +⅔ at 46, +1 at 52 and +1½ at 58. On the printed map, the denominators of "+⅓" and "+⅔" are under the next label, and show only in faint gray.
+3. **The last review's sixth case shows on a desktop too, mildly.** In a window 1400 pixels wide, slide the sample's card height to 0. The timer sheet gets a sideways scroll bar, which moves the slider down by 15 pixels. No digit is cut off.
