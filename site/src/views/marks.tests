@@ -1,5 +1,7 @@
 import test_tabs { BrowserTab, css }
-import ../helpers { gray_at, open_cleared, open_row, open_sample, paint, point, wait_for_print }
+import ../helpers {
+  gray_at, open_cleared, open_row, open_sample, paint, point, times, wait_for_print,
+}
 import ../rules/outline { encloses }
 
 with test_tabs
@@ -34,6 +36,38 @@ test "a face's label is beside it, on the screen, on a phone and on paper" {
   tab.resize(1280, 800)
   tab.set_printing(true)
   expect 0.0 < gap_to_label(tab, ".work-print") < 1.0
+}
+
+fn draw_down(tab: BrowserTab, swatch: Str, size: Int, x: F64) {
+  tab.type("Brush size", "{size}")
+  paint(tab, swatch, [(x, 1.0), (x, 79.0)])
+}
+
+type Medium = desk | phone | paper
+
+// Returns the selector of the map that then shows.
+fn show_on(tab: BrowserTab, medium: Medium) -> Text {
+  tab.resize(if medium is :phone { 360 } else { 1280 }, 800)
+  tab.set_printing(medium is :paper)
+  if medium is :paper { ".work-print svg" } else { "#surface" }
+}
+
+test "the label of a burn down the picture's side is whole, on a desk, on a phone and on paper" {
+  set_time_limit(120s)
+  size = each(12, 8)
+  tab = open_cleared()
+  draw_down(tab, "Burn +1½", size, 0.2)
+  expect times(tab) == ["12.0 s", "21.9 s"]
+  draw_down(tab, "Burn +2½", size, 119.8)
+  expect times(tab) == ["12.0 s", "21.9 s", "34.0 s"]
+  for medium in Medium.all {
+    map = show_on(tab, medium)
+    expect tab.texts(css("{map} .level")) == ["+1½", "+2½"]
+    picture = tab.bounding_box(css(map))
+    for tag in tab.bounding_boxes(css("{map} .tag")) {
+      expect picture.x - 0.1 <= tag.x and tag.x + tag.width <= picture.x + picture.width + 0.1
+    }
+  }
 }
 
 test "the print can be seen without its marks, or as it was before" {
