@@ -17,7 +17,22 @@ const gap = 0.4
 
 pub data Label { level: Level, center: Point, enlarged_center: Point }
 
+// Neither end of the picture cuts something of this size, unless there's no room between them.
+spec fn is_uncut(middle: F64, size: F64, length: Int) -> Bool {
+  size > F64(length) or size / 2.0 <= middle <= F64(length) - size / 2.0
+}
+
+spec fn is_whole(center: Point, scale: F64, grid: Grid) -> Bool {
+  is_uncut(center.x, scale * label_width, grid.columns)
+    and is_uncut(center.y, scale * label_height, grid.rows)
+}
+
 pub fn labels_of(painting: Painting) -> List<Label> {
+  claim every label in result {
+    is_whole(label.center, 1.0, painting.grid)
+      and is_whole(label.enlarged_center, enlargement, painting.grid)
+  }
+
   areas = areas_of(painting).filter(area => area.level != 0)
   (usual, enlarged) = (centers_for(areas, painting, 1.0), centers_for(areas, painting, enlargement))
   levels = areas.filter(area => has_label(area)).map(area => area.level)

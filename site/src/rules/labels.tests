@@ -1,4 +1,5 @@
 import ./grid { Side }
+import ./sample { sample_painting }
 import ./tools { brushed }
 
 const wide = Grid { columns: 120, rows: 80 }
@@ -98,4 +99,11 @@ test "on a picture of any shape, a label's center is on the picture" (
       expect 0.0 < center.x < F64(columns) and 0.0 < center.y < F64(rows)
     }
   }
+}
+
+test "the sample's labels are at their areas' hearts, at both sizes" {
+  labels = labels_of(sample_painting())
+  expect labels.map(it => (it.level, it.center.x, it.center.y))
+    == [(18, 16.5, 10.5), (8, 61.5, 18.5), (-8, 82.5, 53.5), (-4, 21.5, 50.5), (8, 11.5, 73.5)]
+  expect labels.all(it => it.enlarged_center == it.center)
 }
