@@ -50,6 +50,7 @@ The warnings:
 The painting:
 
 - **Sample, Clear and a new picture replace the painting only after the page has found none of your own paint, or you've answered yes.** Telling your own paint from none or the sample's is only tested, and so is that Keep and Escape change nothing.
+- **The picture's edge never cuts a label's box,** at its usual size or its larger one, unless the picture is thinner than the label. That the page draws each label in its box is only tested.
 - **A stroke changes only the cells that its tool picked.**
 - **The cells span all of a picture's long side,** and leave off less than one cell of its short side, unless the picture is thinner than a cell.
 

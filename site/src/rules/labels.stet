@@ -10,6 +10,8 @@ pub const label_height = 3.8
 // The map is smaller on paper and on a phone, so its labels are enlarged by this much there.
 pub const enlargement = 1.6
 
+type Scale = F64 where 1.0 <= it <= enlargement
+
 const room_for_a_label = 2
 
 // The space between an area and a label that's beside it.
@@ -19,10 +21,11 @@ pub data Label { level: Level, center: Point, enlarged_center: Point }
 
 // Neither end of the picture cuts something of this size, unless there's no room between them.
 spec fn is_uncut(middle: F64, size: F64, length: Int) -> Bool {
-  size > F64(length) or size / 2.0 <= middle <= F64(length) - size / 2.0
+  (least, most) = (size / 2.0, F64(length) - size / 2.0)
+  least > most or least <= middle <= most
 }
 
-spec fn is_whole(center: Point, scale: F64, grid: Grid) -> Bool {
+spec fn is_whole(center: Point, scale: Scale, grid: Grid) -> Bool {
   is_uncut(center.x, scale * label_width, grid.columns)
     and is_uncut(center.y, scale * label_height, grid.rows)
 }
@@ -46,13 +49,15 @@ pub fn labels_of(painting: Painting) -> List<Label> {
 fn has_label(area: Area) -> Bool { area.room >= room_for_a_label }
 
 // A label is at its area's heart, unless it would mostly cover the area from there.
-fn centers_for(areas: [Area], painting: Painting, scale: F64) -> List<Point> {
+fn centers_for(areas: [Area], painting: Painting, scale: Scale) -> List<Point> {
+  claim every center in result { is_whole(center, scale, painting.grid) }
+
   grid = painting.grid
 
   // A label that moves keeps off the small areas and the other labels, if it can.
   var is_taken = List.filled(grid.cell_count(), false)
   for area in areas {
-    cover = Cover { center: area.heart, scale }
+    cover = Cover(area.heart, scale, grid)
     if cover.hides(area, grid) {
       for cell in area.cells { is_taken[cell] = true }
     } else if has_label(area) {
@@ -63,7 +68,7 @@ fn centers_for(areas: [Area], painting: Painting, scale: F64) -> List<Point> {
   var centers = List<Point>()
   for area in areas {
     if not has_label(area) { continue }
-    var cover = Cover { center: area.heart, scale }
+    var cover = Cover(area.heart, scale, grid)
     if cover.hides(area, grid) {
       cover = best_side(area, painting, scale, is_taken)
       for cell in cover.cells(grid) { is_taken[cell] = true }
@@ -77,7 +82,7 @@ fn centers_for(areas: [Area], painting: Painting, scale: F64) -> List<Point> {
 
 // The picture's edge can push a label back over its own area, which is the worst. One that's on
 // other paint could be read as that paint's, so unpainted ground settles a tie.
-fn best_side(area: Area, painting: Painting, scale: F64, is_taken: [Bool]) -> Cover {
+fn best_side(area: Area, painting: Painting, scale: Scale, is_taken: [Bool]) -> Cover {
   grid = painting.grid
   (least, most) = corners_of(area.cells.map(cell => grid.center_of(cell)))
   middle = least.toward(most, 0.5)
@@ -89,7 +94,7 @@ fn best_side(area: Area, painting: Painting, scale: F64, is_taken: [Bool]) -> Co
     Point { ..middle, x: least.x - across },
   ]
 
-  sides.map(center => Cover { center, scale }.moved_inside(grid)).min_by(cover => {
+  sides.map(center => Cover(center, scale, grid)).min_by(cover => {
     cells = cover.cells(grid)
     (
       area.cells.count(cell => cover.share_of(cell, grid) > 0.0),
@@ -100,7 +105,19 @@ fn best_side(area: Area, painting: Painting, scale: F64, is_taken: [Bool]) -> Co
 }
 
 // The box that a label covers.
-data Cover { center: Point, scale: F64 }
+data Cover { center: Point, scale: Scale }
+
+// It's as near to `place` as it can be without being cut by the picture's edge.
+fn Cover.new(place: Point, scale: Scale, grid: Grid) -> Cover {
+  claim is_whole(result.center, scale, grid)
+
+  center = Point {
+    x: inside(place.x, scale * label_width / 2.0, grid.columns),
+    y: inside(place.y, scale * label_height / 2.0, grid.rows),
+  }
+
+  Cover { center, scale }
+}
 
 fn Cover.reach(self) -> (F64, F64) { (@scale * label_width / 2.0, @scale * label_height / 2.0) }
 
@@ -132,18 +149,8 @@ fn span(place: F64, reach: F64, length: Int) -> (Int, Int) {
   ((place - reach).to_int_clamped(0, length), (place + reach).ceil().to_int_clamped(0, length))
 }
 
-fn Cover.moved_inside(self, grid: Grid) -> Cover {
-  (across, down) = @reach()
-  center = Point {
-    x: inside(@center.x, across, grid.columns),
-    y: inside(@center.y, down, grid.rows),
-  }
-
-  Cover { center, scale: @scale }
-}
-
 // On a picture that's thinner than the label, the middle is the best there is.
 fn inside(place: F64, reach: F64, length: Int) -> F64 {
-  margin = min(reach, F64(length) / 2.0)
-  place.clamp(margin, F64(length) - margin)
+  if reach > F64(length) - reach { return F64(length) / 2.0 }
+  if place > reach { min(place, F64(length) - reach) } else { reach }
 }
