@@ -70,6 +70,27 @@ test "the label of a burn down the picture's side is whole, on a desk, on a phon
   }
 }
 
+test "the labels of a graded burn are each on their own band, and none overlaps another" {
+  set_time_limit(120s)
+  tab = open_cleared()
+  for (swatch, x) in [("Burn +⅓", 40.0), ("Burn +⅔", 46.0), ("Burn +1", 52.0), ("Burn +1½", 58.0)] {
+    draw_down(tab, swatch, 20, x)
+  }
+
+  expect times(tab) == ["12.0 s", "3.1 s", "3.9 s", "5.0 s", "9.9 s"]
+  borders = [30.0, 36.0, 42.0, 48.0, 68.0]
+  for medium in Medium.all {
+    map = show_on(tab, medium)
+    expect tab.texts(css("{map} .level")) == ["+⅓", "+⅔", "+1", "+1½"]
+    (picture, tags) = (tab.bounding_box(css(map)), tab.bounding_boxes(css("{map} .tag")))
+    for i, tag in tags {
+      middle = (tag.x + tag.width / 2.0 - picture.x) / picture.width * 120.0
+      expect borders[i] < middle < borders[i + 1]
+      expect not tags[..i].any(earlier => earlier.overlaps(tag))
+    }
+  }
+}
+
 test "the print can be seen without its marks, or as it was before" {
   tab = open_sample()
   burned = gray_at(tab, 50.0, 2.0)
