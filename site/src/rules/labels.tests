@@ -1,3 +1,4 @@
+import random
 import ./grid { Side }
 import ./sample { sample_painting }
 import ./tools { brushed }
@@ -106,4 +107,63 @@ test "the sample's labels are at their areas' hearts, at both sizes" {
   expect labels.map(it => (it.level, it.center.x, it.center.y))
     == [(18, 16.5, 10.5), (8, 61.5, 18.5), (-8, 82.5, 53.5), (-4, 21.5, 50.5), (8, 11.5, 73.5)]
   expect labels.all(it => it.enlarged_center == it.center)
+}
+
+// Bands that run down or across the picture and often lie close together, with a few faces.
+fn banded(seed: u32) -> Painting {
+  var rng = random.new(seed)
+  grid = Grid { columns: 24 + rng.below(30), rows: 14 + rng.below(30) }
+  var painting = Painting.blank(grid)
+  for _ in 0..2 + rng.below(7) {
+    from = grid.center_of(rng.below(grid.cell_count()))
+    other = grid.center_of(rng.below(grid.cell_count()))
+    to = [Point { ..from, y: other.y }, Point { ..from, x: other.x }, other, from][rng.below(4)]
+    radius = 1.5 + F64(rng.below(12)) / 2.0
+    painting = painting.painted(brushed(grid, [from, to], radius), 6 * (rng.below(7) - 2))
+  }
+
+  painting
+}
+
+fn is_free(center: Point, scale: F64, others: [Point]) -> Bool {
+  others.all(it => (it.x - center.x).abs() >= 7.2 * scale or (it.y - center.y).abs() >= 3.8 * scale)
+}
+
+// Whether a label would cover more than half of the area, from as near to its heart as it fits.
+fn is_small(area: Area, scale: F64, grid: Grid) -> Bool {
+  (across, down) = (3.6 * scale, 1.9 * scale)
+  x = area.heart.x.clamp(across, F64(grid.columns) - across)
+  y = area.heart.y.clamp(down, F64(grid.rows) - down)
+  covered = area.cells.sum(cell => {
+    (left, top) = (F64(cell % grid.columns), F64(cell / grid.columns))
+    max(0.0, min(left + 1.0, x + across) - max(left, x - across))
+      * max(0.0, min(top + 1.0, y + down) - max(top, y - down))
+  })
+
+  // Within rounding of a half, either answer is right.
+  covered > F64(area.cells.size) / 2.0 - 1e-9
+}
+
+test "no label is dropped, and a large area's overlaps another only if it has no free place" (
+  seed: u32,
+) {
+  painting = banded(seed)
+  (grid, labels) = (painting.grid, labels_of(painting))
+  areas = areas_of(painting).filter(area => area.level != 0 and area.room >= 2)
+  expect labels.map(it => it.level) == areas.map(it => it.level)
+  for size, scale in [1.0, 1.6] {
+    (across, down) = (3.6 * scale, 1.9 * scale)
+    centers = labels.map(label => sizes_of(label)[size].0)
+    for i, area in areas {
+      if is_small(area, scale, grid) { continue }
+      expect area.cells.any(cell => touches(centers[i], scale, grid, cell))
+      others = centers[..i].list() + centers[i + 1..].list()
+      if is_free(centers[i], scale, others) { continue }
+      for place in area.cells.map(cell => grid.center_of(cell)) {
+        fits = across <= place.x <= F64(grid.columns) - across
+          and down <= place.y <= F64(grid.rows) - down
+        expect not (fits and is_free(place, scale, others))
+      }
+    }
+  }
 }
