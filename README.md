@@ -82,7 +82,8 @@ These are **checked at run time**: that a typed base time is from 1 to 600 secon
 - **Runs always add up to exactly their step.** So where its ticks don't divide evenly, some runs are one tick longer, and those come first: 60.1 s at a limit of 60 s is "1 × 30.1 s + 1 × 30.0 s".
 - A run is a whole number of ticks too, so a timer that goes up to 99.9 s is set to no more than 99.5 s if it counts in halves, or 99 s if it counts in seconds.
 - While a limit is chosen, the sheet on screen makes room for runs: a card's height has a line to itself, and a step's words go under its picture if they don't fit beside it.
-- A level's label goes beside an area that it would otherwise cover more than half of, inside the picture, on the side that best avoids small areas and other labels. Labels are larger on paper and on a phone, so more of them move there.
+- A level's label starts at the deepest part of its area, moved in as far as the picture's edge needs. An area that it would then cover more than half of is *small*, and has its label beside it, on the side that best avoids small areas and other labels. Labels are larger on paper and on a phone, so more of them move there. An area that's nowhere three cells thick has none.
+- Any other label that would overlap another moves to a free place on its own area, centered on one of its cells. **Labels may still overlap** where the area has no free place, or where each side of a small area has a label or another small area.
 - A card's description accounts for every piece. Pieces that meet only at a corner are separate, and a hole is none. One piece that reaches the picture's edge is held by hand, and every other piece is on a wire.
 - A picture is 120 cells along its long side, and its short side is trimmed to a whole number of cells.
 - A card's *own height* is from 0 to 70%, in fives. Its size, margin, cutting sheets and soft edge follow its height, and its row and its sheets say "40% up" or "on the paper". Heights never change a time, or which cells a step covers.

@@ -48,36 +48,100 @@ pub fn labels_of(painting: Painting) -> List<Label> {
 
 fn has_label(area: Area) -> Bool { area.room >= room_for_a_label }
 
-// A label is at its area's heart, unless it would mostly cover the area from there.
+// A label starts at its area's heart. An area that it would mostly cover from there is small, and
+// has its label beside it.
 fn centers_for(areas: [Area], painting: Painting, scale: Scale) -> List<Point> {
   claim every center in result { is_whole(center, scale, painting.grid) }
 
   grid = painting.grid
 
   // A label that moves keeps off the small areas and the other labels, if it can.
-  var is_taken = List.filled(grid.cell_count(), false)
+  var is_small = List.filled(grid.cell_count(), false), is_taken = copy is_small
   for area in areas {
     cover = Cover(area.heart, scale, grid)
     if cover.hides(area, grid) {
-      for cell in area.cells { is_taken[cell] = true }
+      for cell in area.cells { (is_small[cell], is_taken[cell]) = (true, true) }
     } else if has_label(area) {
       for cell in cover.cells(grid) { is_taken[cell] = true }
     }
   }
 
-  var centers = List<Point>()
-  for area in areas {
-    if not has_label(area) { continue }
+  labeled = areas.filter(area => has_label(area))
+  var covers = List<Cover>()
+  for area in labeled {
+    invariant are_whole(covers, scale, grid)
+
     var cover = Cover(area.heart, scale, grid)
-    if cover.hides(area, grid) {
+    if is_small[area.cells[0]] {
       cover = best_side(area, painting, scale, is_taken)
       for cell in cover.cells(grid) { is_taken[cell] = true }
     }
 
-    centers.push(cover.center)
+    covers.push(cover)
   }
 
-  centers
+  spread(edit covers, labeled, painting, scale, is_small)
+  covers.map(cover => cover.center)
+}
+
+// Moves each label that overlaps another to a free place on its area, if it has one. A small area's
+// label stays beside it.
+fn spread(
+  edit covers: List<Cover>,
+  areas: [Area],
+  painting: Painting,
+  scale: Scale,
+  is_small: [Bool],
+) {
+  proved require are_whole(covers, scale, painting.grid)
+  claim are_whole(covers, scale, painting.grid)
+
+  // One move can make room for another. Nothing moves onto a label, so each moves once at most.
+  var is_settled = false
+  while not is_settled {
+    invariant are_whole(covers, scale, painting.grid)
+
+    is_settled = true
+    for i, area in areas {
+      invariant are_whole(covers, scale, painting.grid)
+
+      if is_small[area.cells[0]] or covers[i].is_clear_of(covers, i) { continue }
+      covers[i] = free_place(area, painting, scale, covers, i, is_small) else continue
+      is_settled = false
+    }
+  }
+}
+
+// The best place on an area for its label, which is `covers[own]`, where it overlaps no other.
+fn free_place(
+  area: Area,
+  painting: Painting,
+  scale: Scale,
+  covers: [Cover],
+  own: Int,
+  is_small: [Bool],
+) -> Cover? {
+  claim if result is some(cover) { is_whole(cover.center, scale, painting.grid) }
+
+  grid = painting.grid
+
+  // The picture's edge can push a label's middle off its paint, which mustn't be the price of a
+  // move.
+  may_stray = not covers[own].is_on(area.level, painting)
+  places = area.cells
+    .map(cell => Cover(grid.center_of(cell), scale, grid))
+    .filter(
+      cover => (may_stray or cover.is_on(area.level, painting)) and cover.is_clear_of(covers, own)
+    )
+
+  places.min_by(cover => {
+    cells = cover.cells(grid)
+    (
+      cells.count(cell => is_small[cell]),
+      cells.count(cell => painting.levels[cell] != area.level),
+      cover.center.distance_to(area.heart),
+    )
+  })
 }
 
 // The picture's edge can push a label back over its own area, which is the worst. One that's on
@@ -107,6 +171,10 @@ fn best_side(area: Area, painting: Painting, scale: Scale, is_taken: [Bool]) -> 
 // The box that a label covers.
 data Cover { center: Point, scale: Scale }
 
+spec fn are_whole(covers: [Cover], scale: Scale, grid: Grid) -> Bool {
+  every cover in covers { is_whole(cover.center, scale, grid) }
+}
+
 // It's as near to `place` as it can be without being cut by the picture's edge.
 fn Cover.new(place: Point, scale: Scale, grid: Grid) -> Cover {
   claim is_whole(result.center, scale, grid)
@@ -120,6 +188,24 @@ fn Cover.new(place: Point, scale: Scale, grid: Grid) -> Cover {
 }
 
 fn Cover.reach(self) -> (F64, F64) { (@scale * label_width / 2.0, @scale * label_height / 2.0) }
+
+fn Cover.is_on(self, level: Level, painting: Painting) -> Bool {
+  painting.levels[painting.grid.cell_at(@center)] == level
+}
+
+// Whether it overlaps none of `covers`, which are of its own size, apart from the one at `own`.
+fn Cover.is_clear_of(self, covers: [Cover], own: Int) -> Bool {
+  (across, down) = @reach()
+  for i, other in covers {
+    if i != own
+        and (other.center.x - @center.x).abs() < 2.0 * across
+        and (other.center.y - @center.y).abs() < 2.0 * down {
+      return false
+    }
+  }
+
+  true
+}
 
 // How much of the cell it covers, from 0 to 1.
 fn Cover.share_of(self, cell: Int, grid: Grid) -> F64 {
