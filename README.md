@@ -3,7 +3,7 @@
 Paint lighter and darker areas over a picture, in stops. The page turns them into a base exposure and a few timed steps, each with a card to cut, and prints the cards' outlines and a timer sheet. It has no server, and your picture stays in your browser. It's written in Stet, whose pages are experimental, and has been tried only in Chromium, and not in a real darkroom.
 
     stet run --watch     # serves it at http://127.0.0.1:8080, with Node 22.15 or later
-    stet test --scripts  # the page tests and the script need Chromium
+    stet test --scripts  # the page tests and the scripts need Chromium
     stet prove
     stet release         # writes the site to site/dist
 
@@ -54,6 +54,10 @@ The painting:
 - **A stroke changes only the cells that its tool picked.**
 - **The cells span all of a picture's long side,** and leave off less than one cell of its short side, unless the picture is thinner than a cell.
 
+Printing:
+
+- **The Print button never prints while the page knows of an entry that it hasn't taken,** in the base time or the print's long side. Noticing such an entry is only tested, and so are the warnings on paper and that the button otherwise prints.
+
 These are **only tested**:
 
 - That the page works from the current painting and settings, and shows what it has worked out. That includes the hatching, the printed sheets and every message.
@@ -74,6 +78,8 @@ These are **checked at run time**: that a typed base time is from 1 to 600 secon
 
 - The *base time* is what an unpainted area gets. The *base exposure* is the first step, which has no card, so it's shorter if anything is dodged.
 - Zeros at the end of a base time's decimals don't matter, so 8.50 is 8.5. 8.25 is refused.
+- The Print button first takes any entry that's typed but not yet entered. If the base time or the long side is refused, it prints nothing, and brings that field and its refusal into view with the focus. The base time comes first.
+- The browser's own Print can't be stopped. So while either field has an entry that's refused or not yet entered, the front page begins with a warning, such as "Check the base time: this sheet is for 12.0 s."
 - When there are more values than cards, unpainted areas always keep the base time. Of the choices that are left, the best has the fewest cells *at risk*, then the fewest that are the tolerance or more from their painted level, then the least squared error in stops, and then the fewest cards.
 - A cell is at risk if its printed level is further than the tolerance from its painted one. It's also at risk at exactly the tolerance, where the timer's rounding can tip it, unless it's printed at 0, +1, +2 or +3. The levels are chosen without the timer. So another choice may miss less at one particular base time, above all one that's short or falls between ticks.
 - A level that's halfway between two printed ones takes the lighter.

@@ -5,6 +5,7 @@ import widgets/toasts
 import widgets/tooltips
 import ./rules/work { Work }
 import ./state/commands
+import ./state/entries
 import ./state/job
 import ./state/opening
 import ./state/showing
@@ -28,6 +29,9 @@ claim before job.replace_work(_) {
 
 // Only a stroke or a card's height can make a new change to the work in any other way.
 claim never uses job.change except [job.replace_work, job.end_stroke, job.change_heights]
+
+// The page itself never prints while a field holds an entry that the plan doesn't follow.
+claim before Window.print() { entries.untaken.is_empty() }
 
 view Page() {
   <div class="dark" on.keydown={commands.hear(event)}>

@@ -1,5 +1,6 @@
 // The settings that decide a card's size, and how soft its shadow is.
 import ../rules/enlarger { Aperture, Enlarger, Lens, PrintLength }
+import ../state/entries { Entry }
 import ../state/job
 import ../state/setup
 
@@ -33,15 +34,23 @@ pub view EnlargerFields() {
   // A field only shows the sentence on its type if it's read through a form.
   // allow(form-timing): the form has just one field.
   <form
+    id={Entry.print_length.form_id}
+    on.input={entries.note_typed(:print_length)}
     on.change={form.submit()}
     on.submit={
       set_length(form)
+      entries.note_taken(:print_length)
       form.reset()
     }
   >
     <label>
       "Long side of the print in mm"
-      <input name="print_length" inputmode="numeric" value={now.print_length}/>
+      <input
+        id={Entry.print_length.field_id}
+        name="print_length"
+        inputmode="numeric"
+        value={now.print_length}
+      />
     </label>
   </form>
   <div class="pair">

@@ -2,6 +2,7 @@
 import icons { Icon }
 import uploads
 import ../state/commands
+import ../state/entries
 import ../state/opening
 
 pub view Masthead() {
@@ -23,7 +24,7 @@ pub view Masthead() {
         <Icon name={icons.image_plus}/>
         <span>"Open" <span class="wide-only">" a picture"</span></span>
       </uploads.FileButton>
-      <button class="primary" on.click={Window.print()}>
+      <button class="primary" on.click={entries.print()}>
         <Icon name={icons.printer}/>
         <span>"Print" <span class="wide-only">" sheet and cards"</span></span>
       </button>

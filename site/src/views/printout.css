@@ -6,6 +6,7 @@
 
 /* It's read under a safelight, where color and small type both disappear. */
 .front { --burn: #000; --dodge: #000; --miss: #000; --tag: #fff; --primary-text: #000; --muted-foreground: #000; display: grid; gap: 3mm; }
+.caution { margin: 0; padding: 1mm 3mm; border: .6mm solid #000; font-size: 14pt; font-weight: 700; }
 h2 { margin: 0; font: 20pt var(--font-heading); overflow-wrap: anywhere; }
 .front :global(td) { font-size: 12pt; }
 .front :global(.time) { font-size: 22pt; line-height: .9; }
