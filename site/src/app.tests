@@ -105,6 +105,15 @@ test "a print length that can't be used changes nothing, and says what would do"
   }
 }
 
+test "240.0 is taken as a print length, and 304.8 isn't" {
+  tab = open_sample()
+  enter(tab, "Long side of the print in mm", "240.0")
+  expect rack(tab)[3] == "Card D 158 × 88 mm" and complaints(tab) == []
+  expect tab.value("Long side of the print in mm") == "240"
+  enter(tab, "Long side of the print in mm", "304.8")
+  expect rack(tab)[3] == "Card D 158 × 88 mm" and complaints(tab) == ["Enter a whole number."]
+}
+
 test "a base time is taken without Enter, keeps the tick, and follows another tab's" {
   set_time_limit(120s)
   tab = open_cleared()
