@@ -58,6 +58,20 @@ test "8.50 is taken as a base time, and 8.25 isn't" {
   expect times(tab) == steps and complaints(tab).size == 1
 }
 
+fn open_cleared_in(language: Str) -> BrowserTab {
+  tab = open_blank_tab()
+  tab.set_language(language)
+  tab.visit("/")
+  tab.click("Clear the painting")
+  tab
+}
+
+// Writes a plain number with another language's decimal mark and digits.
+fn spelled(plain: Str, mark: Str, digits: Str) -> Text {
+  numerals = digits.chars.list()
+  plain.bytes.map(it => if it == '.' { "{mark}" } else { "{numerals[it - '0']}" }).join("")
+}
+
 test "zeros at the end of a base time's decimals never matter, in any language" {
   set_time_limit(120s)
   (language, mark, digits) = each(
@@ -66,23 +80,13 @@ test "zeros at the end of a base time's decimals never matter, in any language" 
     ("de", ".", "0123456789"),
     ("ar-EG", "٫", "٠١٢٣٤٥٦٧٨٩"),
   )
-  tab = open_blank_tab()
-  tab.set_language(language)
-  tab.visit("/")
-  tab.click("Clear the painting")
-  numerals = digits.chars.list()
+  tab = open_cleared_in(language)
   for zeros in [1, 2, 20] {
     // Each entry is paired with the base time that it should leave.
     for (plain, left) in [
       ("600.0", "600.0"), ("8.05", "600.0"), ("10.5", "10.5"), ("600.1", "10.5"),
     ] {
-      typed = (plain + "0".repeat(zeros)).bytes.map(it => if it == '.' {
-        "{mark}"
-      } else {
-        "{numerals[it - '0']}"
-      })
-
-      enter(tab, "Base time in seconds", typed.join(""))
+      enter(tab, "Base time in seconds", spelled(plain + "0".repeat(zeros), mark, digits))
       expect times(tab) == ["{left} s"] and complaints(tab).is_empty() == (plain == left)
     }
   }
@@ -112,6 +116,32 @@ test "240.0 is taken as a print length, and 304.8 isn't" {
   expect tab.value("Long side of the print in mm") == "240"
   enter(tab, "Long side of the print in mm", "304.8")
   expect rack(tab)[3] == "Card D 158 × 88 mm" and complaints(tab) == ["Enter a whole number."]
+}
+
+test "zeros after a length's decimal point never matter, in any language" {
+  set_time_limit(120s)
+  (language, mark, digits) = each(
+    ("en", ".", "0123456789"),
+    ("de", ",", "0123456789"),
+    ("de", ".", "0123456789"),
+    ("ar-EG", "٫", "٠١٢٣٤٥٦٧٨٩"),
+  )
+  tab = open_cleared_in(language)
+  for zeros in [0, 1, 3, 20] {
+    // Each entry is paired with the length that it should leave.
+    for (plain, left) in [("600.", "600"), ("304.8", "600"), ("100.", "100"), ("60.", "100")] {
+      enter(tab, "Long side of the print in mm", spelled(plain + "0".repeat(zeros), mark, digits))
+      expect complaints(tab).is_empty() == (plain == "{left}.")
+      expect (tab.stored(:unsent, "settings") else "").contains("\"print_length\":{left},")
+    }
+  }
+}
+
+test "a comma that isn't the reader's decimal point doesn't make 240,000 into 240" {
+  tab = open_sample()
+  before = rack(tab)
+  enter(tab, "Long side of the print in mm", "240,000")
+  expect rack(tab) == before and complaints(tab).size == 1
 }
 
 test "a base time is taken without Enter, keeps the tick, and follows another tab's" {
