@@ -72,12 +72,12 @@ These are **only tested**:
 - That a printed outline is the right way round, that the dashes are the picture's edge, that sheets join at their crosses, and that nothing on paper needs the browser to print backgrounds.
 - Scaling a picture to its grid, which cells a tool covers, where labels go, the preview, the rehearsal, saving and Undo.
 
-These are **checked at run time**: that a typed base time is from 1 to 600 seconds, in whole tenths, and a print length from 100 to 600 mm, and that what's read back from the browser's storage is in range and of the right size.
+These are **checked at run time**: that a typed base time is from 1 to 600 seconds, in whole tenths, and a print length from 100 to 600 whole mm, and that what's read back from the browser's storage is in range and of the right size.
 
 ## Other rules and limits
 
 - The *base time* is what an unpainted area gets. The *base exposure* is the first step, which has no card, so it's shorter if anything is dodged.
-- Zeros at the end of a base time's decimals don't matter, so 8.50 is 8.5. 8.25 is refused.
+- Zeros at the end of the decimals don't matter, so a base time of 8.50 is 8.5, and a length of 240.0 is 240. A base time of 8.25 and a length of 304.8 are refused.
 - The Print button first takes any entry that's typed but not yet entered. If the base time or the long side is refused, it prints nothing, and brings that field and its refusal into view with the focus. The base time comes first.
 - The browser's own Print can't be stopped. So while either field has an entry that's refused or not yet entered, the front page begins with a warning, such as "Check the base time: this sheet is for 12.0 s."
 - When there are more values than cards, unpainted areas always keep the base time. Of the choices that are left, the best has the fewest cells *at risk*, then the fewest that are the tolerance or more from their painted level, then the least squared error in stops, and then the fewest cards.

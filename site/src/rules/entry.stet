@@ -15,3 +15,13 @@ pub fn without_spare_zeros(typed: Str) -> Text {
 
   chars.map(it => "{it}").join("")
 }
+
+// A whole number can't have even one decimal, so here the form can't be left to judge the mark.
+// `is_comma_decimal` says whether the reader writes one and a half as "1,5".
+pub fn without_zero_decimals(typed: Str, is_comma_decimal: Bool) -> Text {
+  chars = unicode.trim(typed).chars.list()
+  mark = chars.find_where(it => decimal_marks.contains("{it}")) else return typed
+  if mark == 0 or (chars[mark] == ',' and not is_comma_decimal) { return typed }
+  if chars[mark + 1..].any(it => unicode.digit_value(it) != 0) { return typed }
+  chars[..mark].map(it => "{it}").join("")
+}

@@ -7,3 +7,12 @@ test "zeros that aren't decimals are left alone" {
     expect without_spare_zeros(typed) == typed
   }
 }
+
+expect without_zero_decimals(" 240.00 ", false) == "240"
+expect without_zero_decimals("240,0", true) == "240"
+
+test "a length that isn't a whole number with zeros after it is left alone" {
+  for typed in ["", "200", ".0", "240.01", "240.10", "240.0.0", "240,000", "2.0e2"] {
+    expect without_zero_decimals(typed, false) == typed
+  }
+}

@@ -1,5 +1,7 @@
 // The settings that decide a card's size, and how soft its shadow is.
+import browser
 import ../rules/enlarger { Aperture, Enlarger, Lens, PrintLength }
+import ../rules/entry { without_zero_decimals }
 import ../state/entries { Entry }
 import ../state/job
 import ../state/setup
@@ -28,6 +30,13 @@ fn set_length(print_length: PrintLength) {
   setup.set_enlarger(Enlarger { ..setup.enlarger, print_length })
 }
 
+// A form refuses "240.0" as a whole number, so the zeros have to go before it reads the field.
+fn drop_zero_decimals() {
+  field = entries.field_of(:print_length)
+  is_comma_decimal = NumberFormat(navigator.language).format(1.5).has(',')
+  field.value = without_zero_decimals(field.value, is_comma_decimal)
+}
+
 pub view EnlargerFields() {
   now = setup.enlarger
 
@@ -38,6 +47,7 @@ pub view EnlargerFields() {
     on.input={entries.note_typed(:print_length)}
     on.change={form.submit()}
     on.submit={
+      drop_zero_decimals()
       set_length(form)
       entries.note_taken(:print_length)
       form.reset()
