@@ -1,5 +1,5 @@
-import test_tabs { css, role }
-import ../helpers { open_cleared, paint, point, times }
+import test_tabs { BrowserTab, css, role }
+import ../helpers { enter, open_cleared, open_sample, paint, point, times }
 
 with test_tabs
 
@@ -15,6 +15,39 @@ test "keys choose the paint, the brush's size and the view, and undo and redo" {
   expect times(tab) == ["12.0 s"]
   tab.press("ctrl+shift+z")
   expect times(tab) == ["12.0 s", "36.0 s"]
+}
+
+fn look(tab: BrowserTab) -> Text { tab.texts(css("[aria-selected=true]"))[0] }
+
+test "a view's key switches the view while a list has the focus, and leaves the list alone" {
+  set_time_limit(120s)
+  tab = open_sample()
+  tab.type("Cut no more than", "5 cards")
+  for key in ["3", "7"] {
+    tab.press_in("Cut no more than", key)
+    expect look(tab) == "After" and tab.value("Cut no more than") == "5"
+    expect times(tab) == ["7.6 s", "1.9 s", "2.5 s", "7.0 s", "14.9 s"]
+  }
+
+  tab.press("down")
+  expect tab.value("Cut no more than") == "6"
+  tab.type("Height of Card A", "10%")
+  tab.press_in("Height of Card A", "2")
+  expect look(tab) == "Before" and tab.value("Height of Card A") == "10"
+  tab.type("Lens", "50 mm")
+  tab.press_in("Lens", "1")
+  expect look(tab) == "Map" and tab.value("Lens") == "mm50"
+  enter(tab, "Base time in seconds", "14")
+  enter(tab, "Long side of the print in mm", "342")
+  expect look(tab) == "Map" and tab.value("Base time in seconds") == "14.0"
+  expect tab.value("Long side of the print in mm") == "342"
+}
+
+test "a digit still chooses from a list that's open" {
+  tab = open_sample()
+  tab.click("Cut no more than")
+  for key in ["3", "enter"] { tab.press(key) }
+  expect look(tab) == "Map" and tab.value("Cut no more than") == "3"
 }
 
 test "Escape, Undo or Redo in the middle of a stroke drops that stroke" {
