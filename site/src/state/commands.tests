@@ -43,6 +43,37 @@ test "a view's key switches the view while a list has the focus, and leaves the 
   expect tab.value("Long side of the print in mm") == "342"
 }
 
+test "with any list in focus, no digit changes what's saved, and 1 to 4 switch the view" {
+  set_time_limit(120s)
+  tab = open_cleared()
+  paint(tab, "Burn +1", [(60.0, 40.0)])
+  tab.type("Tolerance", "½ stop")
+  saved = ["settings", "work"].map(key => tab.stored(:unsent, key))
+
+  // Tab goes through every control after the base time, so a list that's added later is tried too.
+  tab.focus("Base time in seconds")
+  var lists = 0
+  for _ in 0..tab.count(css(":is(select, input, button, [tabindex])")) {
+    tab.press("tab")
+    if tab.count(css("select:focus")) == 0 { continue }
+    lists += 1
+    for (digits, shown) in [
+      ("4", "Rehearse"), ("350", "After"), ("267", "Before"), ("189", "Map"),
+    ] {
+      for digit in digits.chars {
+        tab.press("{digit}")
+        expect ["settings", "work"].map(key => tab.stored(:unsent, key)) == saved
+      }
+
+      expect look(tab) == shown
+    }
+
+    if lists == tab.count(css("select")) { break }
+  }
+
+  expect lists == tab.count(css("select"))
+}
+
 test "a digit still chooses from a list that's open" {
   tab = open_sample()
   tab.click("Cut no more than")
