@@ -15,7 +15,7 @@ Paint lighter and darker areas over a picture, in stops. The page turns them int
 4. Raise the cards to soften their edges. The slider sets the usual height, and under "Cards to cut" each card can have its own. An area that the soft edges wash out is hatched too, and **Lower the cards** puts that right. **Rehearse** plays the steps in real time.
 5. Print at 100%. Each outline is scaled for its card's height, and a large one is spread over several sheets. If a card and the picture's dashed edge fit on one sheet together, both are shown whole.
 
-Help lists the keys. Pressing the pointer on the print drops a stroke that the keys haven't finished, and a second finger is ignored. The current picture, its painting, the cards' own heights and the settings outlast a reload or a browser's crash, but Undo's history doesn't.
+Help lists the keys. While a closed list has the focus, no digit changes it, and 1 to 4 still switch the view. Pressing the pointer on the print drops a stroke that the keys haven't finished, and a second finger is ignored. The current picture, its painting, the cards' own heights and the settings outlast a reload or a browser's crash, but Undo's history doesn't.
 
 Only one print is kept. So Sample, Clear and another picture ask before they replace a painting that has paint on it, unless that's the sample just as it comes. **Keep** or Escape changes nothing, and **Replace** can be undone. A file that isn't a picture is refused without asking.
 

@@ -1,4 +1,6 @@
 // The keyboard's shortcuts.
+import browser
+import unicode
 import widgets/shortcuts { Command }
 import ../rules/tools { Tool }
 import ./hand
@@ -37,7 +39,27 @@ var listener = shortcuts.Listener()
 pub var shows_help = false
 
 pub fn hear(event: KeyEvent) {
-  if @listener.press(event, all) is some(chosen) { run(chosen) }
+  var heard = copy event
+
+  // A browser would jump to the choice that begins with the digit, but digits are the views' keys.
+  if is_digit(event) and is_in_closed_list(event) {
+    event.prevent_default()
+    heard.in_text_field = false
+  }
+
+  if @listener.press(heard, all) is some(chosen) { run(chosen) }
+}
+
+fn is_digit(event: KeyEvent) -> Bool {
+  not (event.alt or event.ctrl or event.meta)
+    and event.key.chars.list() is [only]
+    and unicode.is_digit(only)
+}
+
+// A browser that doesn't know `:open` ignores it inside `:is`, and would otherwise throw.
+fn is_in_closed_list(event: KeyEvent) -> Bool {
+  list = browser.event_of(event.handle)?.target?.as<HTMLSelectElement>() else return false
+  not list.matches(":is(:open)")
 }
 
 pub fn run(chosen: Action) {
