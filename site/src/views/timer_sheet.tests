@@ -174,6 +174,27 @@ test "the longest steps are whole on a desk, on a phone and on paper" {
   expect_legible(tab, ".printout")
 }
 
+test "with the sample's cards on the paper, the totals are whole on a phone and on a desk" {
+  set_time_limit(120s)
+  tab = open_sample()
+  tab.type("Card height", "0")
+  short: List<Text> = ["7.6 s", "9.5 s", "12.0 s", "19.0 s", "33.9 s"]
+  long: List<Text> = ["377.9 s", "476.1 s", "599.9 s", "952.3 s", "1696.8 s"]
+  for (base, limit, wanted) in [
+    ("12", "No limit", short),
+    ("599.9", "No limit", long),
+    ("599.9", "30 s", long),
+  ] {
+    enter(tab, "Base time in seconds", base)
+    tab.type(limit_field, limit)
+    for width in [360, 390, 1400] {
+      tab.resize(width, 800)
+      expect totals(tab) == wanted
+      expect_legible(tab, ".panel:has(.timer-sheet)")
+    }
+  }
+}
+
 test "the rows keep their size while the slider under them is dragged" {
   set_time_limit(120s)
   tab = open_sample()
