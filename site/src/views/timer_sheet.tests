@@ -1,8 +1,9 @@
 import test_tabs { BrowserTab, css, role }
 import ../helpers {
-  dab, drop_upright_picture, enter, open_cleared, open_sample, own_heights, paths, point, rack,
-  sheet, times,
+  dab, drop_upright_picture, enter, open_cleared, open_row, open_sample, own_heights, paths, point,
+  rack, sheet, times,
 }
+import ../rules/runs { Limit }
 
 with test_tabs
 
@@ -191,6 +192,27 @@ test "with the sample's cards on the paper, the totals are whole on a phone and 
       tab.resize(width, 800)
       expect totals(tab) == wanted
       expect_legible(tab, ".panel:has(.timer-sheet)")
+    }
+  }
+}
+
+test "the widest words and times fit the sheet at every limit, from 360 pixels up" {
+  set_time_limit(120s)
+  limit = each(Limit.all)
+
+  // These give the longest purposes, and at a base time of 1 s some steps are skipped.
+  tab = open_row([-23, -22, 0, 1, 35, 36])
+  tab.type("Cut no more than", "8 cards")
+  tab.type("Card height", "0")
+  tab.type(limit_field, limit.label)
+  for base in ["1", "598.2"] {
+    enter(tab, "Base time in seconds", base)
+
+    // The sheet moves beside the print after 992 pixels.
+    for width in [360, 480, 992, 993, 1920] {
+      tab.resize(width, 800)
+      expect_legible(tab, ".panel:has(.timer-sheet)")
+      expect not tab.overflows_horizontally(css("html"))
     }
   }
 }
