@@ -62,7 +62,8 @@ These are **only tested**:
 
 - That the page works from the current painting and settings, and shows what it has worked out. That includes the hatching, the printed sheets and every message.
 - That it never panics. That's proved only of counting the painted levels and choosing among them.
-- That the limit changes no card, height or hatching, which are worked out without it. That each limit is as long as its label says, and that while one is chosen, a step's runs fit their row on paper and on a phone 360 pixels wide.
+- That the limit changes no card, height or hatching, which are worked out without it. That each limit is as long as its label says.
+- That the timer sheet's columns are whole on paper, and on screen from 360 pixels up.
 - The wording of the steps' names and purposes, of a miss, of a narrow area, of a card's height, and of a cell's sum.
 - Soft light, finding the areas, which cells are hatched, and the time that's given for a narrow level. Each is compared with a slow, plain version on generated paintings. The proofs about narrow areas and "Lower the cards" take the soft light and the areas as given.
 - That no sum misses when another choice of levels would be clear at every base time. That's tried with two cards.
@@ -87,7 +88,7 @@ These are **checked at run time**: that a typed base time is from 1 to 600 secon
 - A step that's longer than "Timer goes up to" is shared among the fewest *runs* that the timer can manage, as in "2 × 42.0 s". It keeps its one row, and only "Set timer" shows the runs. The limit is a setting, and never changes a step's whole time, a card, its height or what's hatched.
 - **Runs always add up to exactly their step.** So where its ticks don't divide evenly, some runs are one tick longer, and those come first: 60.1 s at a limit of 60 s is "1 × 30.1 s + 1 × 30.0 s".
 - A run is a whole number of ticks too, so a timer that goes up to 99.9 s is set to no more than 99.5 s if it counts in halves, or 99 s if it counts in seconds.
-- While a limit is chosen, the sheet on screen makes room for runs: a card's height has a line to itself, and a step's words go under its picture if they don't fit beside it.
+- The sheet on screen shows every column whole, from 360 pixels up. To make room, a card's height has a line to itself, and a step's words go under its picture if they don't fit beside it.
 - A level's label starts at the deepest part of its area, moved in as far as the picture's edge needs. An area that it would then cover more than half of is *small*, and has its label beside it, on the side that best avoids small areas and other labels. Labels are larger on paper and on a phone, so more of them move there. An area that's nowhere three cells thick has none.
 - Any other label that would overlap another moves to a free place on its own area, centered on one of its cells. **Labels may still overlap** where the area has no free place, or where each side of a small area has a label or another small area.
 - A card's description accounts for every piece. Pieces that meet only at a corner are separate, and a hole is none. One piece that reaches the picture's edge is held by hand, and every other piece is on a wire.

@@ -5,10 +5,10 @@
 .time > span { display: block; white-space: nowrap; }
 .step > :global(svg.card-picture) { flex: none; width: 3.3rem; height: 2.3rem; }
 
-/* Runs need room, so a step's words wrap, and then go under its picture. The height always has a
-   line to itself, or the rows would grow and move the slider while it's being dragged. */
+/* The times need room, so a step's words wrap, and then go under its picture. The height always has
+   a line to itself, or the rows would grow and move the slider while it's being dragged. */
 @media screen {
-  .beside-runs { flex-wrap: wrap; row-gap: .15rem; white-space: normal; }
-  .beside-runs > span { flex: 1 1 4.75rem; }
-  .beside-runs .height { display: block; }
+  .step { flex-wrap: wrap; row-gap: .15rem; white-space: normal; }
+  .step > span { flex: 1 1 4.75rem; }
+  .height { display: block; }
 }

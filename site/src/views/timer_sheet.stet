@@ -92,7 +92,7 @@ view Times(times: [Text]) {
 }
 
 view StepName(row: SheetRow) {
-  <div class="step" class.beside-runs={setup.limit is not :unlimited}>
+  <div class="step">
     <CardPicture step={row.step}/>
     <span>
       {row.title}
