@@ -1,0 +1,26 @@
+import test_tabs { BrowserTab, css }
+import ../helpers { enter, open_cleared }
+
+with test_tabs
+
+// Each time is inside its swatch, with a pixel to spare on each side, so that no two touch.
+fn expect_times_inside(tab: BrowserTab) {
+  (swatches, times) =
+    (tab.bounding_boxes(css(".strip button")), tab.bounding_boxes(css(".strip small")))
+  expect swatches.size == 15 and times.size == 15
+  for i, time in times {
+    swatch = swatches[i]
+    expect swatch.x + 1.0 <= time.x and time.x + time.width <= swatch.x + swatch.width - 1.0
+    expect swatch.y <= time.y and time.y + time.height <= swatch.y + swatch.height
+  }
+
+  expect not tab.overflows_horizontally(css(".strip small"))
+}
+
+test "at a base time of 599.9 s, each swatch's time stays inside it on a phone" {
+  tab = open_cleared()
+  enter(tab, "Base time in seconds", "599.9")
+  tab.resize(360, 800)
+  expect tab.texts(css(".strip small")).last() == "4799.2 s"
+  expect_times_inside(tab)
+}
