@@ -24,3 +24,13 @@ test "at a base time of 599.9 s, each swatch's time stays inside it on a phone" 
   expect tab.texts(css(".strip small")).last() == "4799.2 s"
   expect_times_inside(tab)
 }
+
+test "the longest times stay inside their swatches, however the strip wraps" {
+  set_time_limit(120s)
+  tab = open_cleared()
+  enter(tab, "Base time in seconds", "600")
+  for width in 360..=1400 by 26 {
+    tab.resize(width, 800)
+    expect_times_inside(tab)
+  }
+}
