@@ -63,7 +63,7 @@ These are **only tested**:
 - That the page works from the current painting and settings, and shows what it has worked out. That includes the hatching, the printed sheets and every message.
 - That it never panics. That's proved only of counting the painted levels and choosing among them.
 - That the limit changes no card, height or hatching, which are worked out without it. That each limit is as long as its label says.
-- That the timer sheet's columns are whole on paper, and on screen from 360 pixels up.
+- That the timer sheet's columns are whole on paper, and on screen from 360 pixels up, and that each swatch's time stays inside it.
 - The wording of the steps' names and purposes, of a miss, of a narrow area, of a card's height, and of a cell's sum.
 - Soft light, finding the areas, which cells are hatched, and the time that's given for a narrow level. Each is compared with a slow, plain version on generated paintings. The proofs about narrow areas and "Lower the cards" take the soft light and the areas as given.
 - That no sum misses when another choice of levels would be clear at every base time. That's tried with two cards.

@@ -4,6 +4,7 @@
   display: grid;
   flex: var(--count) 1 calc(var(--count) * 2.6rem);
   grid-template-columns: repeat(var(--count), minmax(0, 1fr));
+  grid-template-rows: auto 1fr;
 }
 
 .dodges { --accent: var(--dodge); }
@@ -19,9 +20,11 @@
   text-transform: uppercase;
 }
 
-button { display: grid; gap: 0; place-content: center; height: 2.9rem; border-radius: 0; color: #fff; line-height: 1.2; text-align: center; }
+button { display: grid; gap: 0; place-content: start center; height: auto; padding: .45rem 2px; border-radius: 0; color: #fff; line-height: 1.2; text-align: center; }
 button.pale { color: #000; }
 button:hover { filter: brightness(1.12); }
 button[aria-pressed=true] { z-index: 1; border-radius: .2rem; box-shadow: 0 0 0 2px #120e0d, 0 0 0 4px var(--accent); }
 b { font-size: 1rem; }
-small { color: inherit; font-size: .68rem; white-space: nowrap; }
+
+/* A time that's wider than its swatch has its unit on the next line. */
+small { color: inherit; font-size: .68rem; white-space: normal; }
