@@ -136,9 +136,10 @@ fn free_place(
 
   places.min_by(cover => {
     cells = cover.cells(grid)
+    others = cells.filter(cell => painting.levels[cell] != area.level)
     (
       cells.count(cell => is_small[cell]),
-      cells.count(cell => painting.levels[cell] != area.level),
+      others.sum(cell => cover.share_of(cell, grid)).round(),
       cover.center.distance_to(area.heart),
     )
   })

@@ -102,6 +102,18 @@ test "on a picture of any shape, a label's center is on the picture" (
   }
 }
 
+test "a band's label moves no further than it has to" {
+  var painting = Painting.blank(wide)
+  for (x, level) in [(40.0, 4), (46.0, 8), (52.0, 12), (58.0, 18)] {
+    band = brushed(wide, [Point { x, y: 1.0 }, Point { x, y: 79.0 }], 10.0)
+    painting = painting.painted(band, level)
+  }
+
+  for label in labels_of(painting) {
+    for (center, scale) in sizes_of(label) { expect (center.y - 39.5).abs() < 3.8 * scale + 1.0 }
+  }
+}
+
 test "the sample's labels are at their areas' hearts, at both sizes" {
   labels = labels_of(sample_painting())
   expect labels.map(it => (it.level, it.center.x, it.center.y))
