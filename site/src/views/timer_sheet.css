@@ -12,3 +12,7 @@
   .step > span { flex: 1 1 4.75rem; }
   .height { display: block; }
 }
+
+@media screen and (max-width: 24rem) {
+  .time { font-size: .95rem; }
+}

@@ -200,16 +200,16 @@ test "the widest words and times fit the sheet at every limit, from 360 pixels u
   set_time_limit(120s)
   limit = each(Limit.all)
 
-  // These give the longest purposes, and at a base time of 1 s some steps are skipped.
-  tab = open_row([-23, -22, 0, 1, 35, 36])
+  // These give the longest purpose and the most runs, and at a base time of 1 s a skipped step.
+  tab = open_row([-23, -22, 0, 36])
   tab.type("Cut no more than", "8 cards")
   tab.type("Card height", "0")
   tab.type(limit_field, limit.label)
   for base in ["1", "598.2"] {
     enter(tab, "Base time in seconds", base)
 
-    // The sheet moves beside the print after 992 pixels.
-    for width in [360, 480, 992, 993, 1920] {
+    // A scroll bar leaves 345 of 360 pixels, and the sheet moves beside the print after 992.
+    for width in [345, 360, 385, 480, 992, 993, 1920] {
       tab.resize(width, 800)
       expect_legible(tab, ".panel:has(.timer-sheet)")
       expect not tab.overflows_horizontally(css("html"))
