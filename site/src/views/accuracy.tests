@@ -230,3 +230,20 @@ test "the slider stays under the pointer as narrow areas are listed" {
   tab.type("Card height", "70")
   expect not faults(tab).is_empty() and tab.bounding_box("Card height").y == before
 }
+
+test "a target that's exactly halfway rounds up, as its swatch and its step do" {
+  set_time_limit(120s)
+  tab = open_cleared()
+  dab(tab, "Dodge −1", 4, 77.0, 35.0)
+  for (base, given, needed) in [
+    ("12.1", "8.7 s", "6.1 s"), ("17.7", "12.7 s", "8.9 s"), ("12.3", "8.8 s", "6.2 s"),
+  ] {
+    enter(tab, "Base time in seconds", base)
+    expect faults(tab) == ["−1 is too narrow: it gets {given} and needs {needed}."]
+    expect times(tab)[0] == needed and tab.texts(css(".strip small"))[2] == needed
+  }
+
+  tab.type("Timer counts in", "1 s")
+  enter(tab, "Base time in seconds", "2.9")
+  expect faults(tab) == ["−1 is too light: it gets 1 s and needs 1.5 s."]
+}
