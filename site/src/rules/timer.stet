@@ -118,8 +118,23 @@ pub fn Timer.time_text(self, ticks: Int) -> Text {
 
 pub fn tenths_text(tenths: Int) -> Text { "{tenths / 10}.{tenths % 10}" }
 
+// What someone reads "8.5 s" or "0.25 s" as, in the units of `ideal`.
+spec fn time_in(text: Str) -> Int? {
+  if tenths_in(text) is some(tenths) { return tenths * unit_ratio }
+  (number, unit) = text.cut(' ')
+  (whole, some(digits)) = number.cut('.') else return none
+  if unit != some("s") or digits.size != 2 { return none }
+  (try whole.to_int() * 100 + try digits.to_int()) * (unit_ratio / 10)
+}
+
 // Writes a time that's in the units of `ideal`. Under a second, a miss can be smaller than a tenth.
 pub fn seconds_text(time: Int) -> Text {
+  // It's the nearest tenth or hundredth, and a time that's exactly halfway rounds up.
+  spec step = if time < 10 * unit_ratio { unit_ratio / 10 } else { unit_ratio }
+  claim if time >= 0 {
+    time_in(result) is some(shown) and -step < 2 * (shown - time) <= step
+  }
+
   seconds = F64(time) / F64(unit_ratio) / 10.0
   "{seconds.to_fixed(if seconds < 1.0 { 2 } else { 1 })} s"
 }
