@@ -41,6 +41,7 @@ The cards:
 The warnings:
 
 - **A cell is a *miss* exactly when its exposure is further than the tolerance from what was painted,** whether a shared card or a coarse timer put it there. Each level that misses is listed once, and no other is.
+- **The time that an area "needs", and the time that a narrow one "gets", are written to the nearest tenth,** or hundredth under a second, and one that's exactly halfway rounds up. That each message is given the right time is only tested.
 - **"Fix it with N cards" leaves no miss,** and no smaller increase would. An area may still be too narrow.
 - **A longer base time is asked for only when the timer's rounding is to blame.** Either a level would miss even with a card of its own, or rounding alone would spoil the best eight cards. It's never asked for once the base time is 36 ticks or more.
 - **Fewer values are asked for only when there are more than nine,** counting unpainted as one, and no eight cards could print them all nearer than the tolerance.

@@ -135,6 +135,10 @@ pub fn seconds_text(time: Int) -> Text {
     time_in(result) is some(shown) and -step < 2 * (shown - time) <= step
   }
 
-  seconds = F64(time) / F64(unit_ratio) / 10.0
-  "{seconds.to_fixed(if seconds < 1.0 { 2 } else { 1 })} s"
+  if time >= 10 * unit_ratio {
+    return "{tenths_text((time + unit_ratio / 2) / unit_ratio)} s"
+  }
+
+  hundredths = (10 * time + unit_ratio / 2) / unit_ratio
+  "{hundredths / 100}.{(hundredths % 100).zero_pad(2)} s"
 }
