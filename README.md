@@ -72,7 +72,7 @@ These are **only tested**:
 - Tracing the outlines, which keep every cell's center on its own side, and their margins and size on paper. One test follows the written times and the outlines as a printer would, on generated paintings.
 - That a card's description accounts for every piece, which is compared with a count of generated cards' cells.
 - That a printed outline is the right way round, that the dashes are the picture's edge, that sheets join at their crosses, and that nothing on paper needs the browser to print backgrounds.
-- Scaling a picture to its grid, which cells a tool covers, where labels go, the preview, the rehearsal, saving and Undo.
+- Scaling a picture to its grid, which cells a tool covers, where inside the picture labels go and that none is dropped, the keys, the preview, the rehearsal, saving and Undo.
 
 These are **checked at run time**: that a typed base time is from 1 to 600 seconds, in whole tenths, and a print length from 100 to 600 whole mm, and that what's read back from the browser's storage is in range and of the right size.
 
@@ -104,6 +104,7 @@ These are **checked at run time**: that a typed base time is from 1 to 600 secon
 - "Lower the cards" gives the lowered cards own heights, in one step of Undo. Where several sets of heights would serve, it tends to keep the earlier letters high.
 - "Hold the cards 40% of the way up…" is said only while every card is at the usual height. Otherwise the page describes the usual height, and the printout points to each card's row.
 - The preview assumes a typical paper of normal grade. It ignores reciprocity failure and a lamp's warming up.
+- Undo keeps the last 200 steps, even after Replace. So 200 more steps put a replaced painting out of its reach.
 - Two tabs share one print, and a change in one clears the other's Undo.
 
 ## The code
