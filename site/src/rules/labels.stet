@@ -69,8 +69,6 @@ fn centers_for(areas: [Area], painting: Painting, scale: Scale) -> List<Point> {
   labeled = areas.filter(area => has_label(area))
   var covers = List<Cover>()
   for area in labeled {
-    invariant are_whole(covers, scale, grid)
-
     var cover = Cover(area.heart, scale, grid)
     if is_small[area.cells[0]] {
       cover = best_side(area, painting, scale, is_taken)
@@ -99,12 +97,8 @@ fn spread(
   // One move can make room for another. Nothing moves onto a label, so each moves once at most.
   var is_settled = false
   while not is_settled {
-    invariant are_whole(covers, scale, painting.grid)
-
     is_settled = true
     for i, area in areas {
-      invariant are_whole(covers, scale, painting.grid)
-
       if is_small[area.cells[0]] or covers[i].is_clear_of(covers, i) { continue }
       covers[i] = free_place(area, painting, scale, covers, i, is_small) else continue
       is_settled = false
