@@ -1,5 +1,7 @@
 import test_tabs { BrowserTab, TabStorageArea, css, open_blank_tab }
-import ./helpers { enter, gray_at, open_cleared, open_sample, point, rack, sheet, times }
+import ./helpers {
+  base_field, enter, gray_at, length_field, open_cleared, open_sample, point, rack, sheet, times,
+}
 
 with test_tabs
 
@@ -19,7 +21,7 @@ test "the sample opens with its sky burned in, and a timer sheet" {
 
 test "a new base time or timer gives new times in the same ratios" {
   tab = open_sample()
-  enter(tab, "Base time in seconds", "20")
+  enter(tab, base_field, "20")
   expect times(tab) == ["12.6 s", "3.3 s", "4.1 s", "11.7 s", "24.9 s"]
   tab.type("Timer counts in", "1 s")
   expect times(tab) == ["13 s", "3 s", "4 s", "12 s", "25 s"]
@@ -38,12 +40,12 @@ test "a base time that can't be used changes nothing, and says what would do" {
     ("", "This is required."), ("0", range), ("-4", range), ("0.9", range), ("600.1", range),
     ("700", range), ("ten", spelling), ("8.25", spelling), ("1,000", spelling),
   ] {
-    enter(tab, "Base time in seconds", mistake)
+    enter(tab, base_field, mistake)
     expect times(tab) == before and complaints(tab) == [complaint]
   }
 
   for (limit, first_step) in [("1", "0.6 s"), ("600", "378.0 s")] {
-    enter(tab, "Base time in seconds", limit)
+    enter(tab, base_field, limit)
     expect times(tab)[0] == first_step and complaints(tab) == []
   }
 }
@@ -51,10 +53,10 @@ test "a base time that can't be used changes nothing, and says what would do" {
 test "8.50 is taken as a base time, and 8.25 isn't" {
   tab = open_sample()
   steps: List<Text> = ["5.4 s", "1.3 s", "1.8 s", "5.0 s", "10.5 s"]
-  enter(tab, "Base time in seconds", "8.50")
+  enter(tab, base_field, "8.50")
   expect times(tab) == steps and complaints(tab) == []
-  expect tab.value("Base time in seconds") == "8.5"
-  enter(tab, "Base time in seconds", "8.25")
+  expect tab.value(base_field) == "8.5"
+  enter(tab, base_field, "8.25")
   expect times(tab) == steps and complaints(tab).size == 1
 }
 
@@ -86,7 +88,7 @@ test "zeros at the end of a base time's decimals never matter, in any language" 
     for (plain, left) in [
       ("600.0", "600.0"), ("8.05", "600.0"), ("10.5", "10.5"), ("600.1", "10.5"),
     ] {
-      enter(tab, "Base time in seconds", spelled(plain + "0".repeat(zeros), mark, digits))
+      enter(tab, base_field, spelled(plain + "0".repeat(zeros), mark, digits))
       expect times(tab) == ["{left} s"] and complaints(tab).is_empty() == (plain == left)
     }
   }
@@ -97,24 +99,24 @@ test "a print length that can't be used changes nothing, and says what would do"
   tab.type("Card height", "0")
   before = rack(tab)
   for mistake in ["50", "99", "601"] {
-    enter(tab, "Long side of the print in mm", mistake)
+    enter(tab, length_field, mistake)
     expect rack(tab) == before
     expect complaints(tab) == ["Enter a length from 100 to 600 mm."]
   }
 
   // Card C spans the picture's 120 cells, and a margin of 6 on each side.
   for (limit, width) in [("100", 110), ("600", 660)] {
-    enter(tab, "Long side of the print in mm", limit)
+    enter(tab, length_field, limit)
     expect rack(tab)[2].starts_with("Card C {width} × ") and complaints(tab) == []
   }
 }
 
 test "240.0 is taken as a print length, and 304.8 isn't" {
   tab = open_sample()
-  enter(tab, "Long side of the print in mm", "240.0")
+  enter(tab, length_field, "240.0")
   expect rack(tab)[3] == "Card D 158 × 88 mm" and complaints(tab) == []
-  expect tab.value("Long side of the print in mm") == "240"
-  enter(tab, "Long side of the print in mm", "304.8")
+  expect tab.value(length_field) == "240"
+  enter(tab, length_field, "304.8")
   expect rack(tab)[3] == "Card D 158 × 88 mm" and complaints(tab) == ["Enter a whole number."]
 }
 
@@ -130,7 +132,7 @@ test "zeros after a length's decimal point never matter, in any language" {
   for zeros in [0, 1, 3, 20] {
     // Each entry is paired with the length that it should leave.
     for (plain, left) in [("600.", "600"), ("304.8", "600"), ("100.", "100"), ("60.", "100")] {
-      enter(tab, "Long side of the print in mm", spelled(plain + "0".repeat(zeros), mark, digits))
+      enter(tab, length_field, spelled(plain + "0".repeat(zeros), mark, digits))
       expect complaints(tab).is_empty() == (plain == "{left}.")
       expect (tab.stored(:unsent, "settings") else "").contains("\"print_length\":{left},")
     }
@@ -140,7 +142,7 @@ test "zeros after a length's decimal point never matter, in any language" {
 test "a comma that isn't the reader's decimal point doesn't make 240,000 into 240" {
   tab = open_sample()
   before = rack(tab)
-  enter(tab, "Long side of the print in mm", "240,000")
+  enter(tab, length_field, "240,000")
   expect rack(tab) == before and complaints(tab).size == 1
 }
 
@@ -148,16 +150,16 @@ test "a base time is taken without Enter, keeps the tick, and follows another ta
   set_time_limit(120s)
   tab = open_cleared()
   tab.type("Timer counts in", "1 s")
-  tab.type("Base time in seconds", "20")
+  tab.type(base_field, "20")
   tab.press("tab")
-  expect times(tab) == ["20 s"] and tab.value("Base time in seconds") == "20.0"
-  tab.type("Base time in seconds", "7")
+  expect times(tab) == ["20 s"] and tab.value(base_field) == "20.0"
+  tab.type(base_field, "7")
   point(tab, 60.0, 40.0)
   tab.pointer_down()
   tab.pointer_up()
   expect times(tab) == ["7 s", "7 s"]
-  enter(open_sample(), "Base time in seconds", "9")
-  expect times(tab) == ["9 s", "9 s"] and tab.value("Base time in seconds") == "9.0"
+  enter(open_sample(), base_field, "9")
+  expect times(tab) == ["9 s", "9 s"] and tab.value(base_field) == "9.0"
 }
 
 test "the page fits a phone" {

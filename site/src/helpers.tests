@@ -1,6 +1,9 @@
 import test_tabs { BrowserTab, becomes_true, css, open_tab }
 
 pub const pixels_per_mm = 96.0 / 25.4
+pub const base_field = "Base time in seconds"
+pub const length_field = "Long side of the print in mm"
+pub const all_clear = "Every area is within ¼ stop of its target."
 
 pub fn open_sample() -> BrowserTab {
   tab = open_tab("/")
@@ -22,6 +25,43 @@ pub fn sheet(tab: BrowserTab) -> List<Text> { tab.texts(css(".panel .timer-sheet
 
 pub fn times(tab: BrowserTab) -> List<Text> { tab.texts(css(".panel .timer-sheet .time")) }
 
+pub fn totals(tab: BrowserTab) -> List<Text> { tab.texts(css(".panel .timer-sheet td:last-child")) }
+
+// The lines that list the misses and the narrow areas.
+pub fn faults(tab: BrowserTab) -> List<Text> { tab.texts(css(".panel .accuracy li")) }
+
+// The path around what's hatched, if anything is. The paper has to show the same as the screen.
+pub fn hatching(tab: BrowserTab) -> Text? {
+  on_screen = hatching_in(tab, "#surface")
+  expect hatching_in(tab, ".work-print") == on_screen
+  on_screen
+}
+
+fn hatching_in(tab: BrowserTab, drawing: Str) -> Text? {
+  if tab.count(css("{drawing} .missed")) == 0 { return none }
+  tab.attribute(css("{drawing} .missed"), "d") else panic("hatching has a path")
+}
+
+// The labels on the screen's map.
+pub fn labels(tab: BrowserTab) -> List<Text> { tab.texts(css("#surface .level")) }
+
+// The view that's chosen, such as "Map".
+pub fn look(tab: BrowserTab) -> Text { only_text(tab, "[aria-selected=true]") }
+
+// The meter's line under the print.
+pub fn reading(tab: BrowserTab) -> Text { only_text(tab, ".meter") }
+
+pub fn reading_at(tab: BrowserTab, x: F64, y: F64) -> Text {
+  point(tab, x, y)
+  reading(tab)
+}
+
+fn only_text(tab: BrowserTab, selector: Str) -> Text {
+  texts = tab.texts(css(selector))
+  expect texts.size == 1
+  texts[0]
+}
+
 pub fn enter(tab: BrowserTab, field: Str, text: Str) {
   tab.type(field, text)
   tab.press("enter")
@@ -38,14 +78,23 @@ pub fn open_row(levels: [Int]) -> BrowserTab { open_rows(1, levels) }
 
 pub fn open_rows(rows: Int, levels: [Int]) -> BrowserTab {
   tab = open_sample()
-  grid = "\{\"columns\":{levels.size / rows},\"rows\":{rows}}"
-  list = levels.map(level => "{level}").join(",")
-  tab.store(
-    :unsent,
-    "work",
-    "\{\"source\":\"sample\",\"painting\":\{\"grid\":{grid},\"levels\":[{list}]}}",
-  )
+  tab.store(:unsent, "work", saved_work(levels.size / rows, rows, levels))
   tab
+}
+
+// Work as the page saves it. It's written by hand, so that tests notice if the format changes. With
+// no `heights`, it's as it was saved before cards had their own.
+pub fn saved_work(
+  columns: Int,
+  rows: Int,
+  levels: [Int],
+  source: Str = `"sample"`,
+  heights: Str? = none,
+) -> Text {
+  grid = "\{\"columns\":{columns},\"rows\":{rows}}"
+  painting = "\{\"grid\":{grid},\"levels\":[{levels.map(level => "{level}").join(",")}]}"
+  own = if heights is some(pairs) { ",\"heights\":\{\"by_purpose\":{pairs}}" } else { "" }
+  "\{\"source\":{source},\"painting\":{painting}{own}}"
 }
 
 // The title and the description of each card in the rack.

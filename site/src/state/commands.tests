@@ -1,5 +1,7 @@
 import test_tabs { BrowserTab, css, role }
-import ../helpers { enter, open_cleared, open_sample, paint, point, times }
+import ../helpers {
+  base_field, enter, length_field, look, open_cleared, open_sample, paint, point, times,
+}
 
 with test_tabs
 
@@ -10,14 +12,12 @@ test "keys choose the paint, the brush's size and the view, and undo and redo" {
   tab.pointer_down()
   tab.pointer_up()
   expect times(tab) == ["12.0 s", "36.0 s"] and tab.value("Brush size") == "14"
-  expect tab.texts(css("[aria-selected=true]")) == ["After"]
+  expect look(tab) == "After"
   tab.press("ctrl+z")
   expect times(tab) == ["12.0 s"]
   tab.press("ctrl+shift+z")
   expect times(tab) == ["12.0 s", "36.0 s"]
 }
-
-fn look(tab: BrowserTab) -> Text { tab.texts(css("[aria-selected=true]"))[0] }
 
 test "a view's key switches the view while a list has the focus, and leaves the list alone" {
   set_time_limit(120s)
@@ -37,10 +37,10 @@ test "a view's key switches the view while a list has the focus, and leaves the 
   tab.type("Lens", "50 mm")
   tab.press_in("Lens", "1")
   expect look(tab) == "Map" and tab.value("Lens") == "mm50"
-  enter(tab, "Base time in seconds", "14")
-  enter(tab, "Long side of the print in mm", "342")
-  expect look(tab) == "Map" and tab.value("Base time in seconds") == "14.0"
-  expect tab.value("Long side of the print in mm") == "342"
+  enter(tab, base_field, "14")
+  enter(tab, length_field, "342")
+  expect look(tab) == "Map" and tab.value(base_field) == "14.0"
+  expect tab.value(length_field) == "342"
 }
 
 test "with any list in focus, no digit changes what's saved, and 1 to 4 switch the view" {
@@ -51,7 +51,7 @@ test "with any list in focus, no digit changes what's saved, and 1 to 4 switch t
   saved = ["settings", "work"].map(key => tab.stored(:unsent, key))
 
   // Tab goes through every control after the base time, so a list that's added later is tried too.
-  tab.focus("Base time in seconds")
+  tab.focus(base_field)
   var lists = 0
   for _ in 0..tab.count(css(":is(select, input, button, [tabindex])")) {
     tab.press("tab")

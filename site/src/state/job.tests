@@ -1,7 +1,7 @@
 import test_tabs { becomes_true, css, open_blank_tab, role }
 import ../helpers {
-  drop_upright_picture, enter, gray_at, open_cleared, open_sample, own_heights, paint, times,
-  wait_for_upright,
+  base_field, drop_upright_picture, enter, gray_at, open_cleared, open_sample, own_heights, paint,
+  saved_work, times, wait_for_upright,
 }
 
 with test_tabs
@@ -10,7 +10,7 @@ test "the picture, the painting and the settings outlast a reload" {
   tab = open_sample()
   drop_upright_picture(tab)
   paint(tab, "Burn +2", [(20.0, 20.0)])
-  enter(tab, "Base time in seconds", "5")
+  enter(tab, base_field, "5")
   tab.reload()
   wait_for_upright(tab)
   expect times(tab) == ["5.0 s", "15.0 s"] and gray_at(tab, 90.0, 150.0) == 100
@@ -19,7 +19,7 @@ test "the picture, the painting and the settings outlast a reload" {
 test "the painting and the settings outlast a browser that's killed" {
   tab = open_cleared()
   paint(tab, "Burn +2", [(20.0, 20.0)])
-  enter(tab, "Base time in seconds", "5")
+  enter(tab, base_field, "5")
 
   // No step kills the browser, so this takes away what it needn't have written to the disk yet.
   for key in tab.stored_keys(:local) { tab.store(:local, key, none, is_heard: false) }
@@ -29,8 +29,7 @@ test "the painting and the settings outlast a browser that's killed" {
 
 test "what an earlier version saved is opened, and can be changed without losing the rest" {
   tab = open_blank_tab()
-  cells = `{"grid":{"columns":2,"rows":1},"levels":[0,12]}`
-  tab.store(:local, "work", "\{\"source\":\"sample\",\"painting\":{cells}}")
+  tab.store(:local, "work", saved_work(2, 1, [0, 12]))
   tab.store(:local, "settings", `{"timer":{"base":70}}`)
   tab.visit("/")
   expect times(tab) == ["7.0 s", "7.0 s"] and own_heights(tab) == ["Usual"]
@@ -67,7 +66,7 @@ test "painting goes on when nothing can be saved, and the page says so" {
   tab = open_cleared()
   tab.set_storage_full(true)
   paint(tab, "Burn +1", [(20.0, 20.0)])
-  enter(tab, "Base time in seconds", "5")
+  enter(tab, base_field, "5")
   tab.type("Timer counts in", "1 s")
   expect times(tab) == ["5 s", "5 s"]
   expect tab.has_text(css("body"), "couldn't be saved")
@@ -75,22 +74,16 @@ test "painting goes on when nothing can be saved, and the page says so" {
 
 test "a saved painting of the wrong size gives way to the sample" {
   tab = open_cleared()
-  tab.store(
-    :unsent,
-    "work",
-    `{"source":"sample","painting":{"grid":{"columns":2,"rows":2},"levels":[0]}}`,
-  )
+  tab.store(:unsent, "work", saved_work(2, 2, [0]))
   tab.reload()
   expect times(tab).size == 5
 }
 
 test "saved own heights are read by purpose, and one that can't be chosen gives way to the sample" {
   tab = open_cleared()
-  cells = `{"grid":{"columns":3,"rows":1},"levels":[-12,0,12]}`
   unread: List<Text> = List.filled(4, "Usual")
   for (height, shown) in [(70, ["Usual", "70%"]), (75, unread), (42, unread)] {
-    own = "\{\"by_purpose\":[[12,{height}],[6,10]]}"
-    tab.store(:unsent, "work", "\{\"source\":\"sample\",\"painting\":{cells},\"heights\":{own}}")
+    tab.store(:unsent, "work", saved_work(3, 1, [-12, 0, 12], heights: "[[12,{height}],[6,10]]"))
     tab.reload()
     expect own_heights(tab) == shown
   }
@@ -107,9 +100,7 @@ test "a saved base time that's out of range gives way to the usual one" {
 
 test "a saved picture that's damaged is reported, and its times are still there" {
   tab = open_sample()
-  cells = `{"grid":{"columns":2,"rows":1},"levels":[0,12]}`
-  file = `{"file":["old.jpg","AAAA"]}`
-  tab.store(:unsent, "work", "\{\"source\":{file},\"painting\":{cells}}")
+  tab.store(:unsent, "work", saved_work(2, 1, [0, 12], source: `{"file":["old.jpg","AAAA"]}`))
   expect becomes_true(2s, () => tab.has_text(role(:alert), "couldn't be loaded"))
   expect times(tab) == ["12.0 s", "12.0 s"]
 }

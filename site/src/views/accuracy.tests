@@ -1,6 +1,7 @@
 import test_tabs { BrowserTab, css }
 import ../helpers {
-  dab, enter, open_cleared, open_row, open_sample, own_heights, point, sheet, times,
+  all_clear, base_field, dab, enter, faults, hatching, open_cleared, open_row, open_sample,
+  own_heights, reading_at, sheet, times,
 }
 import ../rules/outline { encloses }
 
@@ -13,9 +14,12 @@ const places = [
 ]
 
 fn hatched(tab: BrowserTab) -> List<Text> {
-  if tab.count(css("#surface .missed")) == 0 { return [] }
-  path = tab.attribute(css("#surface .missed"), "d") else ""
+  path = hatching(tab) else return []
   places.filter(((_, x, y)) => encloses(path, x, y)).map(((name, _, _)) => "{name}")
+}
+
+fn is_hatched(tab: BrowserTab, x: F64, y: F64) -> Bool {
+  encloses(hatching(tab) else panic("nothing is hatched"), x, y)
 }
 
 test "with too few cards, the areas that miss are hatched and listed, and the offered fix works" {
@@ -24,7 +28,7 @@ test "with too few cards, the areas that miss are hatched and listed, and the of
   tab.type("Cut no more than", "2 cards")
   expect times(tab) == ["12.0 s", "7.0 s", "14.9 s"]
   expect hatched(tab) == ["suit", "chapel"]
-  expect tab.texts(css(".panel .accuracy li")) == [
+  expect faults(tab) == [
     "−⅔ is too dark: it gets 12.0 s and needs 7.6 s.",
     "−⅓ is too dark: it gets 12.0 s and needs 9.5 s.",
   ]
@@ -32,7 +36,7 @@ test "with too few cards, the areas that miss are hatched and listed, and the of
   // The two dodges share a card at −½.
   tab.click("Fix it with 3 cards")
   expect times(tab) == ["8.5 s", "3.5 s", "7.0 s", "14.9 s"]
-  expect hatched(tab) == [] and tab.is_visible("Every area is within ¼ stop of its target.")
+  expect hatched(tab) == [] and tab.is_visible(all_clear)
 }
 
 test "a wider tolerance lets a near miss through" {
@@ -44,7 +48,7 @@ test "a wider tolerance lets a near miss through" {
 
 test "a miss that's the timer's fault asks for a longer base time" {
   tab = open_sample()
-  enter(tab, "Base time in seconds", "1")
+  enter(tab, base_field, "1")
   tab.type("Timer counts in", "1 s")
   expect times(tab) == ["1 s", "0 s", "0 s", "1 s", "1 s"]
   expect hatched(tab) == ["suit", "chapel", "low sky"]
@@ -54,16 +58,12 @@ test "a miss that's the timer's fault asks for a longer base time" {
 test "a tighter tolerance finds a miss that's too light, and hatches just its cells" {
   tab = open_row([0, 6, 6, 6, 8, 6])
   tab.type("Cut no more than", "1 card")
-  expect tab.is_visible("Every area is within ¼ stop of its target.")
+  expect tab.is_visible(all_clear)
   tab.type("Tolerance", "¹\u{2044}₁₂ stop")
   expect not tab.has_text(css(".panel .accuracy"), "Every area")
-  expect tab.texts(css(".panel .accuracy li"))
-    == ["+⅔ is too light: it gets 17.0 s and needs 19.0 s."]
-  for drawing in ["#surface", ".work-print"] {
-    path = tab.attribute(css("{drawing} .missed"), "d") else ""
-    expect List.filled_by(6, x => encloses(path, F64(x) + 0.5, 0.5))
-      == [false, false, false, false, true, false]
-  }
+  expect faults(tab) == ["+⅔ is too light: it gets 17.0 s and needs 19.0 s."]
+  expect List.filled_by(6, x => is_hatched(tab, F64(x) + 0.5, 0.5))
+    == [false, false, false, false, true, false]
 }
 
 test "a painting with too many values for eight cards asks for fewer" {
@@ -71,7 +71,7 @@ test "a painting with too many values for eight cards asks for fewer" {
   expect tab.texts(css(".remedy"))
     == ["Even 8 cards aren't enough. Paint with fewer values, or allow a wider tolerance."]
   tab.type("Cut no more than", "8 cards")
-  expect times(tab).size == 9 and tab.texts(css(".panel .accuracy li")).size == 1
+  expect times(tab).size == 9 and faults(tab).size == 1
 }
 
 test "a burn keeps its card when a larger area is within the tolerance without one" {
@@ -87,25 +87,8 @@ test "many values that the cards could print ask for a longer base time, and tha
   tab.type("Cut no more than", "8 cards")
   tab.type("Timer counts in", "1 s")
   expect tab.has_text(css(".remedy"), "use a longer base time")
-  enter(tab, "Base time in seconds", "36")
-  expect tab.is_visible("Every area is within ¼ stop of its target.")
-}
-
-const all_clear = "Every area is within ¼ stop of its target."
-
-fn faults(tab: BrowserTab) -> List<Text> { tab.texts(css(".panel .accuracy li")) }
-
-fn is_hatched(tab: BrowserTab, x: F64, y: F64) -> Bool {
-  [on_screen, on_paper] = ["#surface", ".work-print"].map(
-    it => tab.attribute(css("{it} .missed"), "d") else ""
-  ) else panic("there are two drawings")
-  expect on_screen == on_paper
-  encloses(on_screen, x, y)
-}
-
-fn reading_at(tab: BrowserTab, x: F64, y: F64) -> Text {
-  point(tab, x, y)
-  tab.texts(css(".meter"))[0]
+  enter(tab, base_field, "36")
+  expect tab.is_visible(all_clear)
 }
 
 test "a face that the soft edge washes out is hatched whole and listed, with no advice on the sums" {
@@ -120,7 +103,7 @@ test "a face that the soft edge washes out is hatched whole and listed, with no 
   expect reading_at(tab, 77.5, 35.5) == "Painted −1: Base 6.0 s, about 8.6 s with soft edges"
   expect reading_at(tab, 20.0, 20.0) == "Unpainted: Base 6.0 s + A 6.0 s = 12.0 s"
 
-  enter(tab, "Base time in seconds", "20")
+  enter(tab, base_field, "20")
   expect faults(tab) == ["−1 is too narrow: it gets 14.3 s and needs 10.0 s."]
   tab.set_printing(true)
   expect tab.texts(css(".printout .accuracy")) == [
@@ -238,12 +221,12 @@ test "a target that's exactly halfway rounds up, as its swatch and its step do" 
   for (base, given, needed) in [
     ("12.1", "8.7 s", "6.1 s"), ("17.7", "12.7 s", "8.9 s"), ("12.3", "8.8 s", "6.2 s"),
   ] {
-    enter(tab, "Base time in seconds", base)
+    enter(tab, base_field, base)
     expect faults(tab) == ["−1 is too narrow: it gets {given} and needs {needed}."]
     expect times(tab)[0] == needed and tab.texts(css(".strip small"))[2] == needed
   }
 
   tab.type("Timer counts in", "1 s")
-  enter(tab, "Base time in seconds", "2.9")
+  enter(tab, base_field, "2.9")
   expect faults(tab) == ["−1 is too light: it gets 1 s and needs 1.5 s."]
 }

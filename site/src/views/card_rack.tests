@@ -1,7 +1,7 @@
 import test_tabs { BrowserTab, css }
 import ../helpers {
-  dab, drop_upright_picture, enter, gray_at, open_cleared, open_sample, own_heights, paint, paths,
-  rack, sheet, times, wait_for_print,
+  base_field, dab, drop_upright_picture, enter, gray_at, length_field, open_cleared, open_sample,
+  own_heights, paint, paths, rack, sheet, times, wait_for_print,
 }
 import ../rules/outline { encloses }
 
@@ -15,7 +15,7 @@ test "each card covers the areas that have had enough light, whatever the timer"
   expect cards.map(path => encloses(path, 50.5, 50.5)) == [false, false, true, true]
   expect cards.map(path => encloses(path, 60.5, 18.5)) == [false, false, false, true]
   expect cards.map(path => encloses(path, 60.5, 4.5)) == [false, false, false, false]
-  enter(tab, "Base time in seconds", "2")
+  enter(tab, base_field, "2")
   tab.type("Timer counts in", "1 s")
   expect paths(tab) == cards
 }
@@ -24,7 +24,7 @@ test "raising a card makes it smaller, and its edge softer" {
   tab = open_cleared()
   expect tab.has_text(css(".empty"), "nothing to cut")
   beside = gray_at(tab, 27.0, 66.0)
-  enter(tab, "Long side of the print in mm", "240")
+  enter(tab, length_field, "240")
   tab.type("Card height", "0")
   paint(tab, "Dodge −2", [(20.0, 66.0)])
   expect rack(tab) == ["Card A 24 × 24 mm, 1 piece on a wire"]
@@ -44,7 +44,7 @@ test "a softer edge gives a card a wider margin, and a new print length keeps th
   tab.type("Card height", "50")
   tab.type("Lens", "150 mm")
   tab.type("Aperture", "f/4")
-  enter(tab, "Long side of the print in mm", "240")
+  enter(tab, length_field, "240")
 
   // Light leaks 18.75 mm, or under 10 cells, so the margin is 12 cells of 1 mm each.
   expect rack(tab) == ["Card A 144 × 104 mm"]
@@ -147,12 +147,12 @@ test "an own height is remembered while no card has its purpose, and Sample drop
 test "a step that's skipped keeps its own height, and can be given one" {
   tab = open_sample()
   tab.type("Height of Card A", "20%")
-  enter(tab, "Base time in seconds", "1")
+  enter(tab, base_field, "1")
   tab.type("Timer counts in", "1 s")
   tab.type("Height of Card B", "0%")
   expect sheet(tab)[1] == "Card A Too short, so skip it, 20% up 0 s 1 s"
   expect times(tab)[1..3] == ["0 s", "0 s"] and own_heights(tab) == ["20%", "0%", "Usual", "Usual"]
-  enter(tab, "Base time in seconds", "12")
+  enter(tab, base_field, "12")
   expect own_heights(tab) == ["20%", "0%", "Usual", "Usual"]
 }
 

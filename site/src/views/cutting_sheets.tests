@@ -1,5 +1,7 @@
 import test_tabs { BoundingBox, BrowserTab, css }
-import ../helpers { drop_upright_picture, enter, open_cleared, open_sample, paint, pixels_per_mm }
+import ../helpers {
+  drop_upright_picture, enter, length_field, open_cleared, open_sample, paint, pixels_per_mm,
+}
 
 with test_tabs
 
@@ -93,7 +95,7 @@ test "sheets that are joined at their crosses give the true outline" {
   tab = open_cleared()
   paint(tab, "Burn +1", [(60.0, 40.0)])
   tab.type("Card height", "0")
-  enter(tab, "Long side of the print in mm", "300")
+  enter(tab, length_field, "300")
   tab.set_printing(true)
   expect tab.texts(css(".cutting-sheet h3")) == List<Text>.filled(4, "Card A 330 × 230 mm")
   for sheet in 0..4 {

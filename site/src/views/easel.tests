@@ -1,8 +1,8 @@
 import random
 import test_tabs { BrowserTab, css }
 import ../helpers {
-  gray_at, open_cleared, open_row, open_rows, paint, paths, point, rack, sheet, times,
-  wait_for_print,
+  gray_at, open_cleared, open_row, open_rows, paint, paths, point, rack, reading, reading_at, sheet,
+  times, wait_for_print,
 }
 import ../rules/outline { encloses }
 
@@ -95,8 +95,7 @@ test "pressing the pointer drops the keys' unfinished stroke, and starts its own
   tab.pointer_down()
   tab.pointer_up()
   expect rack(tab) == ["Card A 65 × 15 mm, 2 pieces on wires"]
-  point(tab, 75.5, 40.5)
-  expect tab.texts(css(".meter b")) == ["Unpainted:"]
+  expect reading_at(tab, 75.5, 40.5).starts_with("Unpainted: ")
   tab.click("Undo")
   expect paths(tab) == first_dab
 }
@@ -139,8 +138,7 @@ test "whatever keys came before, a mouse or a first finger paints its own dab, a
 test "the keys can read the cell next to the middle one" {
   tab = open_row([0, 0, 0, 0, 0, 12, 0, 0])
   tab.press_in(css("#surface"), "right")
-  expect tab.texts(css(".meter"))
-    == ["Painted +1: Base 12.0 s + A 12.0 s = 24.0 s, about 14.9 s with soft edges"]
+  expect reading(tab) == "Painted +1: Base 12.0 s + A 12.0 s = 24.0 s, about 14.9 s with soft edges"
 }
 
 test "the keys can read every cell, just as the pointer does" {
@@ -152,7 +150,7 @@ test "the keys can read every cell, just as the pointer does" {
   for _ in 0..rows {
     tab.press("shift+left")
     for _ in 0..columns {
-      by_keys.append(tab.texts(css(".meter")))
+      by_keys.push(reading(tab))
       tab.press("right")
     }
 
@@ -160,8 +158,7 @@ test "the keys can read every cell, just as the pointer does" {
   }
 
   for cell in 0..columns * rows {
-    point(tab, F64(cell % columns) + 0.5, F64(cell / columns) + 0.5)
-    by_pointer.append(tab.texts(css(".meter")))
+    by_pointer.push(reading_at(tab, F64(cell % columns) + 0.5, F64(cell / columns) + 0.5))
   }
 
   expect Set.of(by_keys).size == columns * rows

@@ -1,6 +1,7 @@
 import test_tabs { BrowserTab, css }
 import ../helpers {
-  gray_at, open_cleared, open_row, open_sample, paint, point, times, wait_for_print,
+  gray_at, labels, open_cleared, open_row, open_sample, paint, reading, reading_at, times,
+  wait_for_print,
 }
 import ../rules/outline { encloses }
 
@@ -9,7 +10,7 @@ with test_tabs
 test "the map outlines and labels what was painted" {
   tab = open_cleared()
   paint(tab, "Dodge −½", [(30.5, 20.5)])
-  expect tab.texts(css("#surface .level")) == ["−½"]
+  expect labels(tab) == ["−½"]
   expect tab.attribute(css("#surface .level"), "x") == "30.5"
   path = tab.attribute(css("#surface .patch"), "d") else ""
   expect encloses(path, 35.5, 20.5) and not encloses(path, 37.5, 20.5)
@@ -27,10 +28,9 @@ test "a face's label is beside it, on the screen, on a phone and on paper" {
   tab = open_cleared()
   tab.type("Brush size", "4")
   paint(tab, "Dodge −1", [(77.0, 35.0)])
-  expect tab.texts(css("#surface .level")) == ["−1"] and 0.0 < gap_to_label(tab, "#surface") < 1.0
-  expect tab.texts(css(".meter")) == ["Painted −1: Base 6.0 s, about 8.6 s with soft edges"]
-  point(tab, 20.0, 20.0)
-  expect tab.texts(css(".meter")) == ["Unpainted: Base 6.0 s + A 6.0 s = 12.0 s"]
+  expect labels(tab) == ["−1"] and 0.0 < gap_to_label(tab, "#surface") < 1.0
+  expect reading(tab) == "Painted −1: Base 6.0 s, about 8.6 s with soft edges"
+  expect reading_at(tab, 20.0, 20.0) == "Unpainted: Base 6.0 s + A 6.0 s = 12.0 s"
   tab.resize(360, 740)
   expect 0.0 < gap_to_label(tab, "#surface") < 1.0
   tab.resize(1280, 800)
@@ -99,15 +99,13 @@ test "the print can be seen without its marks, or as it was before" {
   tab.click("Before")
   expect gray_at(tab, 50.0, 2.0) > burned + 50
   paint(tab, "Burn +3", [(60.0, 30.0)])
-  expect tab.texts(css("#surface .level")).has("+3")
+  expect labels(tab).has("+3")
 }
 
 test "pointing at a cell adds up the steps that it gets" {
   tab = open_sample()
-  point(tab, 20.0, 50.0)
-  expect tab.texts(css(".meter")) == ["Painted −⅓: Base 7.6 s + A 1.9 s = 9.5 s"]
-  point(tab, 60.0, 50.0)
-  expect tab.texts(css(".meter")) == ["Unpainted: Base 7.6 s + A 1.9 s + B 2.5 s = 12.0 s"]
+  expect reading_at(tab, 20.0, 50.0) == "Painted −⅓: Base 7.6 s + A 1.9 s = 9.5 s"
+  expect reading_at(tab, 60.0, 50.0) == "Unpainted: Base 7.6 s + A 1.9 s + B 2.5 s = 12.0 s"
 }
 
 test "the eraser takes paint off, and the meter reads the very cell that's pointed at" {
@@ -120,7 +118,6 @@ test "the eraser takes paint off, and the meter reads the very cell that's point
   burned = "Painted +1: Base 12.0 s + A 12.0 s = 24.0 s, about 19.4 s with soft edges"
   erased = "Unpainted: Base 12.0 s, about 16.6 s with soft edges"
   for (x, reading) in [(3.5, burned), (4.5, erased), (6.5, erased), (7.5, burned)] {
-    point(tab, x, 0.5)
-    expect tab.texts(css(".meter")) == [reading]
+    expect reading_at(tab, x, 0.5) == reading
   }
 }

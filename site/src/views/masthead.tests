@@ -1,7 +1,7 @@
 import test_tabs { BrowserTab, becomes_true, css }
 import ../helpers {
-  add_picture, add_upright_picture, drop_upright_picture, gray_at, open_cleared, open_sample, paint,
-  times, wait_for_print, wait_for_upright,
+  add_picture, add_upright_picture, drop_upright_picture, gray_at, look, open_cleared, open_sample,
+  paint, times, wait_for_print, wait_for_upright,
 }
 
 with test_tabs
@@ -116,7 +116,7 @@ fn expect_to_be_asked(tab: BrowserTab, way: Way) {
     expect becomes_true(10s, () => is_asking(tab)) and saved(tab) == before
     if key is some(name) { tab.press(name) } else { tab.click("Keep") }
     expect not is_asking(tab) and saved(tab) == before and times(tab) == painted
-    expect tab.is_enabled("Redo") and tab.texts(css("[aria-selected=true]")) == ["After"]
+    expect tab.is_enabled("Redo") and look(tab) == "After"
   }
 
   try_to_replace(tab, way)

@@ -1,6 +1,8 @@
 import random
 import test_tabs { BrowserTab, css }
-import ../helpers { enter, open_cleared, open_sample, paint, paths, pixels_per_mm }
+import ../helpers {
+  base_field, enter, length_field, open_cleared, open_sample, paint, paths, pixels_per_mm,
+}
 
 with test_tabs
 
@@ -63,7 +65,7 @@ test "a card that's larger than a sheet is spread over several" {
 
 test "each printed step and cutting sheet has its own card, under the settings that were entered" {
   tab = open_sample()
-  enter(tab, "Base time in seconds", "12.4")
+  enter(tab, base_field, "12.4")
   tab.type("Timer counts in", "0.5 s")
   cards = paths(tab)
   tab.set_printing(true)
@@ -82,7 +84,7 @@ test "the sheets of a large card each show their own part of it" {
   tab = open_cleared()
   paint(tab, "Burn +1", [(60.0, 40.0)])
   tab.type("Card height", "0")
-  enter(tab, "Long side of the print in mm", "300")
+  enter(tab, length_field, "300")
   tab.set_printing(true)
 
   // The card is 330 × 230 mm, in the middle of four tiles of 172 × 196 that have 4 mm of bleed.
@@ -138,9 +140,6 @@ test "no sentence gives a card a height that it doesn't have" {
     by_row,
   ]
 }
-
-const base_field = "Base time in seconds"
-const length_field = "Long side of the print in mm"
 
 // Returns the warnings that the front page begins with, once it has checked them against the
 // fields.

@@ -1,5 +1,5 @@
 import test_tabs { BrowserTab, css }
-import ../helpers { enter, open_cleared }
+import ../helpers { base_field, enter, open_cleared }
 
 with test_tabs
 
@@ -19,7 +19,7 @@ fn expect_times_inside(tab: BrowserTab) {
 
 test "at a base time of 599.9 s, each swatch's time stays inside it on a phone" {
   tab = open_cleared()
-  enter(tab, "Base time in seconds", "599.9")
+  enter(tab, base_field, "599.9")
   tab.resize(360, 800)
   expect tab.texts(css(".strip small")).last() == "4799.2 s"
   expect_times_inside(tab)
@@ -28,7 +28,7 @@ test "at a base time of 599.9 s, each swatch's time stays inside it on a phone" 
 test "the longest times stay inside their swatches, however the strip wraps" {
   set_time_limit(120s)
   tab = open_cleared()
-  enter(tab, "Base time in seconds", "600")
+  enter(tab, base_field, "600")
   for width in 360..=1400 by 26 {
     tab.resize(width, 800)
     expect_times_inside(tab)

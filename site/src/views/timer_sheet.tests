@@ -1,7 +1,7 @@
 import test_tabs { BrowserTab, css, role }
 import ../helpers {
-  dab, drop_upright_picture, enter, open_cleared, open_row, open_sample, own_heights, paths, point,
-  rack, sheet, times,
+  all_clear, base_field, dab, drop_upright_picture, enter, hatching, open_cleared, open_row,
+  open_sample, own_heights, paths, rack, reading_at, sheet, times, totals,
 }
 import ../rules/runs { Limit }
 
@@ -9,16 +9,11 @@ with test_tabs
 
 const limit_field = "Timer goes up to"
 
-fn totals(tab: BrowserTab) -> List<Text> { tab.texts(css(".panel .timer-sheet td:last-child")) }
-
 // The cards, their heights, and what's hatched and listed.
 fn cutting(tab: BrowserTab) -> List<Text> {
-  var hatching = tab.texts(css(".panel .accuracy"))
-  if tab.count(css("#surface .missed")) > 0 {
-    hatching.push(tab.attribute(css("#surface .missed"), "d") else panic("hatching has a path"))
-  }
-
-  rack(tab) + paths(tab) + own_heights(tab) + tab.texts(css(".panel .height")) + hatching
+  var warnings = tab.texts(css(".panel .accuracy"))
+  if hatching(tab) is some(path) { warnings.push(path) }
+  rack(tab) + paths(tab) + own_heights(tab) + tab.texts(css(".panel .height")) + warnings
 }
 
 fn open_burn() -> BrowserTab {
@@ -33,10 +28,10 @@ test "only the steps that are longer than the limit are shared, on the page and 
   expect tab.value(limit_field) == "unlimited"
   tab.type(limit_field, "30 s")
   expect times(tab) == ["7.6 s", "1.9 s", "2.5 s", "7.0 s", "14.9 s"]
-  enter(tab, "Base time in seconds", "48")
+  enter(tab, base_field, "48")
   expect times(tab) == ["2 × 15.1 s", "7.9 s", "9.9 s", "28.2 s", "2 × 29.8 s"]
   expect totals(tab) == ["30.2 s", "38.1 s", "48.0 s", "76.2 s", "135.8 s"]
-  expect cutting(tab) == before and tab.is_visible("Every area is within ¼ stop of its target.")
+  expect cutting(tab) == before and tab.is_visible(all_clear)
   on_screen = sheet(tab)
   tab.set_printing(true)
   expect tab.texts(css(".printout tbody tr")) == on_screen
@@ -49,8 +44,7 @@ test "each limit shares a long burn in its own way, and the total and the meter 
   ] {
     tab.type(limit_field, limit)
     expect times(tab) == ["12.0 s", time] and totals(tab) == ["12.0 s", "96.0 s"]
-    point(tab, 60.5, 40.5)
-    expect tab.texts(css(".meter")) == ["Painted +3: Base 12.0 s + A 84.0 s = 96.0 s"]
+    expect reading_at(tab, 60.5, 40.5) == "Painted +3: Base 12.0 s + A 84.0 s = 96.0 s"
   }
 }
 
@@ -61,14 +55,14 @@ test "the base exposure is shared too, and its runs add up to exactly its time" 
     ("60", "60.0 s"), ("60.2", "2 × 30.1 s"), ("120", "2 × 60.0 s"), ("120.3", "3 × 40.1 s"),
     ("60.1", "1 × 30.1 s + 1 × 30.0 s"), ("120.2", "2 × 40.1 s + 1 × 40.0 s"),
   ] {
-    enter(tab, "Base time in seconds", base)
+    enter(tab, base_field, base)
     expect times(tab) == [time]
   }
 }
 
 test "on a coarse timer the runs are whole ticks, and the swatches and the rehearsal aren't shared" {
   tab = open_burn()
-  enter(tab, "Base time in seconds", "24")
+  enter(tab, base_field, "24")
   tab.type("Timer counts in", "1 s")
   tab.type(limit_field, "60 s")
   expect times(tab) == ["24 s", "3 × 56 s"] and totals(tab) == ["24 s", "192 s"]
@@ -83,11 +77,11 @@ test "on a coarse timer the runs are whole ticks, and the swatches and the rehea
 test "no limit changes a card, its height or what's hatched" {
   set_time_limit(120s)
   tab = open_sample()
-  enter(tab, "Base time in seconds", "333.3")
+  enter(tab, base_field, "333.3")
   tab.type("Cut no more than", "2 cards")
   tab.type("Height of Card B", "65%")
   (before, whole_times) = (cutting(tab), times(tab))
-  expect tab.count(css("#surface .missed")) == 1
+  expect hatching(tab) is not none
   for limit in ["30 s", "60 s", "99.9 s"] {
     tab.type(limit_field, limit)
     expect times(tab) != whole_times and cutting(tab) == before
@@ -131,7 +125,7 @@ test "two tabs share the limit, and neither loses the other's setting" {
   set_time_limit(120s)
   (first, second) = (open_cleared(), open_sample())
   first.type(limit_field, "30 s")
-  enter(second, "Base time in seconds", "50")
+  enter(second, base_field, "50")
   expect times(first) == ["2 × 25.0 s"] and times(second) == ["2 × 25.0 s"]
 }
 
@@ -156,13 +150,13 @@ test "the longest steps are whole on a desk, on a phone and on paper" {
   set_time_limit(120s)
   tab = open_burn()
   tab.type(limit_field, "30 s")
-  enter(tab, "Base time in seconds", "600")
+  enter(tab, base_field, "600")
   expect times(tab) == ["20 × 30.0 s", "140 × 30.0 s"] and totals(tab) == ["600.0 s", "4800.0 s"]
   tab.resize(390, 800)
   expect_legible(tab, ".panel:has(.timer-sheet)")
 
   // No row is wider than one with three digits after its plus, and a card on the paper.
-  enter(tab, "Base time in seconds", "598.2")
+  enter(tab, base_field, "598.2")
   tab.type("Card height", "0")
   expect times(tab) == ["2 × 30.0 s + 18 × 29.9 s", "14 × 30.0 s + 126 × 29.9 s"]
   for width in [360, 390, 1280] {
@@ -186,7 +180,7 @@ test "with the sample's cards on the paper, the totals are whole on a phone and 
     ("599.9", "No limit", long),
     ("599.9", "30 s", long),
   ] {
-    enter(tab, "Base time in seconds", base)
+    enter(tab, base_field, base)
     tab.type(limit_field, limit)
     for width in [360, 390, 1400] {
       tab.resize(width, 800)
@@ -206,7 +200,7 @@ test "the widest words and times fit the sheet at every limit, from 360 pixels u
   tab.type("Card height", "0")
   tab.type(limit_field, limit.label)
   for base in ["1", "598.2"] {
-    enter(tab, "Base time in seconds", base)
+    enter(tab, base_field, base)
 
     // A scroll bar leaves 345 of 360 pixels, and the sheet moves beside the print after 992.
     for width in [345, 360, 385, 480, 992, 993, 1920] {
@@ -220,7 +214,7 @@ test "the widest words and times fit the sheet at every limit, from 360 pixels u
 test "the rows keep their size while the slider under them is dragged" {
   set_time_limit(120s)
   tab = open_sample()
-  enter(tab, "Base time in seconds", "48")
+  enter(tab, base_field, "48")
   for limit in ["No limit", "30 s", "99.9 s"] {
     tab.type(limit_field, limit)
     tab.type("Card height", "5")
