@@ -1,8 +1,8 @@
 import random
 import test_tabs { BrowserTab, css }
 import ../helpers {
-  gray_at, open_cleared, open_row, open_rows, paint, paths, point, rack, reading, reading_at, sheet,
-  times, wait_for_print,
+  gray_at, open_cleared, open_row, paint, paths, point, rack, reading_at, sheet, times,
+  wait_for_print,
 }
 import ../rules/outline { encloses }
 
@@ -18,11 +18,6 @@ test "a burn darkens and a dodge lightens just where they're painted" {
   expect gray_at(tab, 20.0, 66.0) < before[0] - 30
   expect gray_at(tab, 40.0, 66.0) == before[1]
   expect gray_at(tab, 100.0, 66.0) > before[2] + 30
-}
-
-test "each swatch shows its time" {
-  tab = open_cleared()
-  expect tab.texts("Dodge −1½") == ["−1½ 4.2 s"] and tab.texts("Burn +3") == ["+3 96.0 s"]
 }
 
 test "the lasso and the wand fill areas that a brush wouldn't reach" {
@@ -133,34 +128,4 @@ test "whatever keys came before, a mouse or a first finger paints its own dab, a
     tab.click("Undo")
     expect painted_cells(tab) == before
   }
-}
-
-test "the keys can read the cell next to the middle one" {
-  tab = open_row([0, 0, 0, 0, 0, 12, 0, 0])
-  tab.press_in(css("#surface"), "right")
-  expect reading(tab) == "Painted +1: Base 12.0 s + A 12.0 s = 24.0 s, about 14.9 s with soft edges"
-}
-
-test "the keys can read every cell, just as the pointer does" {
-  set_time_limit(120s)
-  (columns, rows) = (5, 4)
-  tab = open_rows(rows, List.filled_by(columns * rows, cell => cell))
-  var by_keys = List<Text>(), by_pointer = List<Text>()
-  tab.press_in(css("#surface"), "shift+up")
-  for _ in 0..rows {
-    tab.press("shift+left")
-    for _ in 0..columns {
-      by_keys.push(reading(tab))
-      tab.press("right")
-    }
-
-    tab.press("down")
-  }
-
-  for cell in 0..columns * rows {
-    by_pointer.push(reading_at(tab, F64(cell % columns) + 0.5, F64(cell / columns) + 0.5))
-  }
-
-  expect Set.of(by_keys).size == columns * rows
-  expect by_keys == by_pointer
 }

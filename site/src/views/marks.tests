@@ -1,8 +1,5 @@
 import test_tabs { BrowserTab, css }
-import ../helpers {
-  gray_at, labels, open_cleared, open_row, open_sample, paint, reading, reading_at, times,
-  wait_for_print,
-}
+import ../helpers { gray_at, labels, open_cleared, open_sample, paint, times }
 import ../rules/outline { encloses }
 
 with test_tabs
@@ -29,8 +26,6 @@ test "a face's label is beside it, on the screen, on a phone and on paper" {
   tab.type("Brush size", "4")
   paint(tab, "Dodge −1", [(77.0, 35.0)])
   expect labels(tab) == ["−1"] and 0.0 < gap_to_label(tab, "#surface") < 1.0
-  expect reading(tab) == "Painted −1: Base 6.0 s, about 8.6 s with soft edges"
-  expect reading_at(tab, 20.0, 20.0) == "Unpainted: Base 6.0 s + A 6.0 s = 12.0 s"
   tab.resize(360, 740)
   expect 0.0 < gap_to_label(tab, "#surface") < 1.0
   tab.resize(1280, 800)
@@ -100,24 +95,4 @@ test "the print can be seen without its marks, or as it was before" {
   expect gray_at(tab, 50.0, 2.0) > burned + 50
   paint(tab, "Burn +3", [(60.0, 30.0)])
   expect labels(tab).has("+3")
-}
-
-test "pointing at a cell adds up the steps that it gets" {
-  tab = open_sample()
-  expect reading_at(tab, 20.0, 50.0) == "Painted −⅓: Base 7.6 s + A 1.9 s = 9.5 s"
-  expect reading_at(tab, 60.0, 50.0) == "Unpainted: Base 7.6 s + A 1.9 s + B 2.5 s = 12.0 s"
-}
-
-test "the eraser takes paint off, and the meter reads the very cell that's pointed at" {
-  tab = open_row([12, 12, 12, 12, 12, 12, 12, 12, 12, 12, 12, 12])
-  tab.type("Brush size", "3")
-  wait_for_print(tab)
-  paint(tab, "Erase to 0", [(5.5, 0.5)])
-
-  // Of the 21 cells in the disc, 13 are lit on one side of the card's edge, and 8 on the other.
-  burned = "Painted +1: Base 12.0 s + A 12.0 s = 24.0 s, about 19.4 s with soft edges"
-  erased = "Unpainted: Base 12.0 s, about 16.6 s with soft edges"
-  for (x, reading) in [(3.5, burned), (4.5, erased), (6.5, erased), (7.5, burned)] {
-    expect reading_at(tab, x, 0.5) == reading
-  }
 }

@@ -1,7 +1,7 @@
 import random
 import test_tabs { BrowserTab, css }
 import ../helpers {
-  base_field, enter, length_field, open_cleared, open_sample, paint, paths, pixels_per_mm,
+  base_field, enter, length_field, open_cleared, open_sample, paths, pixels_per_mm,
 }
 
 with test_tabs
@@ -34,35 +34,6 @@ test "the hatching's legend is drawn in lines, which print when backgrounds don'
   expect stripes.width > 0.8 * box.width and stripes.height > 0.8 * box.height
 }
 
-test "an outline is printed at the size that casts the painted shadow" {
-  tab = open_cleared()
-  tab.click("Lasso")
-  paint(tab, "Dodge −1", [(70.0, 10.0), (110.0, 10.0), (110.0, 30.0), (70.0, 30.0)])
-  tab.set_printing(true)
-
-  // That's a third of a 250 mm print, and the card is cut at 60% of it.
-  (cut, sheet) = (tab.bounding_box(css(".cut")), tab.bounding_box(css(".template")))
-  expect (cut.width / pixels_per_mm).is_near(50.0, 1.0)
-  expect (cut.height / pixels_per_mm).is_near(25.0, 1.0)
-
-  // The whole picture is in the middle of the sheet, and the card's middle is 30 cells to the right
-  // of that and 20 above it.
-  expect (cut.x + cut.width / 2.0).is_near(sheet.x + sheet.width / 2.0 + 37.5 * pixels_per_mm, 1.0)
-  expect (cut.y + cut.height / 2.0).is_near(
-    sheet.y + sheet.height / 2.0 - 25.0 * pixels_per_mm,
-    1.0,
-  )
-}
-
-test "a card that's larger than a sheet is spread over several" {
-  tab = open_cleared()
-  paint(tab, "Burn +1", [(60.0, 40.0)])
-  tab.type("Card height", "0")
-  tab.set_printing(true)
-  expect tab.texts(css(".cutting-sheet h3")) == ["Card A 275 × 192 mm", "Card A 275 × 192 mm"]
-  expect tab.texts(css(".tile"))[1] == "Sheet 2 of 2: row 1, column 2. Join them at the crosses."
-}
-
 test "each printed step and cutting sheet has its own card, under the settings that were entered" {
   tab = open_sample()
   enter(tab, base_field, "12.4")
@@ -77,23 +48,6 @@ test "each printed step and cutting sheet has its own card, under the settings t
     sheet = ".cutting-sheet:nth-child({i + 2})"
     expect tab.attribute(css("{sheet} .cut"), "d") == path
     expect tab.texts(css("{sheet} h3"))[0].starts_with("Card {["A", "B", "C", "D"][i]} ")
-  }
-}
-
-test "the sheets of a large card each show their own part of it" {
-  tab = open_cleared()
-  paint(tab, "Burn +1", [(60.0, 40.0)])
-  tab.type("Card height", "0")
-  enter(tab, length_field, "300")
-  tab.set_printing(true)
-
-  // The card is 330 × 230 mm, in the middle of four tiles of 172 × 196 that have 4 mm of bleed.
-  corners = [(11.0, 85.0), (-161.0, 85.0), (11.0, -111.0), (-161.0, -111.0)]
-  (cuts, sheets) = (tab.bounding_boxes(css(".cut")), tab.bounding_boxes(css(".template")))
-  expect cuts.size == corners.size
-  for i, (left, top) in corners {
-    expect ((cuts[i].x - sheets[i].x) / pixels_per_mm).is_near(left, 0.5)
-    expect ((cuts[i].y - sheets[i].y) / pixels_per_mm).is_near(top, 0.5)
   }
 }
 

@@ -3,6 +3,11 @@ import ../helpers { base_field, enter, open_cleared }
 
 with test_tabs
 
+test "each swatch shows its time" {
+  tab = open_cleared()
+  expect tab.texts("Dodge −1½") == ["−1½ 4.2 s"] and tab.texts("Burn +3") == ["+3 96.0 s"]
+}
+
 // Each time is inside its swatch, with a pixel to spare on each side, so that no two touch.
 fn expect_times_inside(tab: BrowserTab) {
   (swatches, times) =
