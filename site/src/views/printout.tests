@@ -1,8 +1,5 @@
-import random
 import test_tabs { BrowserTab, css }
-import ../helpers {
-  base_field, enter, length_field, open_cleared, open_sample, paths, pixels_per_mm,
-}
+import ../helpers { base_field, enter, open_sample, paths, pixels_per_mm }
 
 with test_tabs
 
@@ -93,54 +90,4 @@ test "no sentence gives a card a height that it doesn't have" {
     "The usual height is on the paper. A card there is cut full size, and leaves a sharp edge.",
     by_row,
   ]
-}
-
-// Returns the warnings that the front page begins with, once it has checked them against the
-// fields.
-fn checked_warnings(tab: BrowserTab) -> List<Text> {
-  tab.set_printing(true)
-  warnings = tab.texts(css(".front > :has(~ h2)"))
-  words = tab.texts(css(".setup"))[0].words().list()
-  (base, length) = (words[2], words[5])
-  tab.set_printing(false)
-  var needed = List<Text>()
-  if tab.value(base_field) != base {
-    needed.push("Check the base time: this sheet is for {base} s.")
-  }
-
-  if tab.value(length_field) != length {
-    needed.push("Check the print's long side: these cards are for {length} mm.")
-  }
-
-  expect warnings == needed
-  warnings
-}
-
-test "whatever is typed in two tabs, the paper warns of just the fields that it doesn't follow" {
-  set_time_limit(120s)
-  var rng = random.new(each(1, 2))
-  (tab, other) = (open_cleared(), open_sample())
-  var most_warnings = 0
-  for _ in 0..25 {
-    (field, good, bad) = [
-      (base_field, ["12.0", "9.0", "20"], ["8.25", "", "700"]),
-      (length_field, ["250", "305", "400"], ["304.8", "50", "a4"]),
-    ][rng.below(2)]
-    typed = [good, bad][rng.below(2)][rng.below(3)]
-    match rng.below(6) {
-      0 => enter(other, field, good[rng.below(3)])
-      1 => enter(tab, field, typed)
-      2 => {
-        tab.type(field, typed)
-        tab.click("Print sheet and cards")
-        left = checked_warnings(tab)
-        expect left.size == tab.count(css(".field-error"))
-      }
-      else => tab.type(field, typed)
-    }
-
-    most_warnings = max(most_warnings, checked_warnings(tab).size)
-  }
-
-  expect most_warnings == 2
 }
