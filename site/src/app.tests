@@ -1,5 +1,7 @@
 import test_tabs { TabStorageArea, css }
-import ./helpers { base_field, enter, gray_at, open_cleared, open_sample, sheet, times }
+import ./helpers {
+  all_clear, base_field, enter, gray_at, open_cleared, open_sample, rack, reading_at, sheet, times,
+}
 
 with test_tabs
 
@@ -25,6 +27,26 @@ test "a new base time or timer gives new times in the same ratios" {
   expect times(tab) == ["13 s", "3 s", "4 s", "12 s", "25 s"]
   tab.type("Timer counts in", "0.5 s")
   expect times(tab) == ["12.5 s", "3.5 s", "4.0 s", "11.5 s", "25.0 s"]
+}
+
+// README.md gives this as its example.
+test "at 16 s in half seconds, three cards print the sample within the tolerance" {
+  tab = open_sample()
+  enter(tab, base_field, "16")
+  tab.type("Timer counts in", "0.5 s")
+  tab.type("Cut no more than", "3 cards")
+  expect sheet(tab) == [
+    "Base exposure No card 11.5 s 11.5 s",
+    "Card A Dodge at −½, 40% up 4.5 s 16.0 s",
+    "Card B Burn to +⅔, 40% up 9.5 s 25.5 s",
+    "Card C Burn to +1½, 40% up 20.0 s 45.5 s",
+  ]
+  expect rack(tab)
+    == ["Card A 94 × 42 mm, 2 pieces on wires", "Card B 165 × 65 mm", "Card C 165 × 91 mm"]
+  expect tab.is_visible(all_clear)
+  expect reading_at(tab, 20.0, 50.0) == "Painted −⅓: Base 11.5 s"
+  tab.set_printing(true)
+  expect tab.count(css(".cutting-sheet")) == 3
 }
 
 test "the page fits a phone" {

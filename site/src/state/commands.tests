@@ -1,6 +1,6 @@
 import test_tabs { BrowserTab, css, role }
 import ../helpers {
-  base_field, enter, length_field, look, open_cleared, open_sample, paint, point, times,
+  base_field, enter, length_field, look, open_cleared, open_sample, paint, point, reading, times,
 }
 
 with test_tabs
@@ -17,6 +17,31 @@ test "keys choose the paint, the brush's size and the view, and undo and redo" {
   expect times(tab) == ["12.0 s"]
   tab.press("ctrl+shift+z")
   expect times(tab) == ["12.0 s", "36.0 s"]
+}
+
+fn press_times(tab: BrowserTab, key: Str, count: Int) {
+  for _ in 0..count { tab.press(key) }
+}
+
+fn chosen_paint(tab: BrowserTab) -> List<Text> { tab.texts(css(".strip [aria-pressed=true] b")) }
+
+test "the keys stop at the ends of the sizes and of the paints, and each tool has its hint" {
+  set_time_limit(120s)
+  tab = open_sample()
+  for (key, count, size) in [("]", 20, "40"), ("[", 20, "3"), ("]", 1, "5")] {
+    press_times(tab, key, count)
+    expect tab.value("Brush size") == size
+  }
+
+  press_times(tab, ".", 10)
+  expect chosen_paint(tab) == ["+3"]
+  press_times(tab, ",", 20)
+  expect chosen_paint(tab) == ["−2"] and tab.is_enabled("Brush size")
+  tab.press("w")
+  expect tab.is_disabled("Brush size")
+  expect reading(tab) == "Press on an area to fill its similar tones. Drag to take in more."
+  tab.press("l")
+  expect reading(tab) == "Draw around an area, and it fills with the change that you picked."
 }
 
 test "a view's key switches the view while a list has the focus, and leaves the list alone" {

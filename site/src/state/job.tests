@@ -104,3 +104,16 @@ test "a saved picture that's damaged is reported, and its times are still there"
   expect becomes_true(2s, () => tab.has_text(role(:alert), "couldn't be loaded"))
   expect times(tab) == ["12.0 s", "12.0 s"]
 }
+
+test "Undo keeps the last 200 steps" {
+  set_time_limit(240s)
+  tab = open_sample()
+  for change in 0..201 {
+    tab.type("Height of Card A", if change % 2 == 0 { "10%" } else { "20%" })
+  }
+
+  for _ in 0..199 { tab.click("Undo") }
+  expect own_heights(tab)[0] == "20%" and tab.is_enabled("Undo")
+  tab.click("Undo")
+  expect own_heights(tab)[0] == "10%" and tab.is_disabled("Undo")
+}

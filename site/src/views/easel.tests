@@ -1,8 +1,8 @@
 import random
-import test_tabs { BrowserTab, css }
+import test_tabs { BrowserTab, css, role }
 import ../helpers {
-  gray_at, open_cleared, open_row, paint, paths, point, rack, reading_at, sheet, times,
-  wait_for_print,
+  gray_at, labels, look, open_cleared, open_row, paint, paths, point, rack, reading_at, sheet,
+  times, wait_for_print,
 }
 import ../rules/outline { encloses }
 
@@ -18,6 +18,22 @@ test "a burn darkens and a dodge lightens just where they're painted" {
   expect gray_at(tab, 20.0, 66.0) < before[0] - 30
   expect gray_at(tab, 40.0, 66.0) == before[1]
   expect gray_at(tab, 100.0, 66.0) > before[2] + 30
+}
+
+test "a right click paints nothing, and a stroke leaves After on but ends a rehearsal" {
+  set_time_limit(120s)
+  tab = open_cleared()
+  tab.right_click(css("#surface"))
+  expect times(tab) == ["12.0 s"] and tab.count(css(".wet")) == 0
+  tab.click("After")
+  paint(tab, "Burn +1", [(30.0, 40.0)])
+  expect look(tab) == "After" and times(tab) == ["12.0 s", "12.0 s"]
+  tab.click("Rehearse")
+  expect tab.is_visible("Pause") and tab.count(role(:timer)) == 1
+  point(tab, 90.0, 40.0)
+  tab.pointer_down()
+  tab.pointer_up()
+  expect look(tab) == "Map" and tab.count(role(:timer)) == 0 and labels(tab) == ["+1", "+1"]
 }
 
 test "the lasso and the wand fill areas that a brush wouldn't reach" {

@@ -1,5 +1,5 @@
 import test_tabs { BrowserTab, css }
-import ../helpers { gray_at, labels, open_cleared, open_sample, paint, times }
+import ../helpers { all_clear, faults, gray_at, labels, open_cleared, open_sample, paint, times }
 import ../rules/outline { encloses }
 
 with test_tabs
@@ -11,6 +11,16 @@ test "the map outlines and labels what was painted" {
   expect tab.attribute(css("#surface .level"), "x") == "30.5"
   path = tab.attribute(css("#surface .patch"), "d") else ""
   expect encloses(path, 35.5, 20.5) and not encloses(path, 37.5, 20.5)
+}
+
+test "a band that's two cells thick is unlabeled and too narrow, and one of three is neither" {
+  tab = open_cleared()
+  tab.click("Lasso")
+  paint(tab, "Burn +1", [(10.0, 40.0), (110.0, 40.0), (110.0, 42.0), (10.0, 42.0)])
+  expect times(tab) == ["12.0 s", "12.0 s"] and labels(tab) == []
+  expect faults(tab) == ["+1 is too narrow: it gets 17.7 s and needs 24.0 s."]
+  paint(tab, "Burn +1", [(10.0, 40.0), (110.0, 40.0), (110.0, 43.0), (10.0, 43.0)])
+  expect labels(tab) == ["+1"] and tab.is_visible(all_clear)
 }
 
 // How far it is from the map's one area to its label, in cells. It's negative if they overlap.

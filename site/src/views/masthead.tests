@@ -1,3 +1,4 @@
+import codec
 import test_tabs { BrowserTab, becomes_true, css }
 import ../helpers {
   add_picture, add_upright_picture, drop_upright_picture, gray_at, look, open_cleared, open_sample,
@@ -48,6 +49,24 @@ test "the cells span all of a panorama's long side, which is what the cards are 
   expect [0.5, 1.5, 118.5, 119.5].map(x => gray_at(tab, x, 5.0) < 128) == [true, false, false, true]
 }
 
+// A PNG of 2 × 3 pixels, which are wholly transparent.
+const veil =
+  "iVBORw0KGgoAAAANSUhEUgAAAAIAAAADCAYAAAC56t6BAAAAC0lEQVR42mNgwAkAABsAAVmYPeoAAAAASUVORK5CYII="
+
+test "of two pictures that are dropped together only the first opens, and it's white where it's clear" {
+  tab = open_sample()
+  tab.add_file("veil.png", "image/png", codec.from_base64(veil) else panic("it's base64"))
+  add_picture(tab, "square.bmp", [0, 0], 2)
+  tab.drop_files(css("#surface"), ["veil.png", "square.bmp"])
+  wait_for_upright(tab)
+  expect gray_at(tab, 60.0, 90.0) == 255
+  expect tab.is_visible("Opened “veil.png”. Undo brings back what you had.")
+  tab.set_printing(true)
+  expect tab.texts(css(".front h2")) == ["veil.png"]
+  expect tab.texts(css(".printout tbody tr")) == ["Base exposure No card 12.0 s 12.0 s"]
+  expect tab.texts(css(".front > p:not(.setup)")) == [] and tab.count(css(".cutting-sheet")) == 0
+}
+
 fn is_asking(tab: BrowserTab) -> Bool { tab.is_visible(css("dialog")) }
 
 test "Sample, Clear and a dropped picture ask before they replace a painting" {
@@ -78,6 +97,18 @@ test "Sample, Clear and a dropped picture ask before they replace a painting" {
   tab.drop_files(css("#surface"), ["invoice.txt"])
   expect becomes_true(2s, () => tab.has_text(css(".toast"), "invoice.txt couldn't be read"))
   expect not is_asking(tab) and times(tab) == ["6.0 s", "6.0 s"]
+}
+
+test "the question says what would take the painting's place, and how far Undo goes" {
+  tab = open_sample()
+  paint(tab, "Burn +1", [(60.0, 40.0)])
+  about_undo = "Undo can bring your painting back, but not after a reload."
+  tab.click("Clear the painting")
+  expect tab.is_visible("Replace your painting?")
+  expect tab.is_visible("All of its paint will be cleared. {about_undo}")
+  tab.click("Keep")
+  tab.click("Sample")
+  expect tab.is_visible("“The chapel by the lake” will be opened in its place. {about_undo}")
 }
 
 type Way = sample | clear | drop | choose
