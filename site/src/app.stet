@@ -5,7 +5,6 @@ import widgets/toasts
 import widgets/tooltips
 import ./rules/work { Work }
 import ./state/commands
-import ./state/entries
 import ./state/job
 import ./state/opening
 import ./state/showing
@@ -21,6 +20,7 @@ import ./views/test_strip { TestStrip }
 import ./views/toolbar { Toolbar }
 import ./views/transport { Transport }
 import ./views/timer_sheet { TimerFields, TimerSheet }
+import ./views/typed_fields
 
 // The printer's own paint is never replaced unless she has said so.
 claim before job.replace_work(_) {
@@ -31,7 +31,7 @@ claim before job.replace_work(_) {
 claim never uses job.change except [job.replace_work, job.end_stroke, job.change_heights]
 
 // The page itself never prints while a field holds an entry that the plan doesn't follow.
-claim before Window.print() { entries.untaken.is_empty() }
+claim before Window.print() { typed_fields.untaken.is_empty() }
 
 view Page() {
   <div class="dark" on.keydown={commands.hear(event)}>

@@ -1,10 +1,8 @@
 // The settings that decide a card's size, and how soft its shadow is.
-import browser
-import ../rules/enlarger { Aperture, Enlarger, Lens, PrintLength }
-import ../rules/entry { without_zero_decimals }
-import ../state/entries { Entry }
+import ../rules/enlarger { Aperture, Enlarger, Lens }
 import ../state/job
 import ../state/setup
+import ./typed_fields { TypedField }
 
 pub view CardHeight() {
   now = setup.enlarger
@@ -26,43 +24,10 @@ pub view CardHeight() {
   </label>
 }
 
-fn set_length(print_length: PrintLength) {
-  setup.set_enlarger(Enlarger { ..setup.enlarger, print_length })
-}
-
-// A form refuses "240.0" as a whole number, so the zeros have to go before it reads the field.
-fn drop_zero_decimals() {
-  field = entries.field_of(:print_length)
-  is_comma_decimal = NumberFormat(navigator.language).format(1.5).has(',')
-  field.value = without_zero_decimals(field.value, is_comma_decimal)
-}
-
 pub view EnlargerFields() {
   now = setup.enlarger
 
-  // A field only shows the sentence on its type if it's read through a form.
-  // allow(form-timing): the form has just one field.
-  <form
-    id={Entry.print_length.form_id}
-    on.input={entries.note_typed(:print_length)}
-    on.change={form.submit()}
-    on.submit={
-      drop_zero_decimals()
-      set_length(form)
-      entries.note_taken(:print_length)
-      form.reset()
-    }
-  >
-    <label>
-      "Long side of the print in mm"
-      <input
-        id={Entry.print_length.field_id}
-        name="print_length"
-        inputmode="numeric"
-        value={now.print_length}
-      />
-    </label>
-  </form>
+  <TypedField field={:print_length}/>
   <div class="pair">
     <label>
       "Lens"

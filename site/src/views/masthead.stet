@@ -2,8 +2,8 @@
 import icons { Icon }
 import uploads
 import ../state/commands
-import ../state/entries
 import ../state/opening
+import ./print_button { PrintButton }
 
 pub view Masthead() {
   <header class="masthead">
@@ -24,10 +24,7 @@ pub view Masthead() {
         <Icon name={icons.image_plus}/>
         <span>"Open" <span class="wide-only">" a picture"</span></span>
       </uploads.FileButton>
-      <button class="primary" on.click={entries.print()}>
-        <Icon name={icons.printer}/>
-        <span>"Print" <span class="wide-only">" sheet and cards"</span></span>
-      </button>
+      <PrintButton/>
     </div>
   </header>
 }

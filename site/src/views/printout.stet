@@ -1,7 +1,6 @@
 // What goes to the darkroom on paper. It's always drawn, so the browser's own Print gets it too.
 import ../rules/preview { Light }
 import ../rules/timer { tenths_text }
-import ../state/entries { Entry }
 import ../state/job
 import ../state/setup
 import ./accuracy { Accuracy }
@@ -9,19 +8,12 @@ import ./cutting_sheets { CuttingSheets }
 import ./marks { Hatching, Marks }
 import ./print_canvas { PrintCanvas }
 import ./timer_sheet { TimerSheet }
-
-fn warning_for(entry: Entry) -> Text {
-  setting = entries.in_use(entry)
-  match entry {
-    :base_time => "Check the base time: this sheet is for {setting} s."
-    :print_length => "Check the print's long side: these cards are for {setting} mm."
-  }
-}
+import ./typed_fields
 
 pub view Printout() {
   <div class="printout light">
     <section class="front">
-      for entry in entries.untaken { <p class="caution">{warning_for(entry)}</p> }
+      for field in typed_fields.untaken { <p class="caution">{typed_fields.warning_for(field)}</p> }
       <h2>{job.source.title()}</h2>
       <p class="setup">
         "Base time {tenths_text(setup.timer.base)} s · {setup.enlarger.print_length} mm print · "

@@ -1,47 +1,16 @@
 // The steps, and the timer that they're set on.
-import browser
 import extra/data_table
 import ../rules/enlarger { height_text }
-import ../rules/entry { without_spare_zeros }
 import ../rules/runs { Limit }
 import ../rules/sheet { SheetRow, sheet_rows }
 import ../rules/timer { Tick, Timer }
-import ../state/entries { Entry }
 import ../state/job
 import ../state/setup
 import ./card_rack { CardPicture }
-
-type Seconds = Decimal(1) where 1.0 <= it <= 600.0, "Enter a time from 1 to 600 seconds."
-
-fn set_base(base: Seconds) { setup.set_timer(Timer { ..setup.timer, base: base.units }) }
-
-// A form counts zeros as decimal places, so they have to go before it reads the field.
-fn drop_spare_zeros() {
-  field = entries.field_of(:base_time)
-  field.value = without_spare_zeros(field.value)
-}
+import ./typed_fields { TypedField }
 
 pub view TimerFields() {
-  base: Seconds = Seconds.units(setup.timer.base)
-
-  // A field only shows the sentence on its type if it's read through a form.
-  // allow(form-timing): the form has just one field.
-  <form
-    id={Entry.base_time.form_id}
-    on.input={entries.note_typed(:base_time)}
-    on.change={form.submit()}
-    on.submit={
-      drop_spare_zeros()
-      set_base(form)
-      entries.note_taken(:base_time)
-      form.reset()
-    }
-  >
-    <label>
-      "Base time in seconds"
-      <input id={Entry.base_time.field_id} name="base" inputmode="decimal" value={base}/>
-    </label>
-  </form>
+  <TypedField field={:base_time}/>
   <div class="pair">
     <label>
       "Timer counts in"
