@@ -36,165 +36,164 @@ pub fn labels_of(painting: Painting) -> List<Label> {
       and is_whole(label.enlarged_center, enlargement, painting.grid)
   }
 
-  areas = areas_of(painting).filter(area => area.level != 0)
-  (usual, enlarged) = (centers_for(areas, painting, 1.0), centers_for(areas, painting, enlargement))
-  levels = areas.filter(area => has_label(area)).map(area => area.level)
-  List.filled_by(levels.size, i => Label {
-    level: levels[i],
+  var labeled = List<Area>(), unlabeled = List<Area>()
+  for area in take areas_of(painting) {
+    if area.level == 0 { continue }
+    if area.room >= room_for_a_label { labeled.push(area) } else { unlabeled.push(area) }
+  }
+
+  usual = centers_for(labeled, unlabeled, painting, 1.0)
+  enlarged = centers_for(labeled, unlabeled, painting, enlargement)
+  List.filled_by(labeled.size, i => Label {
+    level: labeled[i].level,
     center: usual[i],
     enlarged_center: enlarged[i],
   })
 }
 
-fn has_label(area: Area) -> Bool { area.room >= room_for_a_label }
-
-// A label starts at its area's heart. An area that it would mostly cover from there is small, and
-// has its label beside it.
-fn centers_for(areas: [Area], painting: Painting, scale: Scale) -> List<Point> {
+fn centers_for(
+  labeled: [Area],
+  unlabeled: [Area],
+  painting: Painting,
+  scale: Scale,
+) -> List<Point> {
+  claim result.size == labeled.size
   claim every center in result { is_whole(center, scale, painting.grid) }
 
+  var layout = Layout(labeled, unlabeled, painting, scale)
+  layout.move_beside_small_areas()
+  layout.spread()
+  layout.placings.map(it => it.center)
+}
+
+// An area, and where its label is so far.
+data Placing { area: read Area, is_small: Bool, center: Point }
+
+// A label starts at its area's heart, and an area that it would mostly cover from there is small.
+fn Placing.new(area: Area, scale: Scale, grid: Grid) -> Placing {
+  cover = Cover(area.heart, scale, grid)
+  Placing { area, is_small: cover.hides(area, grid), center: cover.center }
+}
+
+fn Placing.mark_if_small(self, edit cells: List<Bool>) {
+  if not @is_small { return }
+  for cell in @area.cells { cells[cell] = true }
+}
+
+// The labels at one size, while they're being placed. `is_in_small_area` has an item for each cell.
+type Layout {
+  painting: read Painting,
+  scale: Scale,
+  placings: List<Placing>,
+  is_in_small_area: List<Bool>,
+}
+  claim every it in @placings { is_whole(it.center, @scale, @painting.grid) }
+
+// Labels keep off a small area even if it's too thin to have one of its own.
+fn Layout.new(labeled: [Area], unlabeled: [Area], painting: Painting, scale: Scale) -> Layout {
   grid = painting.grid
-
-  // A label that moves keeps off the small areas and the other labels, if it can.
-  var is_small = List.filled(grid.cell_count(), false), is_taken = copy is_small
-  for area in areas {
-    cover = Cover(area.heart, scale, grid)
-    if cover.hides(area, grid) {
-      for cell in area.cells { (is_small[cell], is_taken[cell]) = (true, true) }
-    } else if has_label(area) {
-      for cell in cover.cells(grid) { is_taken[cell] = true }
-    }
+  placings = labeled.map(area => Placing(area, scale, grid))
+  var is_in_small_area = List.filled(grid.cell_count(), false)
+  for placing in placings { placing.mark_if_small(edit is_in_small_area) }
+  for area in unlabeled {
+    Placing(area, scale, grid).mark_if_small(edit is_in_small_area)
   }
 
-  labeled = areas.filter(area => has_label(area))
-  var covers = List<Cover>()
-  for area in labeled {
-    var cover = Cover(area.heart, scale, grid)
-    if is_small[area.cells[0]] {
-      cover = best_side(area, painting, scale, is_taken)
-      for cell in cover.cells(grid) { is_taken[cell] = true }
-    }
+  Layout { painting, scale, placings, is_in_small_area }
+}
 
-    covers.push(cover)
+fn Layout.cover_of(self, own: Int) -> Cover {
+  Cover { center: @placings[own].center, scale: @scale }
+}
+
+// A label that moves keeps off the small areas and the other labels, if it can.
+fn Layout.move_beside_small_areas(edit self) {
+  var is_taken = copy @is_in_small_area
+  for i, placing in @placings {
+    if not placing.is_small { @cover_of(i).mark(edit is_taken, @painting.grid) }
   }
 
-  spread(edit covers, labeled, painting, scale, is_small)
-  covers.map(cover => cover.center)
+  for i in 0..@placings.size {
+    if not @placings[i].is_small { continue }
+    @placings[i].center = @best_side(@placings[i].area, is_taken).center
+    @cover_of(i).mark(edit is_taken, @painting.grid)
+  }
+}
+
+// The picture's edge can push a label back over its own area, which is the worst. One that's on
+// other paint could be read as that paint's, so unpainted ground settles a tie.
+fn Layout.best_side(self, area: Area, is_taken: [Bool]) -> Cover {
+  grid = @painting.grid
+  (least, most) = corners_of(area.cells.map(cell => grid.center_of(cell)))
+  middle = least.toward(most, 0.5)
+  (across, down) = half_size(@scale)
+  clearance = 0.5 + gap
+  sides = [
+    Point { ..middle, y: least.y - (clearance + down) },
+    Point { ..middle, y: most.y + (clearance + down) },
+    Point { ..middle, x: most.x + (clearance + across) },
+    Point { ..middle, x: least.x - (clearance + across) },
+  ]
+
+  sides.map(center => Cover(center, @scale, grid)).min_by(cover => {
+    cells = cover.cells(grid)
+    (
+      area.cells.count(cell => cover.share_of(cell, grid) > 0.0),
+      cells.count(cell => is_taken[cell]),
+      cells.count(cell => @painting.levels[cell] != 0),
+    )
+  }) else panic("an area has sides")
 }
 
 // Moves each label that overlaps another to a free place on its area, if it has one. A small area's
 // label stays beside it.
-fn spread(
-  edit covers: List<Cover>,
-  areas: [Area],
-  painting: Painting,
-  scale: Scale,
-  is_small: [Bool],
-) {
-  proved require are_whole(covers, scale, painting.grid)
-  claim are_whole(covers, scale, painting.grid)
-
+fn Layout.spread(edit self) {
   // One move can make room for another. Nothing moves onto a label, so each moves once at most.
   var is_settled = false
   while not is_settled {
     is_settled = true
-    for i, area in areas {
-      if is_small[area.cells[0]] or covers[i].is_clear_of(covers, i) { continue }
-      covers[i] = free_place(area, painting, scale, covers, i, is_small) else continue
+    for i in 0..@placings.size {
+      if @placings[i].is_small or @is_free(@placings[i].center, i) { continue }
+      @placings[i].center = @free_place(i)?.center else continue
       is_settled = false
     }
   }
 }
 
-// The best place on an area for its label, which is `covers[own]`, where it overlaps no other.
-fn free_place(
-  area: Area,
-  painting: Painting,
-  scale: Scale,
-  covers: [Cover],
-  own: Int,
-  is_small: [Bool],
-) -> Cover? {
-  claim if result is some(cover) { is_whole(cover.center, scale, painting.grid) }
+// The best place on its area for the label at `own`, where it overlaps no other.
+fn Layout.free_place(self, own: Int) -> Cover? {
+  claim if result is some(cover) { is_whole(cover.center, @scale, @painting.grid) }
 
-  grid = painting.grid
+  (grid, area) = (@painting.grid, @placings[own].area)
 
   // The picture's edge can push a label's middle off its paint, which mustn't be the price of a
   // move.
-  may_stray = not covers[own].is_on(area.level, painting)
+  may_stray = not @cover_of(own).is_on(area.level, @painting)
   places = area.cells
-    .map(cell => Cover(grid.center_of(cell), scale, grid))
+    .map(cell => Cover(grid.center_of(cell), @scale, grid))
     .filter(
-      cover => (may_stray or cover.is_on(area.level, painting)) and cover.is_clear_of(covers, own)
+      cover => (may_stray or cover.is_on(area.level, @painting)) and @is_free(cover.center, own)
     )
 
   places.min_by(cover => {
     cells = cover.cells(grid)
-    others = cells.filter(cell => painting.levels[cell] != area.level)
+    others = cells.filter(cell => @painting.levels[cell] != area.level)
     (
-      cells.count(cell => is_small[cell]),
+      cells.count(cell => @is_in_small_area[cell]),
       others.sum(cell => cover.share_of(cell, grid)).round(),
       cover.center.distance_to(area.heart),
     )
   })
 }
 
-// The picture's edge can push a label back over its own area, which is the worst. One that's on
-// other paint could be read as that paint's, so unpainted ground settles a tie.
-fn best_side(area: Area, painting: Painting, scale: Scale, is_taken: [Bool]) -> Cover {
-  grid = painting.grid
-  (least, most) = corners_of(area.cells.map(cell => grid.center_of(cell)))
-  middle = least.toward(most, 0.5)
-  (across, down) = (0.5 + gap + scale * label_width / 2.0, 0.5 + gap + scale * label_height / 2.0)
-  sides = [
-    Point { ..middle, y: least.y - down },
-    Point { ..middle, y: most.y + down },
-    Point { ..middle, x: most.x + across },
-    Point { ..middle, x: least.x - across },
-  ]
-
-  sides.map(center => Cover(center, scale, grid)).min_by(cover => {
-    cells = cover.cells(grid)
-    (
-      area.cells.count(cell => cover.share_of(cell, grid) > 0.0),
-      cells.count(cell => is_taken[cell]),
-      cells.count(cell => painting.levels[cell] != 0),
-    )
-  }) else panic("an area has sides")
-}
-
-// The box that a label covers.
-data Cover { center: Point, scale: Scale }
-
-spec fn are_whole(covers: [Cover], scale: Scale, grid: Grid) -> Bool {
-  every cover in covers { is_whole(cover.center, scale, grid) }
-}
-
-// It's as near to `place` as it can be without being cut by the picture's edge.
-fn Cover.new(place: Point, scale: Scale, grid: Grid) -> Cover {
-  claim is_whole(result.center, scale, grid)
-
-  center = Point {
-    x: inside(place.x, scale * label_width / 2.0, grid.columns),
-    y: inside(place.y, scale * label_height / 2.0, grid.rows),
-  }
-
-  Cover { center, scale }
-}
-
-fn Cover.reach(self) -> (F64, F64) { (@scale * label_width / 2.0, @scale * label_height / 2.0) }
-
-fn Cover.is_on(self, level: Level, painting: Painting) -> Bool {
-  painting.levels[painting.grid.cell_at(@center)] == level
-}
-
-// Whether it overlaps none of `covers`, which are of its own size, apart from the one at `own`.
-fn Cover.is_clear_of(self, covers: [Cover], own: Int) -> Bool {
-  (across, down) = @reach()
-  for i, other in covers {
-    if i != own
-        and (other.center.x - @center.x).abs() < 2.0 * across
-        and (other.center.y - @center.y).abs() < 2.0 * down {
+// Whether the label at `own` would overlap no other, if it had this center.
+fn Layout.is_free(self, center: Point, own: Int) -> Bool {
+  (across, down) = half_size(@scale)
+  (x, y) = (center.x, center.y)
+  for i, other in @placings {
+    if (other.center.x - x).abs() < 2.0 * across
+        and (other.center.y - y).abs() < 2.0 * down
+        and i != own {
       return false
     }
   }
@@ -202,9 +201,28 @@ fn Cover.is_clear_of(self, covers: [Cover], own: Int) -> Bool {
   true
 }
 
+// How far a label reaches from its center, across and down.
+fn half_size(scale: Scale) -> (F64, F64) { (scale * label_width / 2.0, scale * label_height / 2.0) }
+
+// The box that a label covers.
+data Cover { center: Point, scale: Scale }
+
+// It's as near to `place` as it can be without being cut by the picture's edge.
+fn Cover.new(place: Point, scale: Scale, grid: Grid) -> Cover {
+  claim is_whole(result.center, scale, grid)
+
+  (across, down) = half_size(scale)
+  center = Point { x: inside(place.x, across, grid.columns), y: inside(place.y, down, grid.rows) }
+  Cover { center, scale }
+}
+
+fn Cover.is_on(self, level: Level, painting: Painting) -> Bool {
+  painting.levels[painting.grid.cell_at(@center)] == level
+}
+
 // How much of the cell it covers, from 0 to 1.
 fn Cover.share_of(self, cell: Int, grid: Grid) -> F64 {
-  ((across, down), point) = (@reach(), grid.center_of(cell))
+  ((across, down), point) = (half_size(@scale), grid.center_of(cell))
   (across + 0.5 - (point.x - @center.x).abs()).clamp(0.0, 1.0)
     * (down + 0.5 - (point.y - @center.y).abs()).clamp(0.0, 1.0)
 }
@@ -215,7 +233,7 @@ fn Cover.hides(self, area: Area, grid: Grid) -> Bool {
 
 // The cells that it touches.
 fn Cover.cells(self, grid: Grid) -> List<Int> {
-  (across, down) = @reach()
+  (across, down) = half_size(@scale)
   (left, right) = span(@center.x, across, grid.columns)
   (top, bottom) = span(@center.y, down, grid.rows)
   var cells = List<Int>()
@@ -224,6 +242,10 @@ fn Cover.cells(self, grid: Grid) -> List<Int> {
   }
 
   cells
+}
+
+fn Cover.mark(self, edit is_taken: List<Bool>, grid: Grid) {
+  for cell in @cells(grid) { is_taken[cell] = true }
 }
 
 fn span(place: F64, reach: F64, length: Int) -> (Int, Int) {
