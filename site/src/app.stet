@@ -11,7 +11,7 @@ import ./state/showing
 import ./views/accuracy { Accuracy, AccuracyFields, Remedy }
 import ./views/card_rack { CardRack }
 import ./views/easel { Easel }
-import ./views/enlarger_fields { CardHeight, EnlargerFields }
+import ./views/enlarger_fields { EnlargerFields, UsualHeight }
 import ./views/help { Help }
 import ./views/masthead { Masthead }
 import ./views/meter { Meter }
@@ -59,7 +59,7 @@ view Darkroom() {
         <TimerFields/>
         <AccuracyFields/>
         <TimerSheet/>
-        <CardHeight/>
+        <UsualHeight/>
         <Accuracy><Remedy/></Accuracy>
       </aside>
       <section class="stack" aria-label="Cards to cut">

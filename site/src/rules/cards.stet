@@ -1,5 +1,5 @@
 // The shapes to cut, one for each step after the base exposure.
-import ./enlarger { Enlarger }
+import ./enlarger { Projection }
 import ./grid { Grid, Point, corners_of }
 import ./outline { Outline }
 import ./plan { Plan, Step }
@@ -18,8 +18,8 @@ pub data Card {
 }
 
 // How many cells a card runs past the picture, so that its soft edge leaks no light back in.
-pub fn margin_for(enlarger: Enlarger) -> Int {
-  max(least_margin, enlarger.blur_radius().ceil().to_int_clamped() + 2)
+pub fn margin_for(projection: Projection) -> Int {
+  max(least_margin, projection.blur_radius().ceil().to_int_clamped() + 2)
 }
 
 // The card is traced around just the cells that the step covers.
@@ -65,14 +65,14 @@ fn is_within(point: Point, grid: Grid) -> Bool {
 }
 
 // Its width and height once it's cut, in whole millimeters.
-pub fn Card.cut_size(self, enlarger: Enlarger) -> (Int, Int) {
-  width = (@bottom_right.x - @top_left.x) * enlarger.cell_on_card()
-  height = (@bottom_right.y - @top_left.y) * enlarger.cell_on_card()
+pub fn Card.cut_size(self, projection: Projection) -> (Int, Int) {
+  width = (@bottom_right.x - @top_left.x) * projection.cell_on_card()
+  height = (@bottom_right.y - @top_left.y) * projection.cell_on_card()
   (width.round().to_int_clamped(), height.round().to_int_clamped())
 }
 
-pub fn Card.describe(self, enlarger: Enlarger) -> Text {
-  (width, height) = @cut_size(enlarger)
+pub fn Card.describe(self, projection: Projection) -> Text {
+  (width, height) = @cut_size(projection)
   size = "{width} × {height} mm"
   if not @is_held {
     return "{size}, {@pieces.with_noun("piece on a wire", "pieces on wires")}"

@@ -1,4 +1,5 @@
 import random
+import ./enlarger { Enlarger }
 import ./fitting { CardCount, fit }
 import ./grid { Side }
 import ./ladder { Ladder }
@@ -17,13 +18,14 @@ fn card_for(spot: Level) -> Card {
 }
 
 test "a dodged spot is a piece on a wire, and a burned one is a hole in a larger card" {
-  expect card_for(-12).describe(Enlarger { print_length: 480, card_height: 25 })
+  expect card_for(-12).describe(Enlarger { print_length: 480 }.projection_from(25))
     == "3 × 3 mm, 1 piece on a wire"
-  expect card_for(12).describe(Enlarger { print_length: 120, card_height: 70 }) == "5 × 5 mm"
+  expect card_for(12).describe(Enlarger { print_length: 120 }.projection_from(70)) == "5 × 5 mm"
 }
 
-test "a card's margin is wider than the light can leak" (enlarger: Enlarger) {
-  expect F64(margin_for(enlarger)) * enlarger.cell_on_print() > enlarger.soft_edge() / 2.0
+test "a card's margin is wider than the light can leak" (projection: Projection) {
+  expect F64(margin_for(projection)) * projection.enlarger.cell_on_print()
+    > projection.soft_edge() / 2.0
 }
 
 test "a dodge that reaches any edge of the picture needs no wire" {
@@ -42,7 +44,8 @@ test "a dodge that reaches any edge of the picture needs no wire" {
 fn holding_of(grid: Grid, covered: [Bool]) -> Text {
   painted: List<Level> = covered.map(is_covered => if is_covered { -12 } else { 0 })
   card = cards_of(Plan(painted, Ladder { levels: [-12, 0] }, Timer {}), grid, [6, 6])[0]
-  card.describe(Enlarger {}).cut_text(" mm").1 else panic("a description has a size")
+  card.describe(Enlarger {}.projection_from(40)).cut_text(" mm").1
+    else panic("a description has a size")
 }
 
 // Lifts the pieces off the grid one at a time, with no outline, and says how they'd be held.

@@ -1,17 +1,26 @@
-// The heights that cards have in place of the usual one.
+// How high a card can be held, and the heights that cards have in place of the usual one.
 import json { Json }
-import ./enlarger { CardHeight }
 import ./plan { Plan, Purpose }
 
+// The page offers the heights from 0 to `highest`, in steps of `height_step`.
+pub const highest = 70
 pub const height_step = 5
 
-pub type OwnHeight = Int where 0 <= it <= 70 and it % height_step == 0
+// How far a card is from the paper, as a percentage of the way to the lens. A usual height that was
+// saved between two steps still opens, so this allows those.
+pub type CardHeight = Int where 0 <= it <= highest
+
+pub type OwnHeight = CardHeight where it % height_step == 0
+
+pub const choices: List<OwnHeight> = List.filled_by(highest / height_step + 1, i => i * height_step)
+
+pub fn height_text(height: CardHeight) -> Text {
+  if height == 0 { "on the paper" } else { "{height}% up" }
+}
 
 // They go by purpose, since a card's letter changes as others come and go.
 pub data OwnHeights { by_purpose: Map<Purpose, OwnHeight> = Map() }
 pub OwnHeights is Json
-
-pub const choices: List<OwnHeight> = [0, 5, 10, 15, 20, 25, 30, 35, 40, 45, 50, 55, 60, 65, 70]
 
 pub fn OwnHeights.is_empty(self) -> Bool { @by_purpose.is_empty() }
 

@@ -1,8 +1,8 @@
 // Lowers the cards until no area is too narrow, and no further.
 import ./areas { Area }
-import ./enlarger { CardHeight, Enlarger }
+import ./enlarger { Enlarger }
 import ./grid { Grid }
-import ./heights { OwnHeights, height_step }
+import ./heights { CardHeight, OwnHeights, height_step }
 import ./narrow { is_too_narrow, is_washed_out }
 import ./plan { Plan, Purpose }
 import ./shadows { Shadow, shadow_of, shadows_of, soft_light }
@@ -15,7 +15,8 @@ pub data Scene { plan: Plan, grid: Grid, areas: [Area], enlarger: Enlarger, tole
 spec fn Scene.finds_narrow(self, heights: [CardHeight], is_found: Bool) -> Bool {
   opaque
 
-  if shadows_of(@plan, @grid, @enlarger, heights) returns shadows
+  if @enlarger.projections_from(heights) returns projections
+      and shadows_of(@plan, @grid, projections) returns shadows
       and soft_light(@plan.steps, shadows, @plan.timer) returns light {
     is_found == any area in @areas { is_too_narrow(area, @plan, light, @tolerance) }
   }
@@ -42,8 +43,8 @@ spec fn Scene.is_well_lowered(self, heights: [CardHeight], limits: [CardHeight])
 }
 
 pub fn Scene.lower_cards(self, own: OwnHeights) -> OwnHeights {
-  spec before = own.for_steps(@plan, @enlarger.card_height)
-  spec after = result.for_steps(@plan, @enlarger.card_height)
+  spec before = own.for_steps(@plan, @enlarger.usual_height)
+  spec after = result.for_steps(@plan, @enlarger.usual_height)
   claim @is_well_lowered(after, before)
 
   // Only the cards that are lowered get own heights.
@@ -53,7 +54,7 @@ pub fn Scene.lower_cards(self, own: OwnHeights) -> OwnHeights {
     }
   }
 
-  limits = own.for_steps(@plan, @enlarger.card_height)
+  limits = own.for_steps(@plan, @enlarger.usual_height)
   heights = @highest_under(limits)
   var lowered = copy own
   for step in 1..heights.size {
@@ -75,7 +76,7 @@ pub fn Scene.lower_cards(self, own: OwnHeights) -> OwnHeights {
     if heights[step] < limits[step] { lowered.set(@plan.purpose_of(step), heights[step]) }
   }
 
-  prove lowered.for_steps(@plan, @enlarger.card_height) == heights
+  prove lowered.for_steps(@plan, @enlarger.usual_height) == heights
   lowered
 }
 
@@ -144,7 +145,7 @@ fn Scene.highest_for(
 }
 
 fn Scene.shadow_at(self, step: Int, height: CardHeight) -> Shadow {
-  shadow_of(@plan.steps[step], @grid, @enlarger.with_card_at(height))
+  shadow_of(@plan.steps[step], @grid, @enlarger.projection_from(height))
 }
 
 spec fn Scene.finds_narrow_under(self, shadows: [Shadow], is_found: Bool) -> Bool {

@@ -6,8 +6,8 @@ import ./shadows { shadows_of }
 
 // It's worked out afresh, as the page does.
 fn has_narrow_area(scene: Scene, own: OwnHeights) -> Bool {
-  heights = own.for_steps(scene.plan, scene.enlarger.card_height)
-  shadows = shadows_of(scene.plan, scene.grid, scene.enlarger, heights)
+  heights = own.for_steps(scene.plan, scene.enlarger.usual_height)
+  shadows = shadows_of(scene.plan, scene.grid, scene.enlarger.projections_from(heights))
   light = soft_light(scene.plan.steps, shadows, scene.plan.timer)
   not narrow_areas_of(scene.areas, scene.plan, light, scene.tolerance).is_empty()
 }
@@ -19,7 +19,7 @@ fn expect_to_lower_well(seed: u32, usual: CardHeight) {
     plan,
     grid: painting.grid,
     areas,
-    enlarger: Enlarger { card_height: usual },
+    enlarger: Enlarger { usual_height: usual },
     tolerance,
   }
 

@@ -1,8 +1,9 @@
 import random
 import ./areas { areas_of }
-import ./enlarger { Enlarger }
+import ./enlarger { Enlarger, Projection }
 import ./fitting { fit }
 import ./grid { Grid }
+import ./heights { CardHeight }
 import ./ladder { Ladder }
 import ./painting { Painting }
 import ./shadows { Shadow, shadows_of, soft_light, soft_seconds }
@@ -10,7 +11,12 @@ import ./stops { unit_ratio }
 import ./timer { Tick }
 
 // A few blocks of paint on a small picture, with settings to print them by.
-pub data Trial { painting: Painting, plan: Plan, tolerance: Tolerance, enlargers: List<Enlarger> }
+pub data Trial {
+  painting: Painting,
+  plan: Plan,
+  tolerance: Tolerance,
+  projections: List<Projection>,
+}
 
 pub fn trial_for(seed: u32) -> Trial {
   var rng = random.new(seed)
@@ -29,9 +35,9 @@ pub fn trial_for(seed: u32) -> Trial {
   tolerance = 1 + rng.below(6)
   timer = Timer { base: 10 + rng.below(200), tick: Tick.all[rng.below(3)] }
   plan = Plan(painting.levels, fit(painting.level_uses(), 1 + rng.below(8), tolerance), timer)
-  var enlargers: List<Enlarger> = [Enlarger { card_height: 0 }]
-  for _ in 1..plan.steps.size { enlargers.push(Enlarger { card_height: 5 * rng.below(13) }) }
-  Trial { painting, plan, tolerance, enlargers }
+  var heights: List<CardHeight> = [0]
+  for _ in 1..plan.steps.size { heights.push(5 * rng.below(13)) }
+  Trial { painting, plan, tolerance, projections: Enlarger {}.projections_from(heights) }
 }
 
 // Names each cell's area for its first cell, by spreading the least name until nothing changes.
@@ -55,10 +61,9 @@ fn names_by_hand(painting: Painting) -> List<Int> {
 test "the narrow areas and their lines are those that a plain reading of the rules gives" (
   seed: u32,
 ) {
-  Trial { painting, plan, tolerance, enlargers } = trial_for(seed)
+  Trial { painting, plan, tolerance, projections } = trial_for(seed)
   (grid, timer) = (painting.grid, plan.timer)
-  heights = enlargers.map(it => it.card_height)
-  light = soft_light(plan.steps, shadows_of(plan, grid, Enlarger {}, heights), timer)
+  light = soft_light(plan.steps, shadows_of(plan, grid, projections), timer)
   narrow = narrow_areas_of(areas_of(painting), plan, light, tolerance)
   verdicts = plan.verdicts(painting.levels, tolerance)
   hatched = hatched_cells(verdicts, narrow)
@@ -71,7 +76,7 @@ test "the narrow areas and their lines are those that a plain reading of the rul
     level = painting.levels[first]
     cells = List.filled_by(names.size, cell => cell).filter(cell => names[cell] == first)
     best = cells
-        .map(cell => stops_from(soft_seconds(cell, plan, grid, enlargers), level, timer))
+        .map(cell => stops_from(soft_seconds(cell, plan, grid, projections), level, timer))
         .min()
       else panic("an area has a cell")
 

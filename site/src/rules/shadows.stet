@@ -1,5 +1,5 @@
 // The light that gets past cards whose edges are soft. It never feeds back into a time or a mask.
-import ./enlarger { CardHeight, Enlarger }
+import ./enlarger { Projection }
 import ./grid { Grid }
 import ./plan { Plan, Step, light_on }
 import ./stops { unit_ratio }
@@ -16,25 +16,17 @@ pub spec fn is_sharp(shadow: Shadow, step: Step) -> Bool {
     }
 }
 
-pub fn shadow_of(step: Step, grid: Grid, enlarger: Enlarger) -> Shadow {
-  claim if enlarger.card_height == 0 { is_sharp(result, step) }
+pub fn shadow_of(step: Step, grid: Grid, projection: Projection) -> Shadow {
+  claim if projection.height == 0 { is_sharp(result, step) }
 
   sharp = step.uncovered.map(is_lit => if is_lit { 1 } else { 0 })
-  if enlarger.card_height == 0 { return Shadow { seen: sharp, whole: 1 } }
-  softened(sharp, grid, enlarger.blur_radius())
+  if projection.height == 0 { return Shadow { seen: sharp, whole: 1 } }
+  softened(sharp, grid, projection.blur_radius())
 }
 
-// `heights` has one for each step.
-pub fn shadows_of(
-  plan: Plan,
-  grid: Grid,
-  enlarger: Enlarger,
-  heights: [CardHeight],
-) -> List<Shadow> {
-  List.filled_by(
-    plan.steps.size,
-    step => shadow_of(plan.steps[step], grid, enlarger.with_card_at(heights[step])),
-  )
+// `projections` has one for each step.
+pub fn shadows_of(plan: Plan, grid: Grid, projections: [Projection]) -> List<Shadow> {
+  List.filled_by(plan.steps.size, step => shadow_of(plan.steps[step], grid, projections[step]))
 }
 
 // Adds up the cells in a disc around each one, since the lens is a disc.

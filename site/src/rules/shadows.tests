@@ -1,4 +1,6 @@
+import ./enlarger { Enlarger }
 import ./fitting { CardCount, fit }
+import ./heights { CardHeight }
 import ./painting { Painting }
 import ./stops { Level }
 
@@ -20,10 +22,10 @@ fn average_around(cell: Int, is_lit: [Bool], grid: Grid, radius: F64) -> F64 {
 }
 
 // The slow way to a cell's soft light, in seconds.
-pub fn soft_seconds(cell: Int, plan: Plan, grid: Grid, enlargers: [Enlarger]) -> F64 {
+pub fn soft_seconds(cell: Int, plan: Plan, grid: Grid, projections: [Projection]) -> F64 {
   var seconds = 0.0
   for position, step in plan.steps {
-    share = average_around(cell, step.uncovered, grid, enlargers[position].blur_radius())
+    share = average_around(cell, step.uncovered, grid, projections[position].blur_radius())
     seconds += share * F64(step.ticks * plan.timer.tick.tenths) / 10.0
   }
 
@@ -51,8 +53,15 @@ test "soft light is the base exposure, and each card's time softened at its own 
 ) {
   wanted = Painting { grid: small, levels: levels.map(it => it) }.level_uses()
   plan = Plan(levels, fit(wanted, count, 3), timer)
-  enlargers = heights.map(card_height => Enlarger { card_height })
-  for cell, light in soft_light(plan.steps, shadows_of(plan, small, Enlarger {}, heights), timer) {
-    expect (F64(light) / 80_000_000.0).is_near(soft_seconds(cell, plan, small, enlargers), 0.000001)
+  projections = heights.map(height => Projection { enlarger: Enlarger {}, height })
+  for cell, light in soft_light(
+    plan.steps,
+    shadows_of(plan, small, Enlarger {}.projections_from(heights)),
+    timer,
+  ) {
+    expect (F64(light) / 80_000_000.0).is_near(
+      soft_seconds(cell, plan, small, projections),
+      0.000001,
+    )
   }
 }

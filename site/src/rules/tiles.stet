@@ -1,6 +1,6 @@
 // Lays a card out on sheets of paper at its true size. Everything here is in millimeters.
 import ./cards { Card }
-import ./enlarger { Enlarger }
+import ./enlarger { Projection }
 import ./grid { Grid, Point, corners_of }
 
 // With its bleed and a heading, a tile fits on both A4 and US Letter.
@@ -19,24 +19,26 @@ pub data Tile { row: Int, column: Int, left: F64, top: F64 }
 
 // One sheet, if that can show both the card and the picture's edge whole. Otherwise it's the fewest
 // tiles that hold the card, which lies in the middle of them.
-pub fn tiles_for(card: Card, grid: Grid, enlarger: Enlarger) -> List<Tile> {
+pub fn tiles_for(card: Card, grid: Grid, projection: Projection) -> List<Tile> {
   picture_end = Point { x: F64(grid.columns), y: F64(grid.rows) }
   (least, most) =
     corners_of([card.top_left, card.bottom_right, Point { x: 0.0, y: 0.0 }, picture_end])
-  cell = enlarger.cell_on_card()
+  cell = projection.cell_on_card()
   is_shown_whole = (most.x - least.x) * cell <= F64(shown_width) + hair
     and (most.y - least.y) * cell <= F64(shown_height) + hair
-  if is_shown_whole { return tiles_around(least.toward(most, 0.5), 1, 1, enlarger) }
+  if is_shown_whole {
+    return tiles_around(least.toward(most, 0.5), 1, 1, projection)
+  }
 
-  (width, height) = card.cut_size(enlarger)
+  (width, height) = card.cut_size(projection)
   (columns, rows) = (tiles_along(width, tile_width), tiles_along(height, tile_height))
-  tiles_around(card.top_left.toward(card.bottom_right, 0.5), columns, rows, enlarger)
+  tiles_around(card.top_left.toward(card.bottom_right, 0.5), columns, rows, projection)
 }
 
 // `middle` is measured in cells.
-fn tiles_around(middle: Point, columns: Int, rows: Int, enlarger: Enlarger) -> List<Tile> {
-  left = middle.x * enlarger.cell_on_card() - F64(columns * tile_width) / 2.0
-  top = middle.y * enlarger.cell_on_card() - F64(rows * tile_height) / 2.0
+fn tiles_around(middle: Point, columns: Int, rows: Int, projection: Projection) -> List<Tile> {
+  left = middle.x * projection.cell_on_card() - F64(columns * tile_width) / 2.0
+  top = middle.y * projection.cell_on_card() - F64(rows * tile_height) / 2.0
   List.filled_by(columns * rows, i => {
     (row, column) = (i / columns, i % columns)
     Tile { row, column, left: left + F64(column * tile_width), top: top + F64(row * tile_height) }

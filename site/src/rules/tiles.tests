@@ -1,11 +1,15 @@
+import ./enlarger { Enlarger }
 import ./grid { Side }
 
 // The picture is 240 mm each way on this card, so its edge never fits on one sheet.
 fn corners(width: F64, height: F64) -> List<(F64, F64)> {
   (top_left, bottom_right) = (Point { x: 0.0, y: 0.0 }, Point { x: width / 2.0, y: height / 2.0 })
   card = Card { step: 1, path: "", top_left, bottom_right, pieces: 1, is_held: true }
-  tiles_for(card, Grid { columns: 120, rows: 120 }, Enlarger { print_length: 480, card_height: 50 })
-    .map(it => (it.left, it.top))
+  tiles_for(
+    card,
+    Grid { columns: 120, rows: 120 },
+    Enlarger { print_length: 480 }.projection_from(50),
+  ).map(it => (it.left, it.top))
 }
 
 expect corners(0.0, 0.0) == [(-86.0, -98.0)]
@@ -44,7 +48,7 @@ test "a card and the picture's edge are shown whole if they fit together, at no 
   down: [Percent; 2],
   short_side: Side,
   is_upright: Bool,
-  enlarger: Enlarger,
+  projection: Projection,
 ) {
   (columns, rows) = if is_upright { (short_side, 120) } else { (120, short_side) }
   (top_left, bottom_right) = corners_of([0, 1].map(i => Point {
@@ -53,11 +57,11 @@ test "a card and the picture's edge are shown whole if they fit together, at no 
   }))
 
   card = Card { step: 1, path: "", top_left, bottom_right, pieces: 1, is_held: true }
-  tiles = tiles_for(card, Grid { columns, rows }, enlarger)
-  (width, height) = card.cut_size(enlarger)
+  tiles = tiles_for(card, Grid { columns, rows }, projection)
+  (width, height) = card.cut_size(projection)
   expect tiles.size <= starts(width, 172).size * starts(height, 196).size
 
-  cell = enlarger.cell_on_card()
+  cell = projection.cell_on_card()
   (left, right) = (min(0.0, top_left.x) * cell, max(F64(columns), bottom_right.x) * cell)
   (top, bottom) = (min(0.0, top_left.y) * cell, max(F64(rows), bottom_right.y) * cell)
   if right - left <= 180.0 and bottom - top <= 204.0 {
@@ -73,11 +77,10 @@ test "a picture that's exactly as wide as a sheet is shown whole, and a wider on
   (top_left, bottom_right) = (Point { x: 10.0, y: 10.0 }, Point { x: 20.0, y: 20.0 })
   card = Card { step: 1, path: "", top_left, bottom_right, pieces: 1, is_held: false }
   grid = Grid { columns: 120, rows: 80 }
-  for (print_length, card_height) in [
-    (180, 0), (200, 10), (225, 20), (300, 40), (400, 55), (600, 70),
-  ] {
-    expect tiles_for(card, grid, Enlarger { print_length, card_height })[0].left.is_near(4.0, 0.001)
+  for (print_length, height) in [(180, 0), (200, 10), (225, 20), (300, 40), (400, 55), (600, 70)] {
+    expect tiles_for(card, grid, Enlarger { print_length }.projection_from(height))[0].left
+      .is_near(4.0, 0.001)
   }
 
-  expect tiles_for(card, grid, Enlarger { print_length: 181, card_height: 0 })[0].left < -60.0
+  expect tiles_for(card, grid, Enlarger { print_length: 181 }.projection_from(0))[0].left < -60.0
 }

@@ -61,12 +61,12 @@ pub live verdicts = @plan.verdicts(@painting.levels, setup.tolerance)
 pub live misses = misses_of(@painting.levels, @plan, @verdicts)
 
 // Each of these has an item for each step.
-pub live heights = @own_heights.for_steps(@plan, setup.enlarger.card_height)
-pub live enlargers = @heights.map(height => setup.enlarger.with_card_at(height))
-pub live margins = @enlargers.map(enlarger => margin_for(enlarger))
-pub live shadows = shadows_of(@plan, @grid, setup.enlarger, @heights)
+pub live heights = @own_heights.for_steps(@plan, setup.enlarger.usual_height)
+pub live projections = setup.enlarger.projections_from(@heights)
+pub live margins = @projections.map(projection => margin_for(projection))
+pub live shadows = shadows_of(@plan, @grid, @projections)
 
-pub live is_all_usual = @heights[1..].all(height => height == setup.enlarger.card_height)
+pub live is_all_usual = @heights[1..].all(height => height == setup.enlarger.usual_height)
 pub live cards = cards_of(@plan, @grid, @margins)
 pub live light = soft_light(@plan.steps, @shadows, @plan.timer)
 pub live areas = areas_of(@painting)

@@ -89,6 +89,15 @@ test "saved own heights are read by purpose, and one that can't be chosen gives 
   }
 }
 
+test "the usual height is saved as card_height, and one between the slider's steps still opens" {
+  tab = open_sample()
+  tab.store(:unsent, "settings", `{"enlarger":{"card_height":42}}`)
+  tab.reload()
+  expect tab.texts(css(".panel .height")) == List<Text>.filled(4, "42% up")
+  tab.type("Card height", "70")
+  expect (tab.stored(:unsent, "settings") else "").contains(`"card_height":70,`)
+}
+
 test "a saved base time that's out of range gives way to the usual one" {
   tab = open_cleared()
   for (tenths, time) in [(6000, "600.0 s"), (6001, "12.0 s")] {

@@ -16,7 +16,7 @@ pub view CardRack() {
       <li>
         <CardPicture step={card.step}/>
         <h3>{step_title(card.step)}</h3>
-        <p class="muted">{card.describe(job.enlargers[card.step])}</p>
+        <p class="muted">{card.describe(job.projections[card.step])}</p>
         <HeightField step={card.step}/>
       </li>
     }

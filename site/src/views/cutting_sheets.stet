@@ -1,6 +1,6 @@
 // A card's outline at its true size, on as many sheets as it takes.
 import ../rules/cards { Card }
-import ../rules/enlarger { height_text }
+import ../rules/heights { height_text }
 import ../rules/sheet { step_title }
 import ../rules/tiles { Tile, bleed, shown_height, shown_width, tile_height, tile_width, tiles_for }
 import ../state/job
@@ -10,7 +10,7 @@ const width = shown_width
 const height = shown_height
 
 pub view CuttingSheets(card: Card) {
-  live tiles = tiles_for(card, job.grid, job.enlargers[card.step])
+  live tiles = tiles_for(card, job.grid, job.projections[card.step])
 
   for i, tile in @tiles key i {
     <section class="cutting-sheet">
@@ -18,7 +18,7 @@ pub view CuttingSheets(card: Card) {
         <CardPicture step={card.step}/>
         <div>
           <h3>
-            {step_title(card.step)} " " <small>{card.describe(job.enlargers[card.step])}</small>
+            {step_title(card.step)} " " <small>{card.describe(job.projections[card.step])}</small>
           </h3>
           <p>"Keep the gray, and hold it face up. Dashes mark the picture's edge."</p>
           if @tiles.size > 1 {
@@ -45,7 +45,7 @@ view Template(card: Card, tile: Tile) {
     viewBox="{-bleed} {-bleed} {width} {height}"
     aria-hidden="true"
   >
-    <g transform="translate({-tile.left} {-tile.top}) scale({job.enlargers[card.step].cell_on_card()})">
+    <g transform="translate({-tile.left} {-tile.top}) scale({job.projections[card.step].cell_on_card()})">
       <path class="cut" d={card.path}/>
       <rect width={job.grid.columns} height={job.grid.rows}/>
     </g>

@@ -1,10 +1,11 @@
 // The settings that decide a card's size, and how soft its shadow is.
 import ../rules/enlarger { Aperture, Enlarger, Lens }
+import ../rules/heights { height_step, highest }
 import ../state/job
 import ../state/setup
 import ./typed_fields { TypedField }
 
-pub view CardHeight() {
+pub view UsualHeight() {
   now = setup.enlarger
 
   <label class="card-height">
@@ -12,11 +13,11 @@ pub view CardHeight() {
     <input
       type="range"
       min="0"
-      max="70"
-      step="5"
+      max={highest}
+      step={height_step}
       aria-label="Card height"
-      value={now.card_height}
-      on.input={setup.set_enlarger(Enlarger { ..setup.enlarger, card_height: value })}
+      value={now.usual_height}
+      on.input={setup.set_enlarger(Enlarger { ..setup.enlarger, usual_height: value })}
     />
     <small>
       {if job.is_all_usual { now.describe_height() } else { now.describe_usual_height() }}

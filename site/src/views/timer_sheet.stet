@@ -1,6 +1,6 @@
 // The steps, and the timer that they're set on.
 import extra/data_table
-import ../rules/enlarger { height_text }
+import ../rules/heights { height_text }
 import ../rules/runs { Limit }
 import ../rules/sheet { SheetRow, sheet_rows }
 import ../rules/timer { Tick, Timer }

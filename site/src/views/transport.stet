@@ -48,7 +48,7 @@ pub view CardShadow() {
 
   // A disc's standard deviation is half its radius.
   <filter id="penumbra" filterUnits="userSpaceOnUse">
-    <feGaussianBlur stdDeviation={job.enlargers[card.step].blur_radius() / 2.0}/>
+    <feGaussianBlur stdDeviation={job.projections[card.step].blur_radius() / 2.0}/>
   </filter>
   <path class="shadow" filter="url(#penumbra)" d={card.path}/>
 }
