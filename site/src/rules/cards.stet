@@ -4,12 +4,12 @@ import ./grid { Grid, Point, corners_of }
 import ./outline { Outline }
 import ./plan { Plan, Step }
 
-const least_margin = 6
+pub const least_margin = 6
 
-// The path and its corners are measured in cells. If any piece reaches the picture's edge, one such
-// piece is held by hand. Every other piece is on a wire.
-pub data Card {
-  key step: Int,
+// A card's shape, measured in cells. If any piece reaches the picture's edge, one such piece is
+// held by hand. Every other piece is on a wire.
+pub data Cutout {
+  margin: Int,
   path: Text,
   top_left: Point,
   bottom_right: Point,
@@ -17,36 +17,55 @@ pub data Card {
   is_held: Bool,
 }
 
+// `step` is a position in the plan's steps.
+pub data Card { key step: Int, cutout: Cutout, projection: Projection }
+
 // How many cells a card runs past the picture, so that its soft edge leaks no light back in.
 pub fn margin_for(projection: Projection) -> Int {
   max(least_margin, projection.blur_radius().ceil().to_int_clamped() + 2)
 }
 
 // The card is traced around just the cells that the step covers.
-spec fn is_cut_for(card: Card, step: Step, grid: Grid, margin: Int) -> Bool {
+spec fn is_cut_for(cutout: Cutout, step: Step, grid: Grid, margin: Int) -> Bool {
   covered = step.uncovered.map(is_lit => not is_lit)
   if Outline(grid, covered, margin) returns outline and outline.path() returns path {
-    card.path == path
+    cutout.path == path
   }
 }
 
-// `margins` has one for each step.
-pub fn cards_of(plan: Plan, grid: Grid, margins: [Int]) -> List<Card> {
+// `margins` has one for each step. Tracing is slow, and is given no heights so that it needn't be
+// done again for a new height that leaves the margins as they were.
+pub fn cutouts_of(plan: Plan, grid: Grid, margins: [Int]) -> List<Cutout> {
   claim result.size == plan.steps.size - 1
-  claim every i, card in result {
-    card.step == i + 1 and is_cut_for(card, plan.steps[i + 1], grid, margins[i + 1])
-  }
+  claim every i, cutout in result { is_cut_for(cutout, plan.steps[i + 1], grid, margins[i + 1]) }
 
-  var cards = List<Card>()
+  var cutouts = List<Cutout>()
   for step in 1..plan.steps.size {
-    outline = Outline(grid, plan.steps[step].uncovered.map(it => not it), margins[step])
+    margin = margins[step]
+    outline = Outline(grid, plan.steps[step].uncovered.map(it => not it), margin)
     (top_left, bottom_right) = corners_of(outline.loops.flat_map(points => points))
     pieces = outline.loops.count(points => is_piece(points))
     is_held = not (is_within(top_left, grid) and is_within(bottom_right, grid))
-    cards.push(Card { step, path: outline.path(), top_left, bottom_right, pieces, is_held })
+    cutouts.push(Cutout { margin, path: outline.path(), top_left, bottom_right, pieces, is_held })
   }
 
-  cards
+  cutouts
+}
+
+// `projections` has one for each step, so the first is the base exposure's, which has no card.
+pub fn cards_of(cutouts: [Cutout], projections: [Projection]) -> List<Card> {
+  claim result.size == cutouts.size
+  claim every i, card in result {
+    card.step == i + 1
+      and identical(card.cutout, cutouts[i])
+      and card.projection == projections[i + 1]
+  }
+
+  List.filled_by(cutouts.size, i => Card {
+    step: i + 1,
+    cutout: cutouts[i],
+    projection: projections[i + 1],
+  })
 }
 
 // A piece is traced clockwise, which gives it a positive area, and a hole is traced the other way.
@@ -65,19 +84,19 @@ fn is_within(point: Point, grid: Grid) -> Bool {
 }
 
 // Its width and height once it's cut, in whole millimeters.
-pub fn Card.cut_size(self, projection: Projection) -> (Int, Int) {
-  width = (@bottom_right.x - @top_left.x) * projection.cell_on_card()
-  height = (@bottom_right.y - @top_left.y) * projection.cell_on_card()
+pub fn Card.cut_size(self) -> (Int, Int) {
+  width = (@cutout.bottom_right.x - @cutout.top_left.x) * @projection.cell_on_card()
+  height = (@cutout.bottom_right.y - @cutout.top_left.y) * @projection.cell_on_card()
   (width.round().to_int_clamped(), height.round().to_int_clamped())
 }
 
-pub fn Card.describe(self, projection: Projection) -> Text {
-  (width, height) = @cut_size(projection)
-  size = "{width} × {height} mm"
-  if not @is_held {
-    return "{size}, {@pieces.with_noun("piece on a wire", "pieces on wires")}"
+pub fn Card.describe(self) -> Text {
+  (width, height) = @cut_size()
+  (size, pieces) = ("{width} × {height} mm", @cutout.pieces)
+  if not @cutout.is_held {
+    return "{size}, {pieces.with_noun("piece on a wire", "pieces on wires")}"
   }
 
-  if @pieces == 1 { return size }
-  "{size}, {@pieces.with_commas()} pieces, {(@pieces - 1).with_noun("on a wire", "on wires")}"
+  if pieces == 1 { return size }
+  "{size}, {pieces.with_commas()} pieces, {(pieces - 1).with_noun("on a wire", "on wires")}"
 }

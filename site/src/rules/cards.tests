@@ -11,16 +11,24 @@ import ./sheet { sheet_rows }
 import ./stops { Level, Tolerance }
 import ./timer { Timer }
 
-fn card_for(spot: Level) -> Card {
+// The one card of a plan that has two levels.
+fn card_for(painted: [Level], rungs: List<Level>, grid: Grid, projection: Projection) -> Card {
+  cutouts = cutouts_of(Plan(painted, Ladder { levels: rungs }, Timer {}), grid, [6, 6])
+  cards_of(cutouts, [projection, projection])[0]
+}
+
+const usual = Enlarger {}.projection_from(40)
+
+fn describe_spot(spot: Level, projection: Projection) -> Text {
   painted: List<Level> = List.filled_by(25, cell => if cell == 12 { spot } else { 0 })
-  plan = Plan(painted, Ladder { levels: [min(spot, 0), max(spot, 0)] }, Timer {})
-  cards_of(plan, Grid { columns: 5, rows: 5 }, [6, 6])[0]
+  card_for(painted, [min(spot, 0), max(spot, 0)], Grid { columns: 5, rows: 5 }, projection)
+    .describe()
 }
 
 test "a dodged spot is a piece on a wire, and a burned one is a hole in a larger card" {
-  expect card_for(-12).describe(Enlarger { print_length: 480 }.projection_from(25))
+  expect describe_spot(-12, Enlarger { print_length: 480 }.projection_from(25))
     == "3 × 3 mm, 1 piece on a wire"
-  expect card_for(12).describe(Enlarger { print_length: 120 }.projection_from(70)) == "5 × 5 mm"
+  expect describe_spot(12, Enlarger { print_length: 120 }.projection_from(70)) == "5 × 5 mm"
 }
 
 test "a card's margin is wider than the light can leak" (projection: Projection) {
@@ -32,10 +40,10 @@ test "a dodge that reaches any edge of the picture needs no wire" {
   for grid in [Grid { columns: 9, rows: 3 }, Grid { columns: 3, rows: 9 }] {
     for spot in 0..27 {
       painted: List<Level> = List.filled_by(27, cell => if cell == spot { -12 } else { 0 })
-      card = cards_of(Plan(painted, Ladder { levels: [-12, 0] }, Timer {}), grid, [6, 6])[0]
+      cutout = card_for(painted, [-12, 0], grid, usual).cutout
       is_inside =
         0 < spot % grid.columns < grid.columns - 1 and 0 < spot / grid.columns < grid.rows - 1
-      expect card.pieces == 1 and card.is_held == not is_inside
+      expect cutout.pieces == 1 and cutout.is_held == not is_inside
     }
   }
 }
@@ -43,9 +51,8 @@ test "a dodge that reaches any edge of the picture needs no wire" {
 // What the description of the card that covers these cells says after its size.
 fn holding_of(grid: Grid, covered: [Bool]) -> Text {
   painted: List<Level> = covered.map(is_covered => if is_covered { -12 } else { 0 })
-  card = cards_of(Plan(painted, Ladder { levels: [-12, 0] }, Timer {}), grid, [6, 6])[0]
-  card.describe(Enlarger {}.projection_from(40)).cut_text(" mm").1
-    else panic("a description has a size")
+  card = card_for(painted, [-12, 0], grid, usual)
+  card.describe().cut_text(" mm").1 else panic("a description has a size")
 }
 
 // Lifts the pieces off the grid one at a time, with no outline, and says how they'd be held.
@@ -106,7 +113,7 @@ test "pieces that meet at a corner are separate, a hole is none, and an island i
 fn seconds_on(center: Point, plan: Plan, limit: Limit, cards: [Card]) -> F64 {
   var total = 0.0
   for row in sheet_rows(plan, limit) {
-    if cards.any(card => card.step == row.step and encloses(card.path, center.x, center.y)) {
+    if cards.any(card => card.step == row.step and encloses(card.cutout.path, center.x, center.y)) {
       continue
     }
 
@@ -134,7 +141,7 @@ test "following the sheet and the outlines gives each cell its target, unless it
   grid = Grid { columns: 4, rows: 3 }
   wanted = Painting { grid, levels: levels.map(it => it) }.level_uses()
   plan = Plan(levels, fit(wanted, count, tolerance), timer)
-  cards = cards_of(plan, grid, [2; 9])
+  cards = cards_of(cutouts_of(plan, grid, [2; 9]), [usual; 9])
   misses = misses_of(levels, plan, plan.verdicts(levels, tolerance))
   expect cards.size <= count
   for cell, level in levels {

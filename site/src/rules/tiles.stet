@@ -19,10 +19,11 @@ pub data Tile { row: Int, column: Int, left: F64, top: F64 }
 
 // One sheet, if that can show both the card and the picture's edge whole. Otherwise it's the fewest
 // tiles that hold the card, which lies in the middle of them.
-pub fn tiles_for(card: Card, grid: Grid, projection: Projection) -> List<Tile> {
+pub fn tiles_for(card: Card, grid: Grid) -> List<Tile> {
+  (cutout, projection) = (card.cutout, card.projection)
   picture_end = Point { x: F64(grid.columns), y: F64(grid.rows) }
   (least, most) =
-    corners_of([card.top_left, card.bottom_right, Point { x: 0.0, y: 0.0 }, picture_end])
+    corners_of([cutout.top_left, cutout.bottom_right, Point { x: 0.0, y: 0.0 }, picture_end])
   cell = projection.cell_on_card()
   is_shown_whole = (most.x - least.x) * cell <= F64(shown_width) + hair
     and (most.y - least.y) * cell <= F64(shown_height) + hair
@@ -30,9 +31,9 @@ pub fn tiles_for(card: Card, grid: Grid, projection: Projection) -> List<Tile> {
     return tiles_around(least.toward(most, 0.5), 1, 1, projection)
   }
 
-  (width, height) = card.cut_size(projection)
+  (width, height) = card.cut_size()
   (columns, rows) = (tiles_along(width, tile_width), tiles_along(height, tile_height))
-  tiles_around(card.top_left.toward(card.bottom_right, 0.5), columns, rows, projection)
+  tiles_around(cutout.top_left.toward(cutout.bottom_right, 0.5), columns, rows, projection)
 }
 
 // `middle` is measured in cells.

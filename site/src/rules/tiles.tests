@@ -1,15 +1,18 @@
+import ./cards { Cutout }
 import ./enlarger { Enlarger }
 import ./grid { Side }
+
+// Only its corners and its scale matter to the tiles.
+fn card_between(top_left: Point, bottom_right: Point, projection: Projection) -> Card {
+  cutout = Cutout { margin: 6, path: "", top_left, bottom_right, pieces: 1, is_held: true }
+  Card { step: 1, cutout, projection }
+}
 
 // The picture is 240 mm each way on this card, so its edge never fits on one sheet.
 fn corners(width: F64, height: F64) -> List<(F64, F64)> {
   (top_left, bottom_right) = (Point { x: 0.0, y: 0.0 }, Point { x: width / 2.0, y: height / 2.0 })
-  card = Card { step: 1, path: "", top_left, bottom_right, pieces: 1, is_held: true }
-  tiles_for(
-    card,
-    Grid { columns: 120, rows: 120 },
-    Enlarger { print_length: 480 }.projection_from(50),
-  ).map(it => (it.left, it.top))
+  card = card_between(top_left, bottom_right, Enlarger { print_length: 480 }.projection_from(50))
+  tiles_for(card, Grid { columns: 120, rows: 120 }).map(it => (it.left, it.top))
 }
 
 expect corners(0.0, 0.0) == [(-86.0, -98.0)]
@@ -56,9 +59,9 @@ test "a card and the picture's edge are shown whole if they fit together, at no 
     y: F64(down[i] * rows) / 100.0,
   }))
 
-  card = Card { step: 1, path: "", top_left, bottom_right, pieces: 1, is_held: true }
-  tiles = tiles_for(card, Grid { columns, rows }, projection)
-  (width, height) = card.cut_size(projection)
+  card = card_between(top_left, bottom_right, projection)
+  tiles = tiles_for(card, Grid { columns, rows })
+  (width, height) = card.cut_size()
   expect tiles.size <= starts(width, 172).size * starts(height, 196).size
 
   cell = projection.cell_on_card()
@@ -75,12 +78,12 @@ test "a card and the picture's edge are shown whole if they fit together, at no 
 
 test "a picture that's exactly as wide as a sheet is shown whole, and a wider one gives way to the card" {
   (top_left, bottom_right) = (Point { x: 10.0, y: 10.0 }, Point { x: 20.0, y: 20.0 })
-  card = Card { step: 1, path: "", top_left, bottom_right, pieces: 1, is_held: false }
   grid = Grid { columns: 120, rows: 80 }
   for (print_length, height) in [(180, 0), (200, 10), (225, 20), (300, 40), (400, 55), (600, 70)] {
-    expect tiles_for(card, grid, Enlarger { print_length }.projection_from(height))[0].left
-      .is_near(4.0, 0.001)
+    card = card_between(top_left, bottom_right, Enlarger { print_length }.projection_from(height))
+    expect tiles_for(card, grid)[0].left.is_near(4.0, 0.001)
   }
 
-  expect tiles_for(card, grid, Enlarger { print_length: 181 }.projection_from(0))[0].left < -60.0
+  wider = card_between(top_left, bottom_right, Enlarger { print_length: 181 }.projection_from(0))
+  expect tiles_for(wider, grid)[0].left < -60.0
 }

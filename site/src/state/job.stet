@@ -2,7 +2,7 @@
 import storage
 import extra/undo { History }
 import ../rules/areas { areas_of }
-import ../rules/cards { cards_of, margin_for }
+import ../rules/cards { Card, cards_of, cutouts_of, margin_for }
 import ../rules/fitting { fit }
 import ../rules/grid { Point }
 import ../rules/heights { OwnHeight, OwnHeights }
@@ -60,19 +60,26 @@ pub live plan = Plan(@painting.levels, @ladder, setup.timer)
 pub live verdicts = @plan.verdicts(@painting.levels, setup.tolerance)
 pub live misses = misses_of(@painting.levels, @plan, @verdicts)
 
-// Each of these has an item for each step.
-pub live heights = @own_heights.for_steps(@plan, setup.enlarger.usual_height)
-pub live projections = setup.enlarger.projections_from(@heights)
-pub live margins = @projections.map(projection => margin_for(projection))
-pub live shadows = shadows_of(@plan, @grid, @projections)
+// These go by step, from the base exposure. Each is a live value so that what follows from it is
+// worked out again only if it changes.
+live heights = @own_heights.for_steps(@plan, setup.enlarger.usual_height)
+live projections = setup.enlarger.projections_from(@heights)
+live margins = @projections.map(projection => margin_for(projection))
 
-pub live is_all_usual = @heights[1..].all(height => height == setup.enlarger.usual_height)
-pub live cards = cards_of(@plan, @grid, @margins)
+// A card has all that a view needs to know of its shape and its height.
+live cutouts = cutouts_of(@plan, @grid, @margins)
+pub live cards = cards_of(@cutouts, @projections)
+pub live is_all_usual = @cards.all(card => card.projection.height == setup.enlarger.usual_height)
+
+pub live shadows = shadows_of(@plan, @grid, @projections)
 pub live light = soft_light(@plan.steps, @shadows, @plan.timer)
 pub live areas = areas_of(@painting)
 pub live narrow_areas = narrow_areas_of(@areas, @plan, @light, setup.tolerance)
 pub live narrow_levels = narrow_levels_of(@narrow_areas, @light, @plan.timer)
 pub live is_all_clear = narrow.is_all_clear(@misses, @narrow_levels)
+
+// The base exposure has none.
+pub fn card_for(step: Int) -> Card? { @cards.get(step - 1) }
 
 task decode_picture {
   restart on @source, @grid

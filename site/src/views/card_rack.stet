@@ -1,4 +1,5 @@
 // Pictures of the cards to cut.
+import ../rules/cards { Cutout, least_margin }
 import ../rules/heights { choices }
 import ../rules/sheet { step_title }
 import ../state/job
@@ -14,9 +15,9 @@ pub view CardRack() {
   <ul class="rack">
     for card in job.cards {
       <li>
-        <CardPicture step={card.step}/>
+        <CardPicture cutout={card.cutout}/>
         <h3>{step_title(card.step)}</h3>
-        <p class="muted">{card.describe(job.projections[card.step])}</p>
+        <p class="muted">{card.describe()}</p>
         <HeightField step={card.step}/>
       </li>
     }
@@ -39,14 +40,14 @@ view HeightField(step: Int) {
   </label>
 }
 
-// A step's card over the lit picture. The base exposure has only the light.
-pub view CardPicture(step: Int) {
-  margin = job.margins[step] + 1
+// A card over the lit picture. The base exposure has only the light.
+pub view CardPicture(cutout: Cutout?) {
+  margin = (cutout?.margin else least_margin) + 1
   (width, height) = (job.grid.columns + 2 * margin, job.grid.rows + 2 * margin)
 
   <svg class="card-picture" viewBox="{-margin} {-margin} {width} {height}" aria-hidden="true">
     <rect class="lit" width={job.grid.columns} height={job.grid.rows}/>
-    if job.cards.first_where(card => card.step == step) is some(card) { <path d={card.path}/> }
+    if cutout is some(shape) { <path d={shape.path}/> }
     <rect class="frame" width={job.grid.columns} height={job.grid.rows}/>
   </svg>
 }

@@ -10,15 +10,15 @@ const width = shown_width
 const height = shown_height
 
 pub view CuttingSheets(card: Card) {
-  live tiles = tiles_for(card, job.grid, job.projections[card.step])
+  live tiles = tiles_for(card, job.grid)
 
   for i, tile in @tiles key i {
     <section class="cutting-sheet">
       <header>
-        <CardPicture step={card.step}/>
+        <CardPicture cutout={card.cutout}/>
         <div>
           <h3>
-            {step_title(card.step)} " " <small>{card.describe(job.projections[card.step])}</small>
+            {step_title(card.step)} " " <small>{card.describe()}</small>
           </h3>
           <p>"Keep the gray, and hold it face up. Dashes mark the picture's edge."</p>
           if @tiles.size > 1 {
@@ -28,7 +28,7 @@ pub view CuttingSheets(card: Card) {
           }
         </div>
         <div>
-          <p class="height">{height_text(job.heights[card.step])}</p>
+          <p class="height">{height_text(card.projection.height)}</p>
           <p class="ruler">"This must measure 30 mm"</p>
         </div>
       </header>
@@ -45,8 +45,8 @@ view Template(card: Card, tile: Tile) {
     viewBox="{-bleed} {-bleed} {width} {height}"
     aria-hidden="true"
   >
-    <g transform="translate({-tile.left} {-tile.top}) scale({job.projections[card.step].cell_on_card()})">
-      <path class="cut" d={card.path}/>
+    <g transform="translate({-tile.left} {-tile.top}) scale({card.projection.cell_on_card()})">
+      <path class="cut" d={card.cutout.path}/>
       <rect width={job.grid.columns} height={job.grid.rows}/>
     </g>
     for x in [0, tile_width] {

@@ -61,15 +61,17 @@ view Times(times: [Text]) {
 }
 
 view StepName(row: SheetRow) {
+  step_card = job.card_for(row.step)
+
   <div class="step">
-    <CardPicture step={row.step}/>
+    <CardPicture cutout={step_card?.cutout}/>
     <span>
       {row.title}
       " "
       <small>
         {row.purpose}
-        if row.step > 0 {
-          ", " <span class="height">{height_text(job.heights[row.step])}</span>
+        if step_card is some(card) {
+          ", " <span class="height">{height_text(card.projection.height)}</span>
         }
       </small>
     </span>

@@ -44,11 +44,12 @@ pub view Transport() {
 
 // It's drawn inside an <svg> that's measured in cells.
 pub view CardShadow() {
-  card = job.cards.first_where(it => it.step == rehearsal.current?.step) else return
+  step = rehearsal.current?.step else return
+  card = job.card_for(step) else return
 
   // A disc's standard deviation is half its radius.
   <filter id="penumbra" filterUnits="userSpaceOnUse">
-    <feGaussianBlur stdDeviation={job.projections[card.step].blur_radius() / 2.0}/>
+    <feGaussianBlur stdDeviation={card.projection.blur_radius() / 2.0}/>
   </filter>
-  <path class="shadow" filter="url(#penumbra)" d={card.path}/>
+  <path class="shadow" filter="url(#penumbra)" d={card.cutout.path}/>
 }
