@@ -1,7 +1,7 @@
 // How closely the plan follows the painting.
 import icons { Icon }
 import ../rules/fitting { most_cards }
-import ../rules/misses { remedy_for }
+import ../rules/remedy { remedy_for }
 import ../rules/stops { Tolerance, unsigned_text }
 import ../state/job
 import ../state/setup
