@@ -3,10 +3,12 @@ import ./areas { Area }
 import ./enlarger { Enlarger }
 import ./grid { Grid }
 import ./heights { CardHeight, OwnHeights, height_step }
-import ./narrow { is_too_narrow, is_washed_out }
+import ./narrow { is_too_narrow, is_found_too_narrow }
 import ./plan { Plan, Purpose }
 import ./shadows { Shadow, shadow_of, shadows_of, soft_light }
 import ./stops { Tolerance }
+
+part proofs/lowering
 
 // All that decides which areas are too narrow, apart from the cards' own heights.
 pub data Scene { plan: Plan, grid: Grid, areas: [Area], enlarger: Enlarger, tolerance: Tolerance }
@@ -26,7 +28,10 @@ fn with_one_at(heights: [CardHeight], step: Int, height: CardHeight) -> List<Car
   List.filled_by(heights.size, other => if other == step { height } else { heights[other] })
 }
 
-// Some area would be too narrow if just this card were above `now`, at any height up to its limit.
+// Some area would be too narrow if just this card were above `now`, at any height up to its limit
+// that could be chosen. Own heights come in fives, and the limit may be a usual height that
+// doesn't. The 5 isn't `height_step`, so that a slip there can't change both the search and its
+// claim.
 spec fn Scene.is_stuck(self, heights: [CardHeight], step: Int, now: Int, limit: Int) -> Bool {
   every height: CardHeight {
     if now < height <= limit and (height == limit or height % 5 == 0) {
@@ -78,13 +83,6 @@ pub fn Scene.lower_cards(self, own: OwnHeights) -> OwnHeights {
 
   prove lowered.for_steps(@plan, @enlarger.usual_height) == heights
   lowered
-}
-
-// The shadows are those of cards at these heights.
-spec fn Scene.casts(self, heights: [CardHeight], shadows: [Shadow]) -> Bool {
-  heights.size == @plan.steps.size
-    and shadows.size == heights.size
-    and every step, shadow in shadows { identical(shadow, @shadow_at(step, heights[step])) }
 }
 
 // On the paper, the cards leave no area too narrow, so they start there. One card's spill can make
@@ -148,27 +146,9 @@ fn Scene.shadow_at(self, step: Int, height: CardHeight) -> Shadow {
   shadow_of(@plan.steps[step], @grid, @enlarger.projection_from(height))
 }
 
-spec fn Scene.finds_narrow_under(self, shadows: [Shadow], is_found: Bool) -> Bool {
-  if soft_light(@plan.steps, shadows, @plan.timer) returns light {
-    is_found == any area in @areas { is_too_narrow(area, @plan, light, @tolerance) }
-  }
-}
-
 fn Scene.has_narrow_area(self, shadows: [Shadow]) -> Bool {
   claim @finds_narrow_under(shadows, result)
 
   light = soft_light(@plan.steps, shadows, @plan.timer)
-  @areas.any(area => is_washed_out(area, @plan, light, @tolerance))
-}
-
-// The shadows that the search keeps are those that the page would work out afresh.
-proof fn reuse_is_sound(scene: Scene, heights: [CardHeight], shadows: [Shadow], is_found: Bool) {
-  require scene.casts(heights, shadows) and scene.finds_narrow_under(shadows, is_found)
-  claim scene.finds_narrow(heights, is_found)
-}
-
-// With sharp edges, soft light is the sum.
-proof fn paper_is_clear(scene: Scene, heights: [CardHeight]) {
-  require heights.size == scene.plan.steps.size and every height in heights { height == 0 }
-  claim scene.finds_narrow(heights, false)
+  @areas.any(area => is_found_too_narrow(area, @plan, light, @tolerance))
 }

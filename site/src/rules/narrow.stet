@@ -1,5 +1,5 @@
-// The areas whose sums are right, but which the cards' soft edges wash out. Throughout, `light` is
-// each cell's soft light.
+// The areas whose sums are right, but which are too narrow for the cards' soft edges. Throughout,
+// `light` is each cell's soft light.
 import ./areas { Area }
 import ./fitting { most_cards }
 import ./misses { Miss, misses_of }
@@ -14,11 +14,14 @@ const fewest_cells = 4
 // that, and is a ten-millionth of a second.
 const hair = most_cards
 
+// The spec functions write out their own numbers, so that a slip in a constant above can't change
+// both the code and its claim. The 8 allows for each of eight cards' parts being rounded down.
 spec fn is_within(light: Int, target: Level, timer: Timer, tolerance: Tolerance) -> Bool {
   timer.base * ratio(target - tolerance) - 8 <= light <= timer.base * ratio(target + tolerance)
 }
 
-// Its sum is on target, but none of its cells has soft light within the tolerance.
+// Its sum is on target, but none of its cells has soft light within the tolerance. With fewer than
+// 4 cells, it's a speck and doesn't count.
 pub spec fn is_too_narrow(area: Area, plan: Plan, light: [Int], tolerance: Tolerance) -> Bool {
   area.cells.size >= 4 and every cell in area.cells {
     plan.exposures.get(cell) is some(ticks)
@@ -28,7 +31,7 @@ pub spec fn is_too_narrow(area: Area, plan: Plan, light: [Int], tolerance: Toler
   }
 }
 
-pub fn is_washed_out(area: Area, plan: Plan, light: [Int], tolerance: Tolerance) -> Bool {
+pub fn is_found_too_narrow(area: Area, plan: Plan, light: [Int], tolerance: Tolerance) -> Bool {
   claim result == is_too_narrow(area, plan, light, tolerance)
 
   if area.cells.size < fewest_cells { return false }
@@ -48,7 +51,7 @@ pub fn narrow_areas_of(
 ) -> List<Area> {
   claim identical(result, areas.filter(area => is_too_narrow(area, plan, light, tolerance)))
 
-  areas.filter(area => is_washed_out(area, plan, light, tolerance))
+  areas.filter(area => is_found_too_narrow(area, plan, light, tolerance))
 }
 
 // `light` is that of the best cell in the level's worst area.

@@ -91,7 +91,7 @@ test "many values that the cards could print ask for a longer base time, and tha
   expect tab.is_visible(all_clear)
 }
 
-test "a face that the soft edge washes out is hatched whole and listed, with no advice on the sums" {
+test "a face that's too narrow for the soft edge is hatched whole and listed, with no advice on the sums" {
   set_time_limit(120s)
   tab = open_cleared()
   dab(tab, "Dodge −1", 4, 77.0, 35.0)
