@@ -1,7 +1,8 @@
 // Which parts of a painting a plan gets wrong.
 import ./plan { Plan }
 import ./stops { Level, signed_text }
-import ./timer { Timer, Verdict, seconds_text }
+import ./time_text { exact_time_text, ticks_text }
+import ./timer { Timer, Verdict }
 
 // Cells that are painted alike get the same exposure, so they hit or miss together.
 pub data Miss { key level: Level, verdict: Verdict, ticks: Int }
@@ -47,6 +48,6 @@ pub fn misses_of(painted: [Level], plan: Plan, verdicts: [Verdict]) -> List<Miss
 
 pub fn Miss.describe(self, timer: Timer) -> Text {
   fault = if @verdict is :too_dark { "dark" } else { "light" }
-  wanted = seconds_text(timer.ideal(@level))
-  "{signed_text(@level)} is too {fault}: it gets {timer.time_text(@ticks)} and needs {wanted}."
+  wanted = exact_time_text(timer.ideal(@level))
+  "{signed_text(@level)} is too {fault}: it gets {ticks_text(@ticks, timer.tick)} and needs {wanted}."
 }

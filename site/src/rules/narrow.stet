@@ -5,7 +5,8 @@ import ./fitting { most_cards }
 import ./misses { Miss, misses_of }
 import ./plan { Plan }
 import ./stops { Level, Tolerance, darkest, lightest, ratio, signed_text }
-import ./timer { Timer, Verdict, seconds_text }
+import ./time_text { exact_time_text }
+import ./timer { Timer, Verdict }
 
 // Anything smaller is a speck.
 const fewest_cells = 4
@@ -97,7 +98,7 @@ fn best_in(area: Area, light: [Int], target: Int) -> Int {
 fn stops_between(light: Int, target: Int) -> F64 { (F64(light) / F64(target)).log2().abs() }
 
 pub fn NarrowLevel.describe(self, timer: Timer) -> Text {
-  (given, wanted) = (seconds_text(@light), seconds_text(timer.ideal(@level)))
+  (given, wanted) = (exact_time_text(@light), exact_time_text(timer.ideal(@level)))
   "{signed_text(@level)} is too narrow: it gets {given} and needs {wanted}."
 }
 

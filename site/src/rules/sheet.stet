@@ -3,7 +3,8 @@ import fields
 import ./plan { Plan, ticks_in }
 import ./runs { Limit, Runs, share }
 import ./stops { signed_text, unit_ratio }
-import ./timer { Timer, tenths_in, tenths_text }
+import ./time_text { tenths_in, tenths_text, ticks_text }
+import ./timer { Timer }
 
 const skip_it = "Too short, so skip it"
 
@@ -58,7 +59,7 @@ pub fn sheet_rows(plan: Plan, limit: Limit) -> List<SheetRow> {
       title: step_title(position),
       purpose: purpose_of(plan, position),
       times: times_for(step.ticks, plan.timer, limit),
-      total: plan.timer.time_text(elapsed),
+      total: ticks_text(elapsed, plan.timer.tick),
     })
   }
 
@@ -68,10 +69,10 @@ pub fn sheet_rows(plan: Plan, limit: Limit) -> List<SheetRow> {
 // In a shared step even a lone run has its count, so that two times can't be taken for one sum.
 fn times_for(ticks: Size, timer: Timer, limit: Limit) -> List<Text> {
   claim are_times_for(result, ticks, timer, limit)
-  claim if limit.allows(ticks * timer.tick.tenths) { result == [timer.time_text(ticks)] }
+  claim if limit.allows(ticks * timer.tick.tenths) { result == [ticks_text(ticks, timer.tick)] }
 
   shared = share(ticks, timer.tick, limit)
-  if shared is [only] and only.count == 1 { return [timer.time_text(ticks)] }
+  if shared is [only] and only.count == 1 { return [ticks_text(ticks, timer.tick)] }
   var times = List<Text>()
   for runs in shared { times.push(runs_text(runs, timer)) }
   times
@@ -80,7 +81,7 @@ fn times_for(ticks: Size, timer: Timer, limit: Limit) -> List<Text> {
 fn runs_text(runs: Runs, timer: Timer) -> Text {
   claim runs_in(result) == some((Int(runs.count), runs.ticks * timer.tick.tenths))
 
-  "{runs.count} × {timer.time_text(runs.ticks)}"
+  "{runs.count} × {ticks_text(runs.ticks, timer.tick)}"
 }
 
 pub fn step_title(position: Int) -> Text {
@@ -105,12 +106,12 @@ pub fn sum_text(plan: Plan, cell: Int) -> Text {
   var terms = List<Text>()
   for position, step in plan.steps {
     if step.uncovered[cell] {
-      terms.push("{short_title(position)} {plan.timer.time_text(step.ticks)}")
+      terms.push("{short_title(position)} {ticks_text(step.ticks, plan.timer.tick)}")
     }
   }
 
   if terms is [only] { return only }
-  "{terms.join(" + ")} = {plan.timer.time_text(plan.exposures[cell])}"
+  "{terms.join(" + ")} = {ticks_text(plan.exposures[cell], plan.timer.tick)}"
 }
 
 // What to add to a cell's sum, if its soft light is different to a tenth of a second.

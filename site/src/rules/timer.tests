@@ -18,11 +18,3 @@ test "an exposure that's exactly the tolerance away isn't a miss" {
   expect timer.judge(200, 0, 12) == :on_target
   expect timer.judge(201, 0, 12) == :too_dark
 }
-
-expect Timer { tick: :tenth }.time_text(7) == "0.7 s"
-expect Timer { tick: :half }.time_text(7) == "3.5 s"
-expect Timer { tick: :second }.time_text(7) == "7 s"
-
-// A quarter of 1.1 s is halfway between two hundredths.
-expect seconds_text(Timer { base: 11 }.ideal(-24)) == "0.28 s"
-expect seconds_text(10 * unit_ratio - 1) == "1.00 s"

@@ -1,6 +1,6 @@
 // What goes to the darkroom on paper. It's always drawn, so the browser's own Print gets it too.
 import ../rules/preview { Light }
-import ../rules/timer { tenths_text }
+import ../rules/time_text { tenths_text }
 import ../state/job
 import ../state/setup
 import ./accuracy { Accuracy }

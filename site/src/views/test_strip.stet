@@ -1,5 +1,6 @@
 // The levels to paint with, laid out like a test strip.
 import ../rules/stops { Level, signed_text }
+import ../rules/time_text { ticks_text }
 import ../state/hand
 import ../state/setup
 
@@ -30,7 +31,7 @@ view Swatches(caption: Str, levels: [Level], ...div) {
       >
         <b>{signed_text(level)}</b>
         " "
-        <small>{setup.timer.time_text(setup.timer.ticks_for(level))}</small>
+        <small>{ticks_text(setup.timer.ticks_for(level), setup.timer.tick)}</small>
       </button>
     }
   </div>

@@ -1,6 +1,7 @@
 // The rehearsal's timer and controls, and the shadow of the card that's being held.
 import icons { Icon }
 import ../rules/sheet { short_title, step_title }
+import ../rules/time_text { ticks_text }
 import ../state/job
 import ../state/rehearsal
 import ../state/setup
@@ -25,7 +26,7 @@ pub view Transport() {
       <input
         type="range"
         aria-label="Time so far"
-        aria-valuetext={setup.timer.time_text(rehearsal.elapsed)}
+        aria-valuetext={ticks_text(rehearsal.elapsed, setup.timer.tick)}
         min="0"
         max={rehearsal.total}
         value={rehearsal.elapsed}
@@ -34,9 +35,9 @@ pub view Transport() {
     </div>
     <p role="timer">
       if rehearsal.current is some(current) {
-        "{step_title(current.step)} " <b>{setup.timer.time_text(current.ticks_left)}</b>
+        "{step_title(current.step)} " <b>{ticks_text(current.ticks_left, setup.timer.tick)}</b>
       } else {
-        "Finished in " <b>{setup.timer.time_text(rehearsal.total)}</b>
+        "Finished in " <b>{ticks_text(rehearsal.total, setup.timer.tick)}</b>
       }
     </p>
   </div>

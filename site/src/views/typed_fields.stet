@@ -3,7 +3,8 @@
 import browser
 import ../rules/enlarger { Enlarger, PrintLength }
 import ../rules/entry { tidy_base_time, tidy_print_length }
-import ../rules/timer { Timer, tenths_text }
+import ../rules/time_text { tenths_text }
+import ../rules/timer { Timer }
 import ../state/setup
 
 pub table Field | label: Str                     | form_id: Literal | input_id: Literal {
