@@ -3,9 +3,10 @@ import ./plan { Plan }
 import ./stops { Level, signed_text }
 import ./time_text { exact_time_text, ticks_text }
 import ./timer { Timer, Verdict }
+import ./units { Ticks }
 
 // Cells that are painted alike get the same exposure, so they hit or miss together.
-pub data Miss { key level: Level, verdict: Verdict, ticks: Int }
+pub data Miss { key level: Level, verdict: Verdict, ticks: Ticks }
 
 spec fn is_listed(level: Level, misses: [Miss]) -> Bool {
   any miss in misses { miss.level == level }

@@ -7,13 +7,14 @@ import ./plan { Plan }
 import ./stops { Level, Tolerance, darkest, lightest, ratio, signed_text }
 import ./time_text { exact_time_text }
 import ./timer { Timer, Verdict }
+import ./units { ExactTime }
 
 // Anything smaller is a speck.
 const fewest_cells = 4
 
 // Each card's part of the soft light is rounded down, which mustn't tip a tie. This makes up for
 // that, and is a ten-millionth of a second.
-const hair = most_cards
+const hair = ExactTime(most_cards)
 
 // The spec functions write out their own numbers, so that a slip in a constant above can't change
 // both the code and its claim. The 8 allows for each of eight cards' parts being rounded down.
@@ -23,16 +24,26 @@ spec fn is_within(light: Int, target: Level, timer: Timer, tolerance: Tolerance)
 
 // Its sum is on target, but none of its cells has soft light within the tolerance. With fewer than
 // 4 cells, it's a speck and doesn't count.
-pub spec fn is_too_narrow(area: Area, plan: Plan, light: [Int], tolerance: Tolerance) -> Bool {
+pub spec fn is_too_narrow(
+  area: Area,
+  plan: Plan,
+  light: [ExactTime],
+  tolerance: Tolerance,
+) -> Bool {
   area.cells.size >= 4 and every cell in area.cells {
     plan.exposures.get(cell) is some(ticks)
       and plan.timer.hits(ticks, area.level, tolerance)
       and light.get(cell) is some(soft)
-      and not is_within(soft, area.level, plan.timer, tolerance)
+      and not is_within(Int(soft), area.level, plan.timer, tolerance)
   }
 }
 
-pub fn is_found_too_narrow(area: Area, plan: Plan, light: [Int], tolerance: Tolerance) -> Bool {
+pub fn is_found_too_narrow(
+  area: Area,
+  plan: Plan,
+  light: [ExactTime],
+  tolerance: Tolerance,
+) -> Bool {
   claim result == is_too_narrow(area, plan, light, tolerance)
 
   if area.cells.size < fewest_cells { return false }
@@ -47,7 +58,7 @@ pub fn is_found_too_narrow(area: Area, plan: Plan, light: [Int], tolerance: Tole
 pub fn narrow_areas_of(
   areas: [Area],
   plan: Plan,
-  light: [Int],
+  light: [ExactTime],
   tolerance: Tolerance,
 ) -> List<Area> {
   claim identical(result, areas.filter(area => is_too_narrow(area, plan, light, tolerance)))
@@ -56,9 +67,9 @@ pub fn narrow_areas_of(
 }
 
 // `light` is that of the best cell in the level's worst area.
-pub data NarrowLevel { key level: Level, light: Int }
+pub data NarrowLevel { key level: Level, light: ExactTime }
 
-pub fn narrow_levels_of(narrow: [Area], light: [Int], timer: Timer) -> List<NarrowLevel> {
+pub fn narrow_levels_of(narrow: [Area], light: [ExactTime], timer: Timer) -> List<NarrowLevel> {
   // Each level that has such an area is listed once, lightest first.
   claim every area in narrow {
     any it in result { it.level == area.level }
@@ -90,12 +101,14 @@ pub fn narrow_levels_of(narrow: [Area], light: [Int], timer: Timer) -> List<Narr
   levels
 }
 
-fn best_in(area: Area, light: [Int], target: Int) -> Int {
+fn best_in(area: Area, light: [ExactTime], target: ExactTime) -> ExactTime {
   area.cells.map(cell => light[cell]).min_by(soft => stops_between(soft, target))
     else panic("an area has a cell")
 }
 
-fn stops_between(light: Int, target: Int) -> F64 { (F64(light) / F64(target)).log2().abs() }
+fn stops_between(light: ExactTime, target: ExactTime) -> F64 {
+  (F64(light) / F64(target)).log2().abs()
+}
 
 pub fn NarrowLevel.describe(self, timer: Timer) -> Text {
   (given, wanted) = (exact_time_text(@light), exact_time_text(timer.ideal(@level)))
@@ -111,7 +124,7 @@ pub proof fn all_clear_is_true(
   painted: [Level],
   areas: [Area],
   plan: Plan,
-  light: [Int],
+  light: [ExactTime],
   tolerance: Tolerance,
 ) {
   require painted.size == plan.exposures.size

@@ -107,7 +107,7 @@ fn row_of(levels: List<Level>) -> Painting {
 // What's said of a painting's areas, if its cells have this much soft light, in tenths.
 fn lines_for(painting: Painting, tenths: [Int], timer: Timer) -> List<Text> {
   plan = Plan(painting.levels, fit(painting.level_uses(), 8, 3), timer)
-  light = tenths.map(it => it * unit_ratio)
+  light = tenths.map(it => ExactTime(it * unit_ratio))
   narrow_levels_of(narrow_areas_of(areas_of(painting), plan, light, 3), light, timer)
     .map(it => it.describe(timer))
 }

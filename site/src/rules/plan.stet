@@ -3,9 +3,10 @@
 import ./ladder { Ladder }
 import ./stops { Level, Tolerance }
 import ./timer { Timer, Verdict, darker_is_never_shorter }
+import ./units { Ticks }
 
 // A cell that's covered from the next step on ends up at this step's `level`.
-pub data Step { level: Level, ticks: Size, uncovered: List<Bool> }
+pub data Step { level: Level, ticks: Ticks, uncovered: List<Bool> }
 
 pub spec fn light_on(cell: Int, steps: [Step]) -> Int {
   steps.sum(step => if step.uncovered.get(cell) == some(true) { step.ticks } else { 0 })
@@ -16,7 +17,7 @@ pub spec fn ticks_in(steps: [Step]) -> Int { steps.sum(step => Int(step.ticks)) 
 pub type Plan {
   pub readonly timer: Timer,
   pub readonly steps: List<Step>,
-  pub readonly exposures: List<Size>,
+  pub readonly exposures: List<Ticks>,
 }
   // Each cell's exposure is the exact sum of the steps that leave it uncovered.
   claim every cell in 0..@exposures.size { @exposures[cell] == light_on(cell, @steps) }
@@ -57,7 +58,7 @@ pub fn Plan.new(painted: [Level], ladder: Ladder, timer: Timer) -> Plan {
   totals = ladder.levels.map(level => timer.ticks_for(level))
   rungs = painted.map(level => ladder.rung_for(level))
   var steps = List<Step>()
-  var exposures: List<Size> = List.filled(painted.size, 0)
+  var exposures: List<Ticks> = List.filled(painted.size, 0)
   var elapsed = 0
   for rung, level in ladder.levels {
     // A covered cell has stopped at its own total, and the rest have had all the light so far.
@@ -75,7 +76,7 @@ pub fn Plan.new(painted: [Level], ladder: Ladder, timer: Timer) -> Plan {
   Plan { timer, steps, exposures }
 }
 
-fn Step.added_to(self, exposures: [Size]) -> List<Size> {
+fn Step.added_to(self, exposures: [Ticks]) -> List<Ticks> {
   List.filled_by(
     exposures.size,
     cell => exposures[cell] + (if @uncovered[cell] { @ticks } else { 0 }),

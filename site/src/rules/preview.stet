@@ -2,6 +2,7 @@
 import ./grid { Grid }
 import ./picture { Picture, cell_pixels }
 import ./timer { Timer }
+import ./units { ExactTime }
 
 // How steeply the paper darkens with light. This is about a normal grade.
 const contrast = 1.5
@@ -9,7 +10,7 @@ const contrast = 1.5
 // The light on each cell, where 1 is what the base time gives.
 pub data Light { grid: Grid, amounts: List<F64> }
 
-pub fn Light.new(grid: Grid, soft_light: [Int], timer: Timer) -> Light {
+pub fn Light.new(grid: Grid, soft_light: [ExactTime], timer: Timer) -> Light {
   base = F64(timer.ideal(0))
   Light { grid, amounts: soft_light.map(light => F64(light) / base) }
 }

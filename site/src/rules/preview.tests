@@ -12,7 +12,7 @@ test "the base time prints every gray as it is" {
 
 test "more light prints darker, and none leaves the paper white" {
   picture = Picture { grid: square, grays: List.filled(256, u8(128)) }
-  light = [100, 200, 50, 0].map(tenths => tenths * unit_ratio)
+  light = [100, 200, 50, 0].map(tenths => ExactTime(tenths * unit_ratio))
   rgba = develop(picture, Light(square, light, Timer { base: 100, tick: :half }))
   expect [0, 15, 240, 255].map(corner => rgba[corner * 4]) == [128, 66, 190, 255]
 }

@@ -1,13 +1,14 @@
 // A step that's too long for the timer, shared among several runs of it with the card in place.
 import json { Json }
 import ./timer { Tick }
+import ./units { Tenths, Ticks }
 
 // The longest time that a timer can be set to.
-pub table Limit | tenths: Int? | label: Str {
-  unlimited     | none         | "No limit"
-  s30           | 300          | "30 s"
-  s60           | 600          | "60 s"
-  s99_9         | 999          | "99.9 s"
+pub table Limit | tenths: Tenths? | label: Str {
+  unlimited     | none            | "No limit"
+  s30           | 300             | "30 s"
+  s60           | 600             | "60 s"
+  s99_9         | 999             | "99.9 s"
 }
 
 pub Limit is Json
@@ -18,11 +19,11 @@ pub spec fn Limit.allows(self, tenths: Int) -> Bool {
 }
 
 // The timer is set to `ticks`, and run `count` times.
-pub data Runs { count: Size, ticks: Size }
+pub data Runs { count: Size, ticks: Ticks }
 
 // Shares out a step's ticks. If they don't divide evenly, some runs are a tick longer, since
 // rounding them all to one time would change the exposure.
-pub fn share(ticks: Size, tick: Tick, limit: Limit) -> List<Runs> {
+pub fn share(ticks: Ticks, tick: Tick, limit: Limit) -> List<Runs> {
   claim result.sum(runs => runs.count * runs.ticks) == ticks
   claim every runs in result { runs.count >= 1 and limit.allows(runs.ticks * tick.tenths) }
   claim if limit.allows(ticks * tick.tenths) { result == [Runs { count: 1, ticks }] }
@@ -47,7 +48,7 @@ pub fn share(ticks: Size, tick: Tick, limit: Limit) -> List<Runs> {
   [Runs { count: left_over, ticks: shorter + 1 }, Runs { count: count - left_over, ticks: shorter }]
 }
 
-fn fewest_runs(ticks: Size, tick: Tick, limit: Limit) -> Size {
+fn fewest_runs(ticks: Ticks, tick: Tick, limit: Limit) -> Size {
   tenths = limit.tenths else return 1
 
   // The limit may fall between two ticks, and then the timer stops short of it.

@@ -2,8 +2,8 @@
 import ./enlarger { Projection }
 import ./grid { Grid }
 import ./plan { Plan, Step, light_on }
-import ./stops { unit_ratio }
 import ./timer { Timer }
+import ./units { ExactTime }
 
 // During a step, each cell sees this many parts of the lens, out of `whole`.
 pub data Shadow { seen: List<Int>, whole: Int }
@@ -60,25 +60,27 @@ fn running_sums(sharp: [Int], grid: Grid, row: Int, reach: Int) -> List<Int> {
   sums
 }
 
-// Each cell's soft light, in the units of Timer.ideal. Those are whole numbers, so that a cell with
-// no edge near it gets exactly its sum.
-pub fn soft_light(steps: [Step], shadows: [Shadow], timer: Timer) -> List<Int> {
+// Each cell's soft light. It's worked out in whole numbers, so that a cell with no edge near it
+// gets exactly its sum.
+pub fn soft_light(steps: [Step], shadows: [Shadow], timer: Timer) -> List<ExactTime> {
   // With every card on the paper, soft light is just the sum.
   spec are_sharp = every position, step in steps {
     shadows.get(position) is some(shadow) and is_sharp(shadow, step)
   }
 
   claim if are_sharp {
-    every cell, soft in result { soft == timer.length(light_on(cell, steps)) }
+    every cell, soft in result { Int(soft) == timer.length(light_on(cell, steps)) }
   }
 
-  var light = List.filled(steps[0].uncovered.size, 0)
+  var light = List.filled(steps[0].uncovered.size, ExactTime(0))
   for position, step in steps {
     invariant if are_sharp {
-      every cell, so_far in light { so_far == timer.length(light_on(cell, steps[..position])) }
+      every cell, so_far in light {
+        Int(so_far) == timer.length(light_on(cell, steps[..position]))
+      }
     }
 
-    (time, shadow) = (step.ticks * timer.tick.tenths * unit_ratio, shadows[position])
+    (time, shadow) = (timer.exact_time(step.ticks), shadows[position])
     light =
       List.filled_by(light.size, cell => light[cell] + time * shadow.seen[cell] / shadow.whole)
   }

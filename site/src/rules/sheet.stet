@@ -2,9 +2,10 @@
 import fields
 import ./plan { Plan, ticks_in }
 import ./runs { Limit, Runs, share }
-import ./stops { signed_text, unit_ratio }
+import ./stops { signed_text }
 import ./time_text { tenths_in, tenths_text, ticks_text }
 import ./timer { Timer }
+import ./units { ExactTime, Ticks }
 
 const skip_it = "Too short, so skip it"
 
@@ -21,7 +22,7 @@ spec fn runs_in(text: Str) -> (Int, Int)? {
 }
 
 // The times read back as just the runs that the ticks are shared among.
-spec fn are_times_for(times: [Text], ticks: Size, timer: Timer, limit: Limit) -> Bool {
+spec fn are_times_for(times: [Text], ticks: Ticks, timer: Timer, limit: Limit) -> Bool {
   shared = share(ticks, timer.tick, limit)
   times.size == shared.size and every i, runs in shared {
     runs_in(times[i]) == some((Int(runs.count), runs.ticks * timer.tick.tenths))
@@ -67,7 +68,7 @@ pub fn sheet_rows(plan: Plan, limit: Limit) -> List<SheetRow> {
 }
 
 // In a shared step even a lone run has its count, so that two times can't be taken for one sum.
-fn times_for(ticks: Size, timer: Timer, limit: Limit) -> List<Text> {
+fn times_for(ticks: Ticks, timer: Timer, limit: Limit) -> List<Text> {
   claim are_times_for(result, ticks, timer, limit)
   claim if limit.allows(ticks * timer.tick.tenths) { result == [ticks_text(ticks, timer.tick)] }
 
@@ -115,8 +116,8 @@ pub fn sum_text(plan: Plan, cell: Int) -> Text {
 }
 
 // What to add to a cell's sum, if its soft light is different to a tenth of a second.
-pub fn soft_text(plan: Plan, cell: Int, soft_light: Int) -> Text {
-  tenths = (soft_light + unit_ratio / 2) / unit_ratio
+pub fn soft_text(plan: Plan, cell: Int, soft_light: ExactTime) -> Text {
+  tenths = soft_light.nearest_tenth()
   if tenths == plan.exposures[cell] * plan.timer.tick.tenths { return "" }
   ", about {tenths_text(tenths)} s with soft edges"
 }

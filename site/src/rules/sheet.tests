@@ -1,5 +1,5 @@
 import ./ladder { Ladder }
-import ./stops { Level }
+import ./stops { Level, unit_ratio }
 import ./timer { Timer }
 
 fn lines_of(plan: Plan, limit: Limit) -> List<Text> {
@@ -48,6 +48,6 @@ test "a cell's sum has just the steps that reach it, as the timer shows them" {
 
 test "soft light is given to a tenth of a second on any timer, unless that's the sum" {
   plan = Plan([0], Ladder { levels: [0] }, Timer { base: 60, tick: :second })
-  expect [594, 596, 600, 604, 606].map(it => soft_text(plan, 0, it * unit_ratio / 10))
+  expect [594, 596, 600, 604, 606].map(it => soft_text(plan, 0, ExactTime(it * unit_ratio / 10)))
     == [", about 5.9 s with soft edges", "", "", "", ", about 6.1 s with soft edges"]
 }

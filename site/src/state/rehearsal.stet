@@ -1,13 +1,14 @@
 // A run through the steps in real time, with no paper to waste.
 import ../rules/progress { progress_at, start_of }
+import ../rules/units { Tenths, Ticks }
 import ./job
 import ./setup
 
-// This is in tenths of a second, so that it means the same if the timer's tick is changed.
-var position = 0
+// This isn't in ticks, so that it means the same if the timer's tick is changed.
+var position: Tenths = 0
 
 // When it last began to play, and from what position. This is none while it's paused.
-var began: (MonotonicTime, Int)? = none
+var began: (MonotonicTime, Tenths)? = none
 pub live is_playing = @began is not none
 
 // These are in ticks. The plan may have got shorter since the position was set.
@@ -15,7 +16,7 @@ pub live total = start_of(job.plan, job.plan.steps.size)
 pub live elapsed = min(@position / setup.timer.tick.tenths, @total)
 pub live current = progress_at(job.plan, @elapsed)
 
-pub fn seek(ticks: Int) {
+pub fn seek(ticks: Ticks) {
   pause()
   @position = ticks * setup.timer.tick.tenths
 }

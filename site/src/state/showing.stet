@@ -2,6 +2,7 @@
 import ../rules/preview { Light }
 import ../rules/progress { steps_at }
 import ../rules/shadows { soft_light }
+import ../rules/units { ExactTime }
 import ./job
 import ./rehearsal
 import ./setup
@@ -21,7 +22,7 @@ pub live light = match @look {
   :rehearsal => Light(job.grid, light_so_far(), setup.timer)
 }
 
-fn light_so_far() -> List<Int> {
+fn light_so_far() -> List<ExactTime> {
   soft_light(steps_at(job.plan, rehearsal.elapsed), job.shadows, setup.timer)
 }
 
