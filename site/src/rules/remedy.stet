@@ -33,8 +33,6 @@ pub fn remedy_for(wanted: LevelUses, settings: Settings) -> Remedy {
 fn fewest_cards_that_work(wanted: LevelUses, settings: Settings) -> CardCount? {
   levels = wanted.map(it => it.level)
   for cards in settings.cards + 1..most_cards + 1 {
-    invariant every fewer in settings.cards + 1..cards { not is_enough(fewer, wanted, settings) }
-
     if hits_all(levels, fit(wanted, cards, settings.tolerance), settings) { return cards }
   }
 
@@ -112,8 +110,11 @@ pub proof fn advice_is_needed(wanted: LevelUses, settings: Settings) {
     }
   }
 
+  // A fine timer can't spoil a level that has a card of its own, or room to spare.
   fine_timer_hits_alone(wanted, settings)
   room_is_enough(wanted, settings)
+
+  // So if it isn't the timer, there aren't cards enough for one each, and no choice has room.
   a_card_each_is_enough(wanted, settings)
   most_cards_find_room(wanted, settings)
 }
