@@ -44,6 +44,9 @@ pub fn Enlarger.projection_from(self, height: CardHeight) -> Projection {
 }
 
 pub fn Enlarger.projections_from(self, heights: [CardHeight]) -> List<Projection> {
+  claim result.size == heights.size
+  claim every i, it in result { it.enlarger == self and it.height == heights[i] }
+
   heights.map(height => @projection_from(height))
 }
 
